@@ -1,0 +1,29 @@
+# Notes
+
+## Open questions for the owner
+- **Are "£9,250" and "£9250" the same value?** For now they aren't. Values are compared as they're written, apart from spacing, since a wrong guess would call a page current when it isn't. Editors pick from the official values, and only type one that's none of those.
+- **May an office backdate a value?** For now it may not. A value that should have started last week starts today, so the record of what was in force stays true.
+- **Is a page that was changed early current?** The brief says that only today's value counts, so it isn't. It's marked "Too early", and is on its editors' list until the value starts.
+- **Who decides who is in an office?** For now, staff and admins do. They can add themselves, which everyone can then see under Teams.
+
+## Rules that must always hold
+A *team* is an office or a department. Only offices keep facts, and any team can keep pages. A page's *editors* are the people in its team.
+
+| Who | May see | May do |
+|-|-|-|
+| A visitor, or a member who is in no team | Nothing in the register | Join, sign in and change their password |
+| Anyone in a team | The whole register | Register their team's pages, and confirm what those show |
+| Anyone in an office | The same | Also add their office's facts, and enter their values |
+| Staff | The same, and email addresses | Invite people, set up teams and say who is in them |
+| An admin | The same as staff | Also give roles, and set the university's time zone |
+
+1. Only the office that owns a fact can change it or its values. Being an admin isn't enough.
+2. A page is current only if its confirmed value equals the one in force today.
+3. Confirming records the value that the editor saw, however old their screen is.
+4. Only a page's editors can change it, or say what it shows.
+5. Every value and every confirmation carries the name of whoever made it, and the time.
+6. The past isn't rewritten. No value starts before today, one that has started is never changed or withdrawn, and a confirmation stays in its page's history for as long as the page is registered.
+7. Every page that doesn't show today's value is on the list of each of its editors.
+8. An office sees every value that's on display, with each page counted once.
+9. Only staff set up teams and say who is in them. Only an admin sets the time zone.
+10. No page is registered twice, and nothing is left without an owner.
