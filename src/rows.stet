@@ -1,0 +1,25 @@
+// The rows that the server saves, and their indexes. A form shows the message after each `where`.
+import unicode
+import server/store
+
+pub type UserName = Text
+  where not it.is_blank() and it.char_count() <= 100, "Enter a name of up to 100 characters."
+
+pub type Name = Text
+  where not it.is_blank() and it.char_count() <= 120, "Enter a name of up to 120 characters."
+
+// ## Teams
+
+// Only an office keeps facts. Both kinds keep pages.
+pub type TeamKind = office | department
+
+pub data Team { name: Name, kind: TeamKind, member_ids: List<Text> = [] }
+
+pub data TeamIndexes { name: store.Index<Text>, member: store.Index<Text> }
+
+pub TeamIndexes is store.Indexes<Text, Team> {
+  fn add_keys(edit self, _id: Text, team: Team) {
+    @name.add_unique(unicode.name_key(team.name))
+    for member_id in team.member_ids { @member.add(member_id) }
+  }
+}
