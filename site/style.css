@@ -22,3 +22,12 @@
 .sign-in-again > .row { order: -1 }
 .sign-in-again::backdrop { background: var(--background) }
 fieldset[name=code] { display: contents }
+
+/* Forms */
+.form-dialog { width: 32rem; text-align: start; white-space: normal }
+.form-dialog > h2 { margin-block-end: 1rem }
+
+/* Teams */
+.teams > li { flex-wrap: wrap }
+.teams h3 { flex: 0 0 16rem }
+.teams .members { flex: 1 1 14rem }

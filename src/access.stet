@@ -18,3 +18,7 @@ pub fn State.viewer(self, user: User) -> Viewer {
 // ## Teams
 
 pub fn State.all_teams(self, _viewer: Viewer) -> Map<Text, Team> { @teams.all().to_map() }
+
+pub fn State.team(self, id: Str) -> Team {
+  @teams.get(id) else fail calls.not_found("That team has been removed.")
+}

@@ -1,13 +1,71 @@
 // The university's offices and departments, and who is in each.
+import calls { Edit, Seen }
 import unicode
-import server/backend { User }
-import ./rows { Name, TeamKind }
+import server/backend { Staff, Tx, User }
+import ./account
+import ./rows { Name, Team, TeamKind }
 import ./state { State }
 
-pub data ListedTeam { key id: Text, name: Name, kind: TeamKind }
+pub data Colleague { key id: Text, name: Text }
+pub data ListedTeam { key id: Text, name: Name, kind: TeamKind, members: List<Colleague> }
+
+fn listed(db: State, id: Str, team: Team) -> ListedTeam {
+  members = team.member_ids.map(it => Colleague { id: it, name: account.name_of(db, it) })
+  ListedTeam { id, name: team.name, kind: team.kind, members }
+}
 
 export query list(user: User, db: State) -> List<ListedTeam> {
   db.all_teams(db.viewer(user))
-    .map((id, team) => ListedTeam { id, name: team.name, kind: team.kind })
+    .map((id, team) => listed(db, id, team))
     .sorted_by(team => unicode.name_key(team.name))
+}
+
+export mutation add(_: Staff, edit db: State, edit tx: Tx, name: Name, kind: TeamKind) -> Text {
+  id = tx.new_id()
+  save(edit db, id, Team { name, kind })
+  id
+}
+
+export mutation rename(_: Staff, edit db: State, id: Text, name: Edit<Name>) -> Name {
+  var team = db.team(id)
+  team.name = name.over(team.name)
+  save(edit db, id, team)
+  team.name
+}
+
+fn save(edit db: State, id: Str, team: Team) {
+  if db.teams.has_conflict(id, team) {
+    fail calls.invalid("There's already a team with that name.", field: "name")
+  }
+
+  db.teams.put(id, team)
+}
+
+export mutation remove(_: Staff, edit db: State, seen: Seen<ListedTeam>) {
+  id = seen.value.id
+  seen.check_unchanged(listed(db, id, db.team(id)))
+  db.teams.remove(id)
+}
+
+export mutation add_member(_: Staff, edit db: State, id: Text, person_id: Text) {
+  var team = db.team(id)
+  if not db.names.has(person_id) { fail calls.not_found("That person has no account.") }
+  if not team.member_ids.has(person_id) { team.member_ids.push(person_id) }
+  db.teams.put(id, team)
+}
+
+export mutation remove_member(_: Staff, edit db: State, id: Text, person_id: Text) {
+  take_out(edit db, id, person_id)
+}
+
+pub fn take_out_of_all(edit db: State, person_id: Str) {
+  for id in db.teams.all_with_key(it => it.member, person_id).keys() {
+    take_out(edit db, id, person_id)
+  }
+}
+
+fn take_out(edit db: State, id: Str, person_id: Str) {
+  var team = db.team(id)
+  team.member_ids.retain(it => it != person_id)
+  db.teams.put(id, team)
 }

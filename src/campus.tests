@@ -1,0 +1,27 @@
+// The small university that most scenes start from.
+import server/scenarios { TestClient }
+import ./account { signed_in }
+import ./people { invited }
+import ./rows { TeamKind }
+import ./teams
+
+// Someone who is signed in, and the team that they're in.
+pub data Actor { client: TestClient, id: Text, team_id: Text }
+
+pub fn in_office(name: Str, office: Str) -> Actor { in_new_team(name, office, :office) }
+
+pub fn in_department(name: Str, department: Str) -> Actor {
+  in_new_team(name, department, :department)
+}
+
+pub fn Actor.colleague(self, name: Str) -> Actor { in_team(name, @team_id) }
+
+fn in_new_team(name: Str, team: Str, kind: TeamKind) -> Actor {
+  in_team(name, signed_in("admin").send(Server.teams.add(team, kind)))
+}
+
+fn in_team(name: Str, team_id: Str) -> Actor {
+  (client, id) = invited(name)
+  signed_in("admin").send(Server.teams.add_member(team_id, id))
+  Actor { client, id, team_id }
+}
