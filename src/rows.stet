@@ -1,12 +1,16 @@
 // The rows that the server saves, and their indexes. A form shows the message after each `where`.
+import time { Date }
 import unicode
 import server/store
+import ../share/values { Value }
 
 pub type UserName = Text
   where not it.is_blank() and it.char_count() <= 100, "Enter a name of up to 100 characters."
 
 pub type Name = Text
   where not it.is_blank() and it.char_count() <= 120, "Enter a name of up to 120 characters."
+
+pub type Note = Text where it.char_count() <= 500, "Keep this to 500 characters."
 
 // ## Teams
 
@@ -22,4 +26,16 @@ pub TeamIndexes is store.Indexes<Text, Team> {
     @name.add_unique(unicode.name_key(team.name))
     for member_id in team.member_ids { @member.add(member_id) }
   }
+}
+
+// ## Facts
+
+// One official value of a fact.
+pub data Version {
+  value: Value,
+  starts: Date,
+  note: Note = "",
+  entered_by: Text,
+  entered_at: Moment,
+  is_withdrawn: Bool = false,
 }

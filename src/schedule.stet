@@ -1,0 +1,83 @@
+// Which of a fact's values is in force, and how a value that a page shows compares with that.
+import time { Date }
+import ./rows { Version }
+
+// A fact's values in the order that they were entered, as they stand on one day.
+pub data Schedule { versions: List<Version>, today: Date } where not versions.is_empty()
+
+pub type Standing =
+  | current
+  | outdated    // It was in force once.
+  | early       // It hasn't started yet.
+  | unofficial  // The office never entered it, or withdrew it.
+
+fn Schedule.has_started(self, version: Version) -> Bool {
+  not version.is_withdrawn and version.starts <= @today
+}
+
+fn Schedule.is_upcoming(self, version: Version) -> Bool {
+  not version.is_withdrawn and version.starts > @today
+}
+
+// Of the values that have started, the one in force has the latest start. Of two that start on one
+// day, the second is a correction of the first.
+pub spec fn Schedule.is_in_force(self, at: Int) -> Bool {
+  0 <= at < @versions.size
+    and not @versions[at].is_withdrawn
+    and @versions[at].starts <= @today
+    and every i, other in @versions {
+      other.is_withdrawn
+        or other.starts > @today
+        or other.starts < @versions[at].starts
+        or (other.starts == @versions[at].starts and i <= at)
+    }
+}
+
+pub spec fn Schedule.has_begun(self) -> Bool {
+  any version in @versions { not version.is_withdrawn and version.starts <= @today }
+}
+
+// A fact's first value starts on the day that it's added. If the server's clock is put back past
+// that day, it's still the one in force.
+pub fn Schedule.position_in_force(self) -> Size {
+  claim result < @versions.size
+  claim if @has_begun() { @is_in_force(result) } else { result == 0 }
+
+  var found: Size = 0
+  for at, version in @versions {
+    is_latest = not @has_started(@versions[found]) or version.starts >= @versions[found].starts
+    if @has_started(version) and is_latest { found = at }
+  }
+
+  found
+}
+
+pub fn Schedule.in_force(self) -> read Version { @versions[@position_in_force()] }
+
+// Gives the soonest first.
+pub fn Schedule.upcoming(self) -> List<Version> {
+  @versions.filter(it => @is_upcoming(it)).sorted_by(it => it.starts)
+}
+
+pub fn Schedule.standing(self, shown: Str) -> Standing {
+  claim if @has_begun() {
+    (result is :current)
+      == any at, version in @versions { @is_in_force(at) and version.value == shown }
+  }
+
+  if shown == @in_force().value { return :current }
+  if @versions.any(it => it.value == shown and @has_started(it)) { return :outdated }
+  if @versions.any(it => it.value == shown and @is_upcoming(it)) { return :early }
+  :unofficial
+}
+
+// Announcing next year's fee mustn't make a page that shows this year's wrong, or the reverse.
+pub proof fn announcing_changes_nothing_today(
+  before: Schedule,
+  after: Schedule,
+  announced: Version,
+) {
+  require after.today == before.today and announced.starts > before.today
+  require after.versions == before.versions + [announced]
+  claim after.position_in_force() == before.position_in_force()
+}
