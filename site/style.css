@@ -24,6 +24,7 @@
 fieldset[name=code] { display: contents }
 
 /* Forms */
+main > form.card { max-width: 32rem }
 .form-dialog { width: 32rem; text-align: start; white-space: normal }
 .form-dialog > h2 { margin-block-end: 1rem }
 

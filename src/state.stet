@@ -8,10 +8,13 @@ import server/backend { User }
 import server/members
 import server/saved_state
 import server/store
+import ./calendar { Calendar }
 import ./roles { Role }
 import ./rows { Team, TeamIndexes, UserName }
 
 pub type State {
+  pub calendar: Calendar = Calendar {},
+
   // By user id. Show these to others, and not email addresses.
   pub names: store.Table<Text, UserName> = store.Table(),
   pub teams: store.Table<Text, Team, store.InMemory, TeamIndexes> = store.Table(),

@@ -35,3 +35,8 @@ test "only staff set up teams and say who is in them" {
   expect not is_allowed(each("ann", "ed", ""), db => db.teams.put("admissions", with_ed))
   expect not is_allowed("hal", db => db.teams.remove("history"))
 }
+
+test "only an admin sets the time zone" {
+  expect is_allowed("admin", db => { db.calendar.zone = "Asia/Tokyo" })
+  expect not is_allowed(each("staff", "ann"), db => { db.calendar.zone = "Asia/Tokyo" })
+}

@@ -5,6 +5,7 @@ import ./layout { Entrance }
 import ./account_screen
 import ./people_screen
 import ./reset_screens
+import ./settings_screen
 import ./sign_in { SignInForm }
 import ./teams_screen
 

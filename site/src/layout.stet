@@ -38,6 +38,7 @@ pub view Entrance(children: view()) in Layout {
 pub view Shell(children: view()) in Layout {
   live name = await Server.account.my_name()
   live is_staff = await Server.account.is_staff()
+  live is_admin = await Server.account.is_admin()
 
   task live { await Server.follow_changes() }
 
@@ -48,6 +49,11 @@ pub view Shell(children: view()) in Layout {
         <NavLink section="" href="/"><Icon name={icons.landmark}/>"Teams"</NavLink>
         if @is_staff {
           <NavLink section="people" href="/people"><Icon name={icons.users}/>"People"</NavLink>
+        }
+        if @is_admin {
+          <NavLink section="settings" href="/settings">
+            <Icon name={icons.settings}/>"Settings"
+          </NavLink>
         }
       </nav>
       <div class="row signed-in">

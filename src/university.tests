@@ -1,0 +1,45 @@
+import calls { ExportCall }
+import test_tabs { role }
+import server/scenarios { becomes_true, wait }
+import ../share/dates { march }
+import ./account { signed_in }
+import ./main { play }
+import ./people { invited }
+
+with scenarios
+
+fn move_to(zone: Text) -> ExportCall<Text?> {
+  Server.university.set_time_zone(Edit<Text?>.of("UTC", zone))
+}
+
+test "the day turns at midnight in the zone that the admin chose" with test_tabs {
+  play(() => {
+    tab = signed_in("admin").open_tab("/settings")
+    tab.type("Time zone", "auck")
+    tab.click(role(:option, "Pacific/Auckland"))
+    tab.click("Save")
+    expect tab.is_visible("It's 1 March 2027 at the university.")
+    wait(2h)  // A scene starts at 22:00 there.
+    expect becomes_true(5s, () => tab.is_visible("It's 2 March 2027 at the university."))
+  })
+}
+
+test "moving west doesn't turn the date back" {
+  play(() => {
+    admin = signed_in("admin")
+    _ = admin.send(move_to("Pacific/Honolulu"))  // It's still February there.
+    expect admin.send(Server.university.today()) == march(1)
+    wait(24h)
+    expect admin.send(Server.university.today()) == march(1)
+    wait(1h)
+    expect admin.send(Server.university.today()) == march(2)
+  })
+}
+
+test "only an admin sets the zone, and only to one that exists" {
+  play(() => {
+    expect invited("sam", :staff).0.send(move_to("Asia/Tokyo")) fails e and e.kind is :forbidden
+    expect signed_in("admin").send(move_to("Atlantis")) fails e
+      and e.message == "Choose a time zone from the list."
+  })
+}
