@@ -6,13 +6,22 @@ part of state
 pub check Viewer { pub readonly id: Text }
 
 // Anyone can join, so an account alone opens nothing.
-pub fn State.find_viewer(self, user: User) -> Viewer? {
-  is_in_a_team = @teams.count_by(it => it.member, user.id) > 0
-  if is_in_a_team or user.role >= Role.staff.rank() { Viewer { id: user.id } } else { none }
+pub fn State.may_read(self, user_id: Str, rank: Int) -> Bool {
+  @teams.count_by(it => it.member, user_id) > 0 or rank >= Role.staff.rank()
 }
 
-pub fn State.viewer(self, user: User) -> Viewer {
-  @find_viewer(user) else fail calls.forbidden("You can see the register once you're in a team.")
+// The caller of a query.
+pub fn State.viewer(self, user: User) -> Viewer { @let_in(user.id, user.role) }
+
+// The caller of a mutation.
+pub fn State.author(self, tx: Tx) -> Viewer { @let_in(tx.user_id, tx.role) }
+
+fn State.let_in(self, id: Str, rank: Int) -> Viewer {
+  if not @may_read(id, rank) {
+    fail calls.forbidden("You can use the register once you're in a team.")
+  }
+
+  Viewer { id }
 }
 
 // ## Teams
@@ -21,4 +30,40 @@ pub fn State.all_teams(self, _viewer: Viewer) -> Map<Text, Team> { @teams.all().
 
 pub fn State.team(self, id: Str) -> Team {
   @teams.get(id) else fail calls.not_found("That team has been removed.")
+}
+
+pub fn State.is_in_team(self, user_id: Str, team_id: Str) -> Bool {
+  // The rules and the mutations both call this, so only this claim would notice a mistake in it.
+  claim result
+    == (@teams.row(team_id) is some(team) and any id in team.member_ids { id == user_id })
+
+  @teams.get(team_id) is some(team) and team.member_ids.has(user_id)
+}
+
+pub fn State.check_in_team(self, viewer: Viewer, team_id: Str) {
+  if not @is_in_team(viewer.id, team_id) { fail calls.forbidden("You aren't in that team.") }
+}
+
+// ## Facts
+
+pub fn State.fact(self, id: Str) -> Fact {
+  @facts.get(id) else fail calls.not_found("There's no such fact.")
+}
+
+pub fn State.fact_to_change(self, viewer: Viewer, id: Str) -> Fact {
+  // The rules would hold if everyone were refused, so this says who is let through.
+  claim succeeds == (@facts.row(id) is some(saved) and @is_in_team(viewer.id, saved.office_id))
+
+  fact = @fact(id)
+  if not @is_in_team(viewer.id, fact.office_id) {
+    fail calls.forbidden("Only the office that keeps this fact can change it.")
+  }
+
+  fact
+}
+
+pub fn State.schedule(self, _viewer: Viewer, fact_id: Str, today: Date) -> Schedule {
+  versions = @versions.all().under(fact_id).values()
+  if versions.is_empty() { fail calls.not_found("There's no such fact.") }
+  Schedule { versions, today }
 }

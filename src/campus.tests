@@ -1,6 +1,8 @@
 // The small university that most scenes start from.
 import server/scenarios { TestClient }
+import ../share/values { Kind }
 import ./account { signed_in }
+import ./facts { FactSummary, NewFact }
 import ./people { invited }
 import ./rows { TeamKind }
 import ./teams
@@ -25,3 +27,11 @@ fn in_team(name: Str, team_id: Str) -> Actor {
   signed_in("admin").send(Server.teams.add_member(team_id, id))
   Actor { client, id, team_id }
 }
+
+// ## Facts
+
+pub fn Actor.add_fact(self, name: Str, value: Str, kind: Kind = :fee) -> Text {
+  @client.send(Server.facts.add(NewFact { name, kind, office_id: @team_id, value }))
+}
+
+pub fn Actor.fact(self, id: Str) -> FactSummary { @client.send(Server.facts.one(id)).fact }

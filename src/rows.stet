@@ -2,7 +2,7 @@
 import time { Date }
 import unicode
 import server/store
-import ../share/values { Value }
+import ../share/values { Kind, Value }
 
 pub type UserName = Text
   where not it.is_blank() and it.char_count() <= 100, "Enter a name of up to 100 characters."
@@ -29,6 +29,18 @@ pub TeamIndexes is store.Indexes<Text, Team> {
 }
 
 // ## Facts
+
+// A fact is retired instead of deleted, so that its history stays.
+pub data Fact { office_id: Text, name: Name, kind: Kind, note: Note = "", is_retired: Bool = false }
+
+pub data FactIndexes { office: store.Index<Text>, name: store.Index<(Text, Text)> }
+
+pub FactIndexes is store.Indexes<Text, Fact> {
+  fn add_keys(edit self, _id: Text, fact: Fact) {
+    @office.add(fact.office_id)
+    @name.add_unique((fact.office_id, unicode.name_key(fact.name)))
+  }
+}
 
 // One official value of a fact.
 pub data Version {

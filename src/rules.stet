@@ -7,8 +7,8 @@ pub State is saved_state.Stored {
   keeps_jobs = true
   staff_role = Role.staff.rank()
 
-  fn rules(before: State, after: State, edit tx: saved_state.Tx) {
-    State { calendar, names, teams } = after
+  fn rules(before: State, after: State, edit tx: Tx) {
+    State { calendar, names, teams, facts: _, versions: _ } = after
     is_staff = tx.role >= Role.staff.rank()
 
     only_own_name = names.all_changes(before.names, (id, _, _) => id == tx.user_id)
@@ -21,5 +21,70 @@ pub State is saved_state.Stored {
     teams_by_staff = teams.all_changes(before.teams, (_, _, _) => is_staff)
     kept_teams = tx.keeps_rule("only staff set up teams and say who is in them", teams_by_staff)
     proved require kept_teams
+
+    fact_rules(before, after, edit tx)
   }
+
+  // These are checked after each change, and on all the rows when a new release starts.
+  fn invariants(before: State, after: State, edit checks: saved_state.Checks) {
+    State { teams, facts, versions, .. } = after
+
+    has_office =
+      facts.all_new_values(before.facts, it => it.office_id, id => teams.get(id)?.kind == :office)
+    checks.guard_rule("a fact belongs to an office", has_office)
+
+    offices_stay = teams.all_changes(before.teams, (id, _, team) => {
+      team?.kind == :office or facts.count_by(it => it.office, id) == 0
+    })
+
+    checks.guard_rule("an office that has facts stays one", offices_stay)
+
+    has_value = facts.all_changes(before.facts, (id, _, fact) => {
+      fact is not none and versions.count_under(id) > 0
+    })
+
+    checks.guard_rule("a fact has a value, and is never deleted", has_value)
+  }
+}
+
+fn fact_rules(before: State, after: State, edit tx: Tx) {
+  State { facts, versions, .. } = after
+  today = before.calendar.today(tx.now)
+
+  // The office that had a fact decides, so it can give one away, but no other can take it.
+  facts_by_office = facts.all_changes(before.facts, (_, old_fact, new_fact) => {
+    (old_fact else new_fact) is some(fact) and before.is_in_team(tx.user_id, fact.office_id)
+  })
+
+  kept_facts = tx.keeps_rule("only the office that owns a fact can change it", facts_by_office)
+  proved require kept_facts
+
+  values_by_office = versions.all_changes(before.versions, (key, _, _) => {
+    facts.get(key.0) is some(fact) and before.is_in_team(tx.user_id, fact.office_id)
+  })
+
+  kept_values =
+    tx.keeps_rule("only the office that owns a fact can change its values", values_by_office)
+  proved require kept_values
+
+  past_is_kept = versions.all_changes(before.versions, (_, old_version, new_version) => {
+    match old_version {
+      none => new_version is some(added) and added.starts >= today
+      some(was) => was.starts > today and new_version == Version { ..was, is_withdrawn: true }
+    }
+  })
+
+  kept_past = tx.keeps_rule(
+    "a value is never backdated or edited, or withdrawn once it has started",
+    past_is_kept,
+  )
+  proved require kept_past
+
+  is_signed = versions.all_new_values(
+    before.versions,
+    version => (version.entered_by, version.entered_at),
+    ((by_id, at)) => by_id == tx.user_id and at == tx.now,
+  )
+  kept_signed = tx.keeps_rule("a value says who entered it, and when", is_signed)
+  proved require kept_signed
 }

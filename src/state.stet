@@ -4,13 +4,16 @@ part access
 part rules
 
 import calls
+import time { Date }
 import server/backend { User }
 import server/members
-import server/saved_state
+import server/saved_state { Tx }
 import server/store
+import ../share/values { Value }
 import ./calendar { Calendar }
 import ./roles { Role }
-import ./rows { Team, TeamIndexes, UserName }
+import ./rows { Fact, FactIndexes, Note, Team, TeamIndexes, UserName, Version }
+import ./schedule { Schedule }
 
 pub type State {
   pub calendar: Calendar = Calendar {},
@@ -18,6 +21,11 @@ pub type State {
   // By user id. Show these to others, and not email addresses.
   pub names: store.Table<Text, UserName> = store.Table(),
   pub teams: store.Table<Text, Team, store.InMemory, TeamIndexes> = store.Table(),
+  pub facts: store.Table<Text, Fact, store.InMemory, FactIndexes> = store.Table(),
+
+  // A fee may be here before it's announced, so each table that holds values is private, and
+  // reading it takes a Viewer.
+  versions: store.Table<(Text, Text), Version> = store.Table(),  // by fact, and then as entered
 }
 
 pub State is store.Tables
@@ -31,4 +39,18 @@ pub const store_options: saved_state.Options = saved_state.Options {
     names: :confirmed_emails,
     top_role: Role.admin.rank(),  // An admin who leaves can then be removed by another.
   },
+}
+
+// ## Writing to the private tables
+
+pub fn State.add_version(
+  edit self,
+  edit tx: Tx,
+  fact_id: Str,
+  value: Value,
+  starts: Date,
+  note: Note,
+) {
+  version = Version { value, starts, note, entered_by: tx.user_id, entered_at: tx.now }
+  @versions.insert((fact_id, tx.new_id()), version)
 }

@@ -1,6 +1,7 @@
 // These tests break each rule in rules.stet on purpose. The mutations never do, so nothing else
 // would notice if a rule were weakened or removed.
 import time
+import ../share/dates { march }
 
 // Ann is in Admissions, Fay in Finance, Ed in Physics and Hal in History.
 fn sample_state() -> State {
@@ -9,10 +10,13 @@ fn sample_state() -> State {
   db.teams.put("finance", Team { name: "Finance", kind: :office, member_ids: ["fay"] })
   db.teams.put("physics", Team { name: "Physics", kind: :department, member_ids: ["ed"] })
   db.teams.put("history", Team { name: "History", kind: :department, member_ids: ["hal"] })
+  db.facts.put("fee", fee)
+  db.versions.put(("fee", "today"), version("ann", march(9)))
+  db.versions.put(("fee", "tomorrow"), version("ann", march(10)))
   db
 }
 
-const now = time.parse("2027-03-01T09:00:00Z") else panic("that's a valid time")
+const now = time.parse("2027-03-09T09:00:00Z") else panic("that's a valid time")
 
 // The users "staff" and "admin" have those roles, and are in no team.
 fn is_allowed(user_id: Str, make_edit: fn(edit State)) -> Bool {
@@ -39,4 +43,51 @@ test "only staff set up teams and say who is in them" {
 test "only an admin sets the time zone" {
   expect is_allowed("admin", db => { db.calendar.zone = "Asia/Tokyo" })
   expect not is_allowed(each("staff", "ann"), db => { db.calendar.zone = "Asia/Tokyo" })
+}
+
+// ## Facts
+
+const fee = Fact { office_id: "admissions", name: "Fee", kind: :fee }
+
+fn version(by_id: Str, starts: Date) -> Version {
+  Version { value: "£25", starts, entered_by: by_id, entered_at: now }
+}
+
+test "only the office that owns a fact can change it" {
+  handed_over = Fact { ..fee, office_id: "finance" }
+  expect is_allowed("ann", db => db.facts.put("fee", handed_over))
+  expect not is_allowed(each("fay", "ed", "admin", ""), db => db.facts.put("fee", handed_over))
+}
+
+test "only the office that owns a fact can change its values" {
+  user = each("ann", "fay", "ed", "admin", "")
+  expect is_allowed(user, db => db.versions.put(("fee", "new"), version(user, march(9))))
+    == (user == "ann")
+}
+
+test "a value is never backdated or edited, or withdrawn once it has started" {
+  expect not is_allowed("ann", db => db.versions.put(("fee", "new"), version("ann", march(8))))
+
+  key: (Text, Text) = ("fee", each("today", "tomorrow"))
+  expect not is_allowed("ann", db => db.versions.remove(key))
+  expect not is_allowed("ann", db => {
+    _ = db.versions.update(key, it => { it.value = "£1" })
+  })
+
+  expect is_allowed("ann", db => {
+    _ = db.versions.update(key, it => { it.is_withdrawn = true })
+  }) == (key.1 == "tomorrow")
+}
+
+test "a value says who entered it, and when" {
+  forged =
+    each(version("fay", march(9)), Version { ..version("ann", march(9)), entered_at: now - 1h })
+  expect not is_allowed("ann", db => db.versions.put(("fee", "new"), forged))
+}
+
+test "a fact always has an office and a value" {
+  expect not is_allowed("ann", db => db.facts.put("fee", Fact { ..fee, office_id: "physics" }))
+  expect not is_allowed("ann", db => db.facts.put("deposit", Fact { ..fee, name: "Deposit" }))
+  expect not is_allowed("staff", db => db.teams.remove("admissions"))
+  expect is_allowed("staff", db => db.teams.remove("finance"))
 }

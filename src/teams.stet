@@ -44,6 +44,10 @@ fn save(edit db: State, id: Str, team: Team) {
 export mutation remove(_: Staff, edit db: State, seen: Seen<ListedTeam>) {
   id = seen.value.id
   seen.check_unchanged(listed(db, id, db.team(id)))
+  if db.facts.count_by(it => it.office, id) > 0 {
+    fail calls.invalid("{seen.value.name} still keeps facts. It has to hand them over first.")
+  }
+
   db.teams.remove(id)
 }
 
