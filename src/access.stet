@@ -67,3 +67,13 @@ pub fn State.schedule(self, _viewer: Viewer, fact_id: Str, today: Date) -> Sched
   if versions.is_empty() { fail calls.not_found("There's no such fact.") }
   Schedule { versions, today }
 }
+
+// These are in the order of the schedule's versions.
+pub fn State.version_ids(self, _viewer: Viewer, fact_id: Str) -> List<Text> {
+  @versions.all().under(fact_id).map(row => row.key().1)
+}
+
+pub fn State.version_to_change(self, viewer: Viewer, fact_id: Str, id: Str) -> Version {
+  _ = @fact_to_change(viewer, fact_id)
+  @versions.get((fact_id, id)) else fail calls.not_found("There's no such value.")
+}

@@ -17,6 +17,7 @@ test "each route keeps users apart" with scenarios {
     :shared("/_calls/reset/*"),
     :shared("/_calls/teams/list"),
     :shared("/_calls/facts/one"),
+    :shared("/_calls/versions/history"),
   ])
 }
 
@@ -54,7 +55,8 @@ fn set_up_users(name: Str) -> Customer {
   expect signed_out.post("/_calls/sign_out", "").status() == 204
   ((clerk, _), (leaver, leaver_id)) =
     (invited("clerk-{name}", :staff), invited("left-{name}", :staff))
-  _ = user.add_fact("Fee of {name}", "£25")
+  fee = user.add_fact("Fee of {name}", "£25")
+  user.enter(fee, "£30", on_march: 20)
   _ = user.add_fact("Deadline of {name}", "2027-06-30", :date)
   Customer {
     people: [user.client],

@@ -1,11 +1,14 @@
 // The small university that most scenes start from.
+import calls { Seen }
 import server/scenarios { TestClient }
+import ../share/dates { march }
 import ../share/values { Kind }
 import ./account { signed_in }
 import ./facts { FactSummary, NewFact }
 import ./people { invited }
 import ./rows { TeamKind }
 import ./teams
+import ./versions { NewValue }
 
 // Someone who is signed in, and the team that they're in.
 pub data Actor { client: TestClient, id: Text, team_id: Text }
@@ -35,3 +38,9 @@ pub fn Actor.add_fact(self, name: Str, value: Str, kind: Kind = :fee) -> Text {
 }
 
 pub fn Actor.fact(self, id: Str) -> FactSummary { @client.send(Server.facts.one(id)).fact }
+
+// A scene starts on 1 March.
+pub fn Actor.enter(self, fact_id: Str, value: Str, on_march: Int = 1) {
+  seen = Seen.of(@fact(fact_id))
+  @client.send(Server.versions.enter(seen, NewValue { value, starts: march(on_march) }))
+}

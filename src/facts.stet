@@ -33,7 +33,7 @@ pub fn summary(db: State, id: Str, schedule: Schedule) -> FactSummary {
   }
 }
 
-fn dated(version: Version) -> DatedValue {
+pub fn dated(version: Version) -> DatedValue {
   DatedValue { value: version.value, starts: version.starts, note: version.note }
 }
 

@@ -9,6 +9,7 @@ import ./reset
 import ./state { database }
 import ./teams
 import ./university
+import ./versions
 
 pub fn config() -> http.Config {
   http.Config {
@@ -24,6 +25,7 @@ pub fn add(edit router: backend.Router) {
   reset.add_routes(edit router)
   teams.add_routes(edit router)
   university.add_routes(edit router)
+  versions.add_routes(edit router)
   backend.add_sign_out(edit router, database)
   router.background(() => account_mail.send_codes(database))
   router.background(() => account_mail.send_links(database))

@@ -5,6 +5,8 @@ import ./rows { Version }
 // A fact's values in the order that they were entered, as they stand on one day.
 pub data Schedule { versions: List<Version>, today: Date } where not versions.is_empty()
 
+pub type Phase = upcoming | in_force | replaced | withdrawn
+
 pub type Standing =
   | current
   | outdated    // It was in force once.
@@ -57,6 +59,12 @@ pub fn Schedule.in_force(self) -> read Version { @versions[@position_in_force()]
 // Gives the soonest first.
 pub fn Schedule.upcoming(self) -> List<Version> {
   @versions.filter(it => @is_upcoming(it)).sorted_by(it => it.starts)
+}
+
+pub fn Schedule.phase(self, at: Size) -> Phase {
+  if at == @position_in_force() { return :in_force }
+  if @has_started(@versions[at]) { return :replaced }
+  if @is_upcoming(@versions[at]) { :upcoming } else { :withdrawn }
 }
 
 pub fn Schedule.standing(self, shown: Str) -> Standing {

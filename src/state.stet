@@ -54,3 +54,7 @@ pub fn State.add_version(
   version = Version { value, starts, note, entered_by: tx.user_id, entered_at: tx.now }
   @versions.insert((fact_id, tx.new_id()), version)
 }
+
+pub fn State.withdraw_version(edit self, fact_id: Str, id: Str) {
+  _ = @versions.update((fact_id, id), version => { version.is_withdrawn = true })
+}
