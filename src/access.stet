@@ -77,3 +77,20 @@ pub fn State.version_to_change(self, viewer: Viewer, fact_id: Str, id: Str) -> V
   _ = @fact_to_change(viewer, fact_id)
   @versions.get((fact_id, id)) else fail calls.not_found("There's no such value.")
 }
+
+// ## Pages
+
+pub fn State.page(self, id: Str) -> Page {
+  @pages.get(id) else fail calls.not_found("That page isn't in the register.")
+}
+
+pub fn State.page_to_change(self, viewer: Viewer, id: Str) -> Page {
+  claim succeeds == (@pages.row(id) is some(saved) and @is_in_team(viewer.id, saved.team_id))
+
+  page = @page(id)
+  if not @is_in_team(viewer.id, page.team_id) {
+    fail calls.forbidden("Only the team that keeps this page can change it.")
+  }
+
+  page
+}

@@ -5,6 +5,7 @@ import ../share/dates { march }
 import ../share/values { Kind }
 import ./account { signed_in }
 import ./facts { FactSummary, NewFact }
+import ./pages { PageDetails }
 import ./people { invited }
 import ./rows { TeamKind }
 import ./teams
@@ -43,4 +44,11 @@ pub fn Actor.fact(self, id: Str) -> FactSummary { @client.send(Server.facts.one(
 pub fn Actor.enter(self, fact_id: Str, value: Str, on_march: Int = 1) {
   seen = Seen.of(@fact(fact_id))
   @client.send(Server.versions.enter(seen, NewValue { value, starts: march(on_march) }))
+}
+
+// ## Pages
+
+pub fn Actor.add_page(self, title: Str) -> Text {
+  address = "uni.example/{title.lower_ascii().replace(" ", "-")}"
+  @client.send(Server.pages.register(PageDetails { title, address, team_id: @team_id }))
 }

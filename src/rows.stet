@@ -3,6 +3,7 @@ import time { Date }
 import unicode
 import server/store
 import ../share/values { Kind, Value }
+import ./addresses
 
 pub type UserName = Text
   where not it.is_blank() and it.char_count() <= 100, "Enter a name of up to 100 characters."
@@ -50,4 +51,19 @@ pub data Version {
   entered_by: Text,
   entered_at: Moment,
   is_withdrawn: Bool = false,
+}
+
+// ## Pages
+
+pub type Address = Text where not it.is_empty() and it.size <= 2_000
+
+pub data Page { team_id: Text, title: Name, address: Address }
+
+pub data PageIndexes { team: store.Index<Text>, address: store.Index<Text> }
+
+pub PageIndexes is store.Indexes<Text, Page> {
+  fn add_keys(edit self, _id: Text, page: Page) {
+    @team.add(page.team_id)
+    @address.add_unique(addresses.key(page.address))
+  }
 }

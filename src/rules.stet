@@ -8,7 +8,7 @@ pub State is saved_state.Stored {
   staff_role = Role.staff.rank()
 
   fn rules(before: State, after: State, edit tx: Tx) {
-    State { calendar, names, teams, facts: _, versions: _ } = after
+    State { calendar, names, teams, facts: _, pages: _, versions: _ } = after
     is_staff = tx.role >= Role.staff.rank()
 
     only_own_name = names.all_changes(before.names, (id, _, _) => id == tx.user_id)
@@ -23,27 +23,13 @@ pub State is saved_state.Stored {
     proved require kept_teams
 
     fact_rules(before, after, edit tx)
+    page_rules(before, after, edit tx)
   }
 
   // These are checked after each change, and on all the rows when a new release starts.
   fn invariants(before: State, after: State, edit checks: saved_state.Checks) {
-    State { teams, facts, versions, .. } = after
-
-    has_office =
-      facts.all_new_values(before.facts, it => it.office_id, id => teams.get(id)?.kind == :office)
-    checks.guard_rule("a fact belongs to an office", has_office)
-
-    offices_stay = teams.all_changes(before.teams, (id, _, team) => {
-      team?.kind == :office or facts.count_by(it => it.office, id) == 0
-    })
-
-    checks.guard_rule("an office that has facts stays one", offices_stay)
-
-    has_value = facts.all_changes(before.facts, (id, _, fact) => {
-      fact is not none and versions.count_under(id) > 0
-    })
-
-    checks.guard_rule("a fact has a value, and is never deleted", has_value)
+    fact_invariants(before, after, edit checks)
+    page_invariants(before, after, edit checks)
   }
 }
 
@@ -87,4 +73,15 @@ fn fact_rules(before: State, after: State, edit tx: Tx) {
   )
   kept_signed = tx.keeps_rule("a value says who entered it, and when", is_signed)
   proved require kept_signed
+}
+
+fn page_rules(before: State, after: State, edit tx: Tx) {
+  State { pages, .. } = after
+
+  pages_by_editors = pages.all_changes(before.pages, (_, old_page, new_page) => {
+    (old_page else new_page) is some(page) and before.is_in_team(tx.user_id, page.team_id)
+  })
+
+  kept_pages = tx.keeps_rule("only a page's editors can change it", pages_by_editors)
+  proved require kept_pages
 }

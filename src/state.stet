@@ -1,6 +1,7 @@
 // What the server saves. rules.stet has the rules that every change follows, and access.stet says
 // who may see and do what.
 part access
+part invariants
 part rules
 
 import calls
@@ -12,7 +13,7 @@ import server/store
 import ../share/values { Value }
 import ./calendar { Calendar }
 import ./roles { Role }
-import ./rows { Fact, FactIndexes, Note, Team, TeamIndexes, UserName, Version }
+import ./rows { Fact, FactIndexes, Note, Page, PageIndexes, Team, TeamIndexes, UserName, Version }
 import ./schedule { Schedule }
 
 pub type State {
@@ -22,6 +23,7 @@ pub type State {
   pub names: store.Table<Text, UserName> = store.Table(),
   pub teams: store.Table<Text, Team, store.InMemory, TeamIndexes> = store.Table(),
   pub facts: store.Table<Text, Fact, store.InMemory, FactIndexes> = store.Table(),
+  pub pages: store.Table<Text, Page, store.InMemory, PageIndexes> = store.Table(),
 
   // A fee may be here before it's announced, so each table that holds values is private, and
   // reading it takes a Viewer.

@@ -13,6 +13,7 @@ fn sample_state() -> State {
   db.facts.put("fee", fee)
   db.versions.put(("fee", "today"), version("ann", march(9)))
   db.versions.put(("fee", "tomorrow"), version("ann", march(10)))
+  db.pages.put("apply", how_to_apply)
   db
 }
 
@@ -90,4 +91,19 @@ test "a fact always has an office and a value" {
   expect not is_allowed("ann", db => db.facts.put("deposit", Fact { ..fee, name: "Deposit" }))
   expect not is_allowed("staff", db => db.teams.remove("admissions"))
   expect is_allowed("staff", db => db.teams.remove("finance"))
+}
+
+// ## Pages
+
+const how_to_apply = Page { team_id: "physics", title: "Apply", address: "https://uni.example/a" }
+
+test "only a page's editors can change it" {
+  handed_over = Page { ..how_to_apply, team_id: "history" }
+  expect is_allowed("ed", db => db.pages.put("apply", handed_over))
+  expect not is_allowed(each("hal", "ann", "admin", ""), db => db.pages.put("apply", handed_over))
+}
+
+test "a page always has a team" {
+  expect not is_allowed("ed", db => db.pages.put("apply", Page { ..how_to_apply, team_id: "law" }))
+  expect not is_allowed("staff", db => db.teams.remove("physics"))
 }

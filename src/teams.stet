@@ -48,6 +48,10 @@ export mutation remove(_: Staff, edit db: State, seen: Seen<ListedTeam>) {
     fail calls.invalid("{seen.value.name} still keeps facts. It has to hand them over first.")
   }
 
+  if db.pages.count_by(it => it.team, id) > 0 {
+    fail calls.invalid("{seen.value.name} still keeps pages. It has to hand them over first.")
+  }
+
   db.teams.remove(id)
 }
 

@@ -1,0 +1,35 @@
+// How the saved rows agree with one another, so that nothing is left without an owner.
+part of state
+
+fn fact_invariants(before: State, after: State, edit checks: saved_state.Checks) {
+  State { teams, facts, versions, .. } = after
+
+  has_office =
+    facts.all_new_values(before.facts, it => it.office_id, id => teams.get(id)?.kind == :office)
+  checks.guard_rule("a fact belongs to an office", has_office)
+
+  offices_stay = teams.all_changes(before.teams, (id, _, team) => {
+    team?.kind == :office or facts.count_by(it => it.office, id) == 0
+  })
+
+  checks.guard_rule("an office that has facts stays one", offices_stay)
+
+  has_value = facts.all_changes(before.facts, (id, _, fact) => {
+    fact is not none and versions.count_under(id) > 0
+  })
+
+  checks.guard_rule("a fact has a value, and is never deleted", has_value)
+}
+
+fn page_invariants(before: State, after: State, edit checks: saved_state.Checks) {
+  State { teams, pages, .. } = after
+
+  has_team = pages.all_new_values(before.pages, it => it.team_id, id => teams.has(id))
+  checks.guard_rule("a page belongs to a team", has_team)
+
+  teams_stay = teams.all_changes(before.teams, (id, _, team) => {
+    team is not none or pages.count_by(it => it.team, id) == 0
+  })
+
+  checks.guard_rule("a team that has pages isn't removed", teams_stay)
+}

@@ -1,0 +1,73 @@
+import tasks
+import server/scenarios
+import ./account { signed_in }
+import ./campus { in_department }
+import ./main { play }
+import ./teams
+
+with scenarios
+
+test "a page needs a web address that nobody has registered" {
+  play(() => {
+    (ed, hal) = (in_department("ed", "Physics"), in_department("hal", "History"))
+    _ = ed.add_page("Apply")
+    (address, message) = each(
+      ("http://www.uni.example/apply/", "Physics has already registered that, as “Apply”."),
+      ("our home page", "Enter the page's web address."),
+    )
+    details = PageDetails { title: "Ours", address, team_id: hal.team_id }
+    expect hal.client.send(Server.pages.register(details)) fails e and e.message == message
+  })
+}
+
+test "of two teams that register a page at the same moment, one gets it" {
+  play(() => {
+    simulate(only: [], () => {
+      editors = [in_department("ed", "Physics"), in_department("hal", "History")]
+      replies = tasks.map_index(2, i => {
+        details = PageDetails {
+          title: "Apply",
+          address: "uni.example",
+          team_id: editors[i].team_id,
+        }
+
+        editors[i].client.post_call(Server.pages.register(details))
+      })
+
+      expect replies.count(it => it.status() == 200) == 1
+      expect replies.count(it => it.contains("has already registered that")) == 1
+    })
+  })
+}
+
+test "nobody outside its team can register, edit or remove a page, not even an admin" {
+  play(() => {
+    (ed, hal) = (in_department("ed", "Physics"), in_department("hal", "History"))
+    apply = ed.add_page("Apply")
+    for outsider in [hal.client, signed_in("admin")] {
+      OpenPage { page, details, may_change } = outsider.send(Server.pages.one(apply))
+      expect not may_change
+      taking = Edit.of(details, PageDetails { ..details, team_id: hal.team_id })
+      expect outsider.send(Server.pages.update(apply, taking)) fails e and e.kind is :forbidden
+      expect outsider.send(Server.pages.remove(Seen.of(page))) fails e and e.kind is :forbidden
+      planted = PageDetails { ..details, address: "uni.example/other" }
+      expect outsider.send(Server.pages.register(planted)) fails e and e.kind is :forbidden
+    }
+  })
+}
+
+test "a team can't be removed until it has handed its pages over" {
+  play(() => {
+    (ed, hal, admin) =
+      (in_department("ed", "Physics"), in_department("hal", "History"), signed_in("admin"))
+    apply = hal.add_page("Apply")
+    removal = Server.teams.remove(Seen.of(admin.send(Server.teams.list())[0]))
+    expect admin.send(removal) fails e and e.message.starts_with("History still keeps pages.")
+
+    details = hal.client.send(Server.pages.one(apply)).details
+    handover = Edit.of(details, PageDetails { ..details, team_id: ed.team_id })
+    _ = hal.client.send(Server.pages.update(apply, handover))
+    admin.send(removal)
+    expect ed.client.send(Server.pages.one(apply)).may_change
+  })
+}
