@@ -94,3 +94,29 @@ pub fn State.page_to_change(self, viewer: Viewer, id: Str) -> Page {
 
   page
 }
+
+// ## What pages show
+
+// By the fact's id.
+pub fn State.facts_on(self, _viewer: Viewer, page_id: Str) -> Map<Text, Appearance> {
+  Map.of(@appearances.all().under(page_id).to_list(), ((key, appearance)) => (key.1, appearance))
+}
+
+const history_page_size = 10
+
+// Gives the newest first.
+pub fn State.confirmations_on(
+  self,
+  _viewer: Viewer,
+  page_id: Str,
+  cursor: Str,
+) -> store.Page<Confirmation> {
+  newest_first = @confirmations.all().under(page_id).reversed()
+  newest_first.page(cursor, history_page_size, (_, it) => some(copy it))
+}
+
+pub fn State.appearance_to_change(self, viewer: Viewer, page_id: Str, fact_id: Str) -> Appearance {
+  _ = @page_to_change(viewer, page_id)
+  @appearances.get((page_id, fact_id))
+    else fail calls.not_found("That fact is no longer listed on this page.")
+}

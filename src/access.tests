@@ -17,8 +17,12 @@ test "each route keeps users apart" with scenarios {
     :shared("/_calls/reset/*"),
     :shared("/_calls/teams/list"),
     :shared("/_calls/facts/one"),
+    :shared("/_calls/appearances/on_page"),
+    :shared("/_calls/appearances/history"),
     :shared("/_calls/pages/one"),
     :shared("/_calls/versions/history"),
+    // Any page may repeat any office's fact.
+    :shared_input("/_calls/appearances/add", "fact_id"),
     // These say which team has registered an address, which the caller could look up anyway.
     :shared_reply("/_calls/pages/register"),
     :shared_reply("/_calls/pages/update"),
@@ -62,7 +66,7 @@ fn set_up_users(name: Str) -> Customer {
   fee = user.add_fact("Fee of {name}", "£25")
   user.enter(fee, "£30", on_march: 20)
   _ = user.add_fact("Deadline of {name}", "2027-06-30", :date)
-  _ = user.add_page("Page of {name}")
+  _ = user.add_page_showing("Page of {name}", fee, "£20")
   Customer {
     people: [user.client],
     staff: [copy admin, copy clerk],  // They may see every user's data.

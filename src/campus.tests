@@ -4,6 +4,7 @@ import server/scenarios { TestClient }
 import ../share/dates { march }
 import ../share/values { Kind }
 import ./account { signed_in }
+import ./appearances
 import ./facts { FactSummary, NewFact }
 import ./pages { PageDetails }
 import ./people { invited }
@@ -51,4 +52,11 @@ pub fn Actor.enter(self, fact_id: Str, value: Str, on_march: Int = 1) {
 pub fn Actor.add_page(self, title: Str) -> Text {
   address = "uni.example/{title.lower_ascii().replace(" ", "-")}"
   @client.send(Server.pages.register(PageDetails { title, address, team_id: @team_id }))
+}
+
+// Registers a page that shows one fact, and returns its id.
+pub fn Actor.add_page_showing(self, title: Str, fact_id: Str, value: Str) -> Text {
+  id = @add_page(title)
+  @client.send(Server.appearances.add(id, fact_id, value))
+  id
 }

@@ -22,7 +22,7 @@ fn fact_invariants(before: State, after: State, edit checks: saved_state.Checks)
 }
 
 fn page_invariants(before: State, after: State, edit checks: saved_state.Checks) {
-  State { teams, pages, .. } = after
+  State { teams, facts, pages, appearances, confirmations, .. } = after
 
   has_team = pages.all_new_values(before.pages, it => it.team_id, id => teams.has(id))
   checks.guard_rule("a page belongs to a team", has_team)
@@ -32,4 +32,16 @@ fn page_invariants(before: State, after: State, edit checks: saved_state.Checks)
   })
 
   checks.guard_rule("a team that has pages isn't removed", teams_stay)
+
+  both_exist = appearances.all_changes(before.appearances, (key, _, appearance) => {
+    appearance is none or (pages.has(key.0) and facts.has(key.1))
+  })
+
+  checks.guard_rule("only a real fact appears, and only on a real page", both_exist)
+
+  nothing_left = pages.all_changes(before.pages, (id, _, page) => {
+    page is not none or (appearances.count_under(id) == 0 and confirmations.count_under(id) == 0)
+  })
+
+  checks.guard_rule("a page that's removed takes its rows with it", nothing_left)
 }

@@ -68,5 +68,5 @@ export mutation remove(edit db: State, edit tx: Tx, seen: Seen<PageSummary>) {
   id = seen.value.id
   _ = db.page_to_change(db.author(tx), id)
   seen.check_unchanged(summary(db, id))
-  db.pages.remove(id)
+  db.remove_page(id)
 }

@@ -67,3 +67,16 @@ pub PageIndexes is store.Indexes<Text, Page> {
     @address.add_unique(addresses.key(page.address))
   }
 }
+
+// An editor's word for what a page showed.
+pub data Confirmation { fact_id: Text, value: Value, editor_id: Text, at: Moment }
+
+// A fact on a page. `spot` says where to find it. Whether it's current isn't saved, since that
+// changes with the date.
+pub data Appearance { spot: Note = "", latest: Confirmation }
+
+pub data AppearanceIndexes { fact: store.Index<Text> }
+
+pub AppearanceIndexes is store.Indexes<(Text, Text), Appearance> {
+  fn add_keys(edit self, key: (Text, Text), _appearance: Appearance) { @fact.add(key.1) }
+}

@@ -8,7 +8,17 @@ pub State is saved_state.Stored {
   staff_role = Role.staff.rank()
 
   fn rules(before: State, after: State, edit tx: Tx) {
-    State { calendar, names, teams, facts: _, pages: _, versions: _ } = after
+    State {
+      calendar,
+      names,
+      teams,
+      facts: _,
+      pages: _,
+      versions: _,
+      confirmations: _,
+      appearances: _,
+    } = after
+
     is_staff = tx.role >= Role.staff.rank()
 
     only_own_name = names.all_changes(before.names, (id, _, _) => id == tx.user_id)
@@ -24,6 +34,7 @@ pub State is saved_state.Stored {
 
     fact_rules(before, after, edit tx)
     page_rules(before, after, edit tx)
+    history_rules(before, after, edit tx)
   }
 
   // These are checked after each change, and on all the rows when a new release starts.
@@ -76,7 +87,7 @@ fn fact_rules(before: State, after: State, edit tx: Tx) {
 }
 
 fn page_rules(before: State, after: State, edit tx: Tx) {
-  State { pages, .. } = after
+  State { pages, appearances, confirmations, .. } = after
 
   pages_by_editors = pages.all_changes(before.pages, (_, old_page, new_page) => {
     (old_page else new_page) is some(page) and before.is_in_team(tx.user_id, page.team_id)
@@ -84,4 +95,53 @@ fn page_rules(before: State, after: State, edit tx: Tx) {
 
   kept_pages = tx.keeps_rule("only a page's editors can change it", pages_by_editors)
   proved require kept_pages
+
+  shown_by_editors = appearances.all_changes(
+    before.appearances,
+    (key, _, _) => before.is_editor(tx.user_id, key.0),
+  )
+    and confirmations.all_changes(
+      before.confirmations,
+      (key, _, _) => before.is_editor(tx.user_id, key.0),
+    )
+  kept_shown = tx.keeps_rule("only a page's editors can say what it shows", shown_by_editors)
+  proved require kept_shown
+}
+
+fn State.is_editor(self, user_id: Str, page_id: Str) -> Bool {
+  @pages.get(page_id) is some(page) and @is_in_team(user_id, page.team_id)
+}
+
+fn history_rules(before: State, after: State, edit tx: Tx) {
+  State { pages, appearances, confirmations, .. } = after
+
+  signature = (copy tx.user_id, tx.now)
+  is_signed = confirmations.all_new_values(
+    before.confirmations,
+    it => (it.editor_id, it.at),
+    it => it == signature,
+  )
+    and appearances.all_new_values(
+      before.appearances,
+      it => it.latest,
+      it => (it.editor_id, it.at) == signature,
+    )
+  kept_signed = tx.keeps_rule("a confirmation says who made it, and when", is_signed)
+  proved require kept_signed
+
+  is_recorded = appearances.all_changes(before.appearances, (key, old_row, new_row) => {
+    new_row is none
+      or new_row?.latest == old_row?.latest
+      or confirmations.count_under(key.0) > before.confirmations.count_under(key.0)
+  })
+
+  kept_recorded = tx.keeps_rule("each confirmation adds to its page's history", is_recorded)
+  proved require kept_recorded
+
+  history_stays = confirmations.all_changes(before.confirmations, (key, old_row, _) => {
+    old_row is none or not pages.has(key.0)
+  })
+
+  kept_history = tx.keeps_rule("a page's history stays for as long as the page", history_stays)
+  proved require kept_history
 }

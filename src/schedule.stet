@@ -35,6 +35,10 @@ pub spec fn Schedule.is_in_force(self, at: Int) -> Bool {
     }
 }
 
+pub spec fn Schedule.has_in_force(self, value: Str) -> Bool {
+  any at, version in @versions { @is_in_force(at) and version.value == value }
+}
+
 pub spec fn Schedule.has_begun(self) -> Bool {
   any version in @versions { not version.is_withdrawn and version.starts <= @today }
 }
@@ -68,10 +72,7 @@ pub fn Schedule.phase(self, at: Size) -> Phase {
 }
 
 pub fn Schedule.standing(self, shown: Str) -> Standing {
-  claim if @has_begun() {
-    (result is :current)
-      == any at, version in @versions { @is_in_force(at) and version.value == shown }
-  }
+  claim if @has_begun() { (result is :current) == @has_in_force(shown) }
 
   if shown == @in_force().value { return :current }
   if @versions.any(it => it.value == shown and @has_started(it)) { return :outdated }

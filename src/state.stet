@@ -13,7 +13,10 @@ import server/store
 import ../share/values { Value }
 import ./calendar { Calendar }
 import ./roles { Role }
-import ./rows { Fact, FactIndexes, Note, Page, PageIndexes, Team, TeamIndexes, UserName, Version }
+import ./rows {
+  Appearance, AppearanceIndexes, Confirmation, Fact, FactIndexes, Note, Page, PageIndexes, Team,
+  TeamIndexes, UserName, Version,
+}
 import ./schedule { Schedule }
 
 pub type State {
@@ -28,6 +31,11 @@ pub type State {
   // A fee may be here before it's announced, so each table that holds values is private, and
   // reading it takes a Viewer.
   versions: store.Table<(Text, Text), Version> = store.Table(),  // by fact, and then as entered
+  confirmations: store.Table<(Text, Text), Confirmation> = store.Table(),  // by page, likewise
+
+  // By page, and then by fact.
+  appearances: store.Table<(Text, Text), Appearance, store.InMemory, AppearanceIndexes> =
+    store.Table(),
 }
 
 pub State is store.Tables
@@ -59,4 +67,29 @@ pub fn State.add_version(
 
 pub fn State.withdraw_version(edit self, fact_id: Str, id: Str) {
   _ = @versions.update((fact_id, id), version => { version.is_withdrawn = true })
+}
+
+// Saves that the caller has just seen `value` on a page.
+pub fn State.record(edit self, edit tx: Tx, page_id: Str, fact_id: Str, value: Value, spot: Note) {
+  latest = Confirmation { fact_id, value, editor_id: tx.user_id, at: tx.now }
+  @confirmations.insert((page_id, tx.new_id()), latest)
+  @appearances.put((page_id, fact_id), Appearance { spot, latest })
+}
+
+pub spec fn State.confirmed_value(self, page_id: Text, fact_id: Text) -> Value? {
+  @appearances.row((page_id, fact_id))?.latest.value
+}
+
+pub fn State.set_spot(edit self, page_id: Str, fact_id: Str, spot: Note) {
+  _ = @appearances.update((page_id, fact_id), appearance => { appearance.spot = spot })
+}
+
+pub fn State.remove_appearance(edit self, page_id: Str, fact_id: Str) {
+  @appearances.remove((page_id, fact_id))
+}
+
+pub fn State.remove_page(edit self, id: Str) {
+  for key in @appearances.all().under(id).keys() { @appearances.remove(key) }
+  for key in @confirmations.all().under(id).keys() { @confirmations.remove(key) }
+  @pages.remove(id)
 }

@@ -14,6 +14,7 @@ fn sample_state() -> State {
   db.versions.put(("fee", "today"), version("ann", march(9)))
   db.versions.put(("fee", "tomorrow"), version("ann", march(10)))
   db.pages.put("apply", how_to_apply)
+  confirm(edit db, "first", confirmation("ed", at: now - 1h))
   db
 }
 
@@ -106,4 +107,40 @@ test "only a page's editors can change it" {
 test "a page always has a team" {
   expect not is_allowed("ed", db => db.pages.put("apply", Page { ..how_to_apply, team_id: "law" }))
   expect not is_allowed("staff", db => db.teams.remove("physics"))
+}
+
+// ## What pages show
+
+fn confirmation(editor_id: Str, at: Moment = now) -> Confirmation {
+  Confirmation { fact_id: "fee", value: "£25", editor_id, at }
+}
+
+fn confirm(edit db: State, id: Str, latest: Confirmation) {
+  db.appearances.put(("apply", latest.fact_id), Appearance { latest })
+  db.confirmations.put(("apply", id), latest)
+}
+
+test "only a page's editors can say what it shows" {
+  user = each("ed", "hal", "ann", "admin", "")
+  expect is_allowed(user, db => confirm(edit db, "new", confirmation(user))) == (user == "ed")
+  expect is_allowed(user, db => db.appearances.remove(("apply", "fee"))) == (user == "ed")
+}
+
+test "a confirmation says who made it, and when" {
+  forged = each(confirmation("hal"), confirmation("ed", at: now + 1h))
+  expect not is_allowed("ed", db => confirm(edit db, "new", forged))
+}
+
+test "each confirmation goes into its page's history, and stays there" {
+  unrecorded = Appearance { latest: confirmation("ed") }
+  expect not is_allowed("ed", db => db.appearances.put(("apply", "fee"), unrecorded))
+  expect not is_allowed("ed", db => db.confirmations.put(("apply", "first"), confirmation("ed")))
+  expect not is_allowed("ed", db => db.confirmations.remove(("apply", "first")))
+}
+
+test "only a real fact appears on a page, and a page takes its rows with it" {
+  made_up = Confirmation { ..confirmation("ed"), fact_id: "rent" }
+  expect not is_allowed("ed", db => confirm(edit db, "new", made_up))
+  expect not is_allowed("ed", db => db.pages.remove("apply"))
+  expect is_allowed("ed", db => db.remove_page("apply"))
 }

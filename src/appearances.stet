@@ -1,0 +1,139 @@
+// Which facts appear on a page, and the value that its editors have confirmed for each.
+import calls { Edit, Seen }
+import unicode
+import server/backend { Now, Tx, User }
+import ./account
+import ./facts { FactSummary }
+import ./pages { PageSummary }
+import ./rows { Appearance, Note }
+import ./schedule { Schedule, Standing }
+import ./state { State }
+
+pub data ListedAppearance {
+  page: PageSummary,
+  spot: Note,
+  shown: Text,
+  standing: Standing,
+  confirmed_by: Text,
+  confirmed_at: Moment,
+}
+
+// Every screen gets a page's standing from here.
+pub fn listed(
+  db: State,
+  page_id: Str,
+  appearance: Appearance,
+  schedule: Schedule,
+) -> ListedAppearance {
+  claim if succeeds and schedule.has_begun() {
+    (result.standing is :current) == schedule.has_in_force(appearance.latest.value)
+  }
+
+  ListedAppearance {
+    page: pages.summary(db, page_id),
+    spot: appearance.spot,
+    shown: appearance.latest.value,
+    standing: schedule.standing(appearance.latest.value),
+    confirmed_by: account.name_of(db, appearance.latest.editor_id),
+    confirmed_at: appearance.latest.at,
+  }
+}
+
+pub data FactOnPage { fact: FactSummary, appearance: ListedAppearance }
+
+export query on_page(user: User, db: State, now: Now, page_id: Text) -> List<FactOnPage> {
+  (viewer, today) = (db.viewer(user), db.calendar.today(now))
+  found = db.facts_on(viewer, page_id).map((fact_id, appearance) => {
+    schedule = db.schedule(viewer, fact_id, today)
+    FactOnPage {
+      fact: facts.summary(db, fact_id, schedule),
+      appearance: listed(db, page_id, appearance, schedule),
+    }
+  })
+
+  found.sorted_by(it => unicode.name_key(it.fact.name))
+}
+
+pub data PastConfirmation { fact: Text, value: Text, editor: Text, at: Moment }
+
+// `older` is what to pass as `cursor` for the ones before these, if there are any.
+pub data History { confirmations: List<PastConfirmation>, older: Text? }
+
+export query history(user: User, db: State, page_id: Text, cursor: Text = "") -> History {
+  newest = db.confirmations_on(db.viewer(user), page_id, cursor)
+  confirmations = newest.items.map(it => PastConfirmation {
+    fact: db.fact(it.fact_id).name,
+    value: it.value,
+    editor: account.name_of(db, it.editor_id),
+    at: it.at,
+  })
+
+  History { confirmations, older: newest.next }
+}
+
+export mutation add(
+  edit db: State,
+  edit tx: Tx,
+  page_id: Text,
+  fact_id: Text,
+  value: Text,
+  spot: Note = "",
+) {
+  author = db.author(tx)
+  _ = db.page_to_change(author, page_id)
+  fact = db.fact(fact_id)
+  if fact.is_retired { fail calls.invalid("Its office has retired that fact.") }
+  if db.facts_on(author, page_id).has(fact_id) {
+    fail calls.invalid("That fact is already listed on this page.")
+  }
+
+  db.record(edit tx, page_id, fact_id, facts.read_value(fact.kind, value), spot)
+}
+
+pub data Receipt { recorded: Text, in_force: Text }
+
+// `value` is what the editor saw on the page. Their screen may be out of date, so it's never taken
+// to mean the official value, and never refused for differing from that.
+export mutation confirm(
+  edit db: State,
+  edit tx: Tx,
+  page_id: Text,
+  fact_id: Text,
+  value: Text,
+) -> Receipt {
+  claim if succeeds {
+    db.facts.row(fact_id) is some(fact)
+      and db.confirmed_value(page_id, fact_id) == fact.kind.parse(value)
+  }
+
+  author = db.author(tx)
+  spot = db.appearance_to_change(author, page_id, fact_id).spot
+  recorded = facts.read_value(db.fact(fact_id).kind, value)
+  db.record(edit tx, page_id, fact_id, recorded, spot)
+  schedule = db.schedule(author, fact_id, db.calendar.today(tx.now))
+  Receipt { recorded, in_force: schedule.in_force().value }
+}
+
+export mutation set_spot(
+  edit db: State,
+  edit tx: Tx,
+  page_id: Text,
+  fact_id: Text,
+  change: Edit<Note>,
+) -> Note {
+  spot = change.over(db.appearance_to_change(db.author(tx), page_id, fact_id).spot)
+  db.set_spot(page_id, fact_id, spot)
+  spot
+}
+
+// For a page that no longer repeats the fact. `shown` is the value that it was listed with.
+export mutation remove(
+  edit db: State,
+  edit tx: Tx,
+  page_id: Text,
+  fact_id: Text,
+  shown: Seen<Text>,
+) {
+  shown.check_unchanged(db.appearance_to_change(db.author(tx), page_id, fact_id).latest.value)
+  db.remove_appearance(page_id, fact_id)
+}
