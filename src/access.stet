@@ -46,6 +46,8 @@ pub fn State.check_in_team(self, viewer: Viewer, team_id: Str) {
 
 // ## Facts
 
+pub fn State.fact_ids(self, _viewer: Viewer) -> List<Text> { @facts.all().keys() }
+
 pub fn State.fact(self, id: Str) -> Fact {
   @facts.get(id) else fail calls.not_found("There's no such fact.")
 }
@@ -68,6 +70,12 @@ pub fn State.schedule(self, _viewer: Viewer, fact_id: Str, today: Date) -> Sched
   Schedule { versions, today }
 }
 
+// The schedule of each fact that isn't retired, by the fact's id.
+pub fn State.tracked_schedules(self, viewer: Viewer, today: Date) -> Map<Text, Schedule> {
+  tracked = @fact_ids(viewer).filter(id => not @fact(id).is_retired)
+  Map.of(tracked, id => (id, @schedule(viewer, id, today)))
+}
+
 // These are in the order of the schedule's versions.
 pub fn State.version_ids(self, _viewer: Viewer, fact_id: Str) -> List<Text> {
   @versions.all().under(fact_id).map(row => row.key().1)
@@ -79,6 +87,8 @@ pub fn State.version_to_change(self, viewer: Viewer, fact_id: Str, id: Str) -> V
 }
 
 // ## Pages
+
+pub fn State.all_pages(self, _viewer: Viewer) -> Map<Text, Page> { @pages.all().to_map() }
 
 pub fn State.page(self, id: Str) -> Page {
   @pages.get(id) else fail calls.not_found("That page isn't in the register.")
@@ -100,6 +110,12 @@ pub fn State.page_to_change(self, viewer: Viewer, id: Str) -> Page {
 // By the fact's id.
 pub fn State.facts_on(self, _viewer: Viewer, page_id: Str) -> Map<Text, Appearance> {
   Map.of(@appearances.all().under(page_id).to_list(), ((key, appearance)) => (key.1, appearance))
+}
+
+// By the page's id.
+pub fn State.pages_showing(self, _viewer: Viewer, fact_id: Str) -> Map<Text, Appearance> {
+  found = @appearances.all_with_key(it => it.fact, fact_id).to_list()
+  Map.of(found, ((key, appearance)) => (key.0, appearance))
 }
 
 const history_page_size = 10

@@ -17,6 +17,7 @@ test "each route keeps users apart" with scenarios {
     :shared("/_calls/reset/*"),
     :shared("/_calls/teams/list"),
     :shared("/_calls/facts/one"),
+    :shared("/_calls/overview/*"),
     :shared("/_calls/appearances/on_page"),
     :shared("/_calls/appearances/history"),
     :shared("/_calls/pages/one"),

@@ -18,7 +18,6 @@ pub data ListedAppearance {
   confirmed_at: Moment,
 }
 
-// Every screen gets a page's standing from here.
 pub fn listed(
   db: State,
   page_id: Str,

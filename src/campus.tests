@@ -60,3 +60,34 @@ pub fn Actor.add_page_showing(self, title: Str, fact_id: Str, value: Str) -> Tex
   @client.send(Server.appearances.add(id, fact_id, value))
   id
 }
+
+// ## A university with some of everything
+
+pub data Campus { ann: Actor, fay: Actor, ed: Actor, hal: Actor, fee: Text, apply: Text }
+
+// Ann is in Admissions, Fay in Finance, Ed in Physics and Hal in History. The fee was £25, is £30,
+// and will be £35 on 10 March. The helpline has a new number, and the open day is retired.
+pub fn busy_campus() -> Campus {
+  (ann, fay) = (in_office("ann", "Admissions"), in_office("fay", "Finance"))
+  (ed, hal) = (in_department("ed", "Physics"), in_department("hal", "History"))
+  fee = ann.add_fact("Fee", "£25")
+  deadline = ann.add_fact("Deadline", "2027-06-30", :date)
+  helpline = fay.add_fact("Helpline", "0111", :phone)
+  open_day = ann.add_fact("Open day", "2027-02-01", :date)
+
+  apply = ed.add_page_showing("Apply", fee, "£25")
+  ed.client.send(Server.appearances.add(apply, deadline, "2027-06-30"))
+  ed.client.send(Server.appearances.add(apply, helpline, "0111", "In the footer"))
+  _ = ed.add_page_showing("Costs", fee, "£30")
+  _ = ed.add_page_showing("Welcome", fee, "£35")
+  _ = ed.add_page_showing("Visit", open_day, "2026-02-01")
+  courses = hal.add_page_showing("Courses", fee, "£25")
+  hal.client.send(Server.appearances.add(courses, deadline, "2027-06-30"))
+  _ = hal.add_page_showing("Funding", fee, "£52")
+
+  ann.enter(fee, "£30")
+  ann.enter(fee, "£35", on_march: 10)
+  fay.enter(helpline, "0222")
+  ann.client.send(Server.facts.set_retired(Seen.of(ann.fact(open_day)), true))
+  Campus { ann, fay, ed, hal, fee, apply }
+}

@@ -5,6 +5,7 @@ import ./account
 import ./account_mail
 import ./appearances
 import ./facts
+import ./overview
 import ./pages
 import ./people
 import ./reset
@@ -24,6 +25,7 @@ pub fn add(edit router: backend.Router) {
   account.add_routes(edit router)
   appearances.add_routes(edit router)
   facts.add_routes(edit router)
+  overview.add_routes(edit router)
   pages.add_routes(edit router)
   people.add_routes(edit router)
   reset.add_routes(edit router)

@@ -1,0 +1,92 @@
+// What's on display across the university, by fact and by page.
+import time { Date }
+import unicode
+import server/backend { Now, User }
+import ./appearances { ListedAppearance }
+import ./facts { FactSummary }
+import ./pages { PageSummary }
+import ./rows { Appearance }
+import ./schedule { Schedule, Standing }
+import ./state { State, Viewer }
+
+// ## One fact
+
+pub data ShownValue { key value: Text, standing: Standing, page_count: Int }
+
+// The value in force comes first among `values`, and then the most common.
+pub data Display { values: List<ShownValue>, appearances: List<ListedAppearance> }
+
+export query of_fact(user: User, db: State, now: Now, id: Text) -> Display {
+  viewer = db.viewer(user)
+  schedule = db.schedule(viewer, id, db.calendar.today(now))
+  showing = db.pages_showing(viewer, id)
+  Display {
+    values: shown_values(showing, schedule),
+    appearances: showing.map((page_id, it) => appearances.listed(db, page_id, it, schedule)),
+  }
+}
+
+fn shown_values(showing: Map<Text, Appearance>, schedule: Schedule) -> List<ShownValue> {
+  tally(showing.map((_, it) => Text(it.latest.value)))
+    .map((value, page_count) => ShownValue {
+      value,
+      standing: schedule.standing(value),
+      page_count,
+    })
+    .sorted_by(it => (it.standing is not :current, -it.page_count))
+}
+
+fn tally(shown: [Text]) -> Map<Text, Int> {
+  // No value that's on display is missed, none is made up, and each page is counted once.
+  claim every value: Text { (result.get(value) else 0) == shown.count(it => it == value) }
+  claim every _, count in result { count > 0 }
+
+  var counts = Map<Text, Int>()
+  for value in shown { counts.get_or_insert(value, 0) += 1 }
+  counts
+}
+
+// ## Every fact
+
+pub data ListedFact { fact: FactSummary, values: List<ShownValue>, is_mine: Bool }
+
+export query all_facts(user: User, db: State, now: Now) -> List<ListedFact> {
+  (viewer, today) = (db.viewer(user), db.calendar.today(now))
+  db.fact_ids(viewer)
+    .map(id => listed_fact(db, viewer, id, today))
+    .sorted_by(it => unicode.name_key(it.fact.name))
+}
+
+pub fn listed_fact(db: State, viewer: Viewer, id: Str, today: Date) -> ListedFact {
+  schedule = db.schedule(viewer, id, today)
+  ListedFact {
+    fact: facts.summary(db, id, schedule),
+    values: shown_values(db.pages_showing(viewer, id), schedule),
+    is_mine: db.is_in_team(viewer.id, db.fact(id).office_id),
+  }
+}
+
+// ## Every page
+
+// `standings` has one for each fact on the page, apart from those that are retired.
+pub data ListedPage { page: PageSummary, standings: List<Standing>, is_mine: Bool }
+
+export query all_pages(user: User, db: State, now: Now) -> List<ListedPage> {
+  viewer = db.viewer(user)
+  schedules = db.tracked_schedules(viewer, db.calendar.today(now))
+  db.all_pages(viewer).map((id, page) => ListedPage {
+    page: pages.summary(db, id),
+    standings: standings(db.facts_on(viewer, id), schedules),
+    is_mine: db.is_in_team(viewer.id, page.team_id),
+  })
+}
+
+fn standings(on_page: Map<Text, Appearance>, schedules: Map<Text, Schedule>) -> List<Standing> {
+  var found = List<Standing>()
+  for fact_id, appearance in on_page {
+    schedule = schedules.get(fact_id) else continue
+    found.push(schedule.standing(appearance.latest.value))
+  }
+
+  found
+}
