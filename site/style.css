@@ -32,3 +32,17 @@ main > form.card { max-width: 32rem }
 .teams > li { flex-wrap: wrap }
 .teams h3 { flex: 0 0 16rem }
 .teams .members { flex: 1 1 14rem }
+
+/* Tables */
+.two-lines { display: grid; gap: .125rem; min-width: 0; overflow-wrap: anywhere }
+.two-lines small { color: var(--muted-foreground); font-weight: 400 }
+
+/* Standings */
+.is-current { --standing: var(--success-mark) }
+.is-outdated { --standing: var(--destructive) }
+.is-early { --standing: var(--primary-text) }
+.is-unofficial { --standing: var(--warning-mark) }
+.share-bar { display: flex; gap: 2px; height: .875rem; border-radius: 1rem; overflow: hidden; print-color-adjust: exact }
+.share-bar > span { min-width: 3px; background: var(--standing) }
+.progress { display: inline-grid; gap: .25rem; width: 8.5rem; font-size: .875em; text-align: start; white-space: nowrap }
+.progress .share-bar { height: .375rem }

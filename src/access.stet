@@ -28,6 +28,10 @@ fn State.let_in(self, id: Str, rank: Int) -> Viewer {
 
 pub fn State.all_teams(self, _viewer: Viewer) -> Map<Text, Team> { @teams.all().to_map() }
 
+pub fn State.teams_of(self, viewer: Viewer) -> Map<Text, Team> {
+  @teams.all_with_key(it => it.member, viewer.id).to_map()
+}
+
 pub fn State.team(self, id: Str) -> Team {
   @teams.get(id) else fail calls.not_found("That team has been removed.")
 }

@@ -7,6 +7,7 @@ import ./campus { in_office }
 import ./main { play }
 import ./people { invited }
 import ./teams
+import ./pages
 
 // This fails if a user can see or change what's another's, or use what's only for staff. It finds
 // each export by itself. Everyone in a team may read the register, so its queries are listed.
@@ -68,10 +69,16 @@ fn set_up_users(name: Str) -> Customer {
   user.enter(fee, "£30", on_march: 20)
   _ = user.add_fact("Deadline of {name}", "2027-06-30", :date)
   _ = user.add_page_showing("Page of {name}", fee, "£20")
+  spare = user.client.send(Server.pages.one(user.add_page("Spare of {name}"))).page
+  user.client.send(Server.pages.remove(Seen.of(spare)))
   Customer {
     people: [user.client],
     staff: [copy admin, copy clerk],  // They may see every user's data.
-    staff_only: ["/_calls/people/*", "/_calls/teams/* except /_calls/teams/list", admin_settings],
+    staff_only: [
+      "/_calls/people/*",
+      "/_calls/teams/* except /_calls/teams/list /_calls/teams/mine",
+      admin_settings,
+    ],
     refused: [
       (signed_out, "/_calls/account/my_name"),
       (copy clerk, only_for_admins),

@@ -20,6 +20,10 @@ export query list(user: User, db: State) -> List<ListedTeam> {
     .sorted_by(team => unicode.name_key(team.name))
 }
 
+export query mine(user: User, db: State) -> List<ListedTeam> {
+  db.teams_of(db.viewer(user)).map((id, team) => listed(db, id, team))
+}
+
 export mutation add(_: Staff, edit db: State, edit tx: Tx, name: Name, kind: TeamKind) -> Text {
   id = tx.new_id()
   save(edit db, id, Team { name, kind })
