@@ -46,3 +46,8 @@ main > form.card { max-width: 32rem }
 .share-bar > span { min-width: 3px; background: var(--standing) }
 .progress { display: inline-grid; gap: .25rem; width: 8.5rem; font-size: .875em; text-align: start; white-space: nowrap }
 .progress .share-bar { height: .375rem }
+
+/* A fact */
+.stats dd { overflow-wrap: anywhere }
+.note { padding-inline-start: .75rem; border-inline-start: 3px solid var(--border); color: var(--muted-foreground); white-space: pre-line; overflow-wrap: anywhere }
+.on-display .number { min-width: 4.5rem; text-align: end }

@@ -3,6 +3,7 @@ import calls { CallError }
 import site
 import ./layout { Entrance }
 import ./account_screen
+import ./fact_screen
 import ./facts_screen
 import ./people_screen
 import ./reset_screens

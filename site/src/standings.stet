@@ -1,5 +1,15 @@
 // How the screens show whether a value is current.
 import ../../src/overview { ShownValue }
+import ../../src/schedule { Standing }
+
+pub view StandingBadge(standing: Standing) {
+  match standing {
+    :current => <span class="badge success">"Current"</span>
+    :outdated => <span class="badge danger">"Out of date"</span>
+    :early => <span class="badge primary">"Too early"</span>
+    :unofficial => <span class="badge warning">"Not official"</span>
+  }
+}
 
 pub fn current_count(shown: [ShownValue]) -> Int {
   shown.filter(it => it.standing is :current).sum(it => it.page_count)
