@@ -51,3 +51,10 @@ main > form.card { max-width: 32rem }
 .stats dd { overflow-wrap: anywhere }
 .note { padding-inline-start: .75rem; border-inline-start: 3px solid var(--border); color: var(--muted-foreground); white-space: pre-line; overflow-wrap: anywhere }
 .on-display .number { min-width: 4.5rem; text-align: end }
+.timeline { margin-block-end: 0; padding: 0; list-style: none }
+.timeline > li { position: relative; display: grid; gap: .125rem; margin: 0; margin-inline-start: .3rem; padding-block-end: 1rem; padding-inline-start: 1.1rem; border-inline-start: 2px solid var(--border); overflow-wrap: anywhere }
+.timeline > li:last-child { padding-block-end: 0; border-color: transparent }
+.timeline > li::before { content: ""; position: absolute; inset-block-start: .35rem; inset-inline-start: calc(-.3rem - 1px); width: .6rem; height: .6rem; border-radius: 50%; background: var(--input) }
+.timeline > .is-in_force::before { background: var(--success-mark) }
+.timeline > .is-upcoming::before { background: var(--primary-text) }
+.timeline > .is-withdrawn b { text-decoration: line-through }

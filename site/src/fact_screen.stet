@@ -4,13 +4,17 @@ import ../../share/dates
 import ../../src/facts { FactSummary }
 import ../../src/overview
 import ../../src/university
+import ../../src/versions
+import ./fact_actions { FactActions }
 import ./fact_display { AppearanceTable, ValuesOnDisplay }
+import ./fact_timeline { Timeline }
 import ./layout { Shell }
 import ./standings { current_count, page_count }
 
 view FactScreen(id: Text) at "/facts/{id}" in Shell {
   live opened = await Server.facts.one(id)
   live display = await Server.overview.of_fact(id)
+  live history = await Server.versions.history(id)
   live today = await Server.university.today()
   live fact = @opened.fact
 
@@ -20,6 +24,7 @@ view FactScreen(id: Text) at "/facts/{id}" in Shell {
       <h1>{@fact.name}</h1>
       <p>"Kept by {@fact.office}"</p>
     </hgroup>
+    if @opened.may_change { <FactActions opened={@opened} today={@today}/> }
   </header>
   if @fact.is_retired {
     <p class="alert warning">
@@ -36,6 +41,7 @@ view FactScreen(id: Text) at "/facts/{id}" in Shell {
   if not @opened.details.note.is_blank() { <p class="note">{@opened.details.note}</p> }
   <div class="columns">
     <ValuesOnDisplay display={@display}/>
+    <Timeline fact_id={id} history={@history} may_change={@opened.may_change}/>
   </div>
   if not @display.appearances.is_empty() { <AppearanceTable listed={@display.appearances}/> }
 }

@@ -1,7 +1,7 @@
 // One fact's screen, through the page.
 import test_tabs { css }
 import server/scenarios { becomes_true, wait }
-import ../appearances
+import ../appearances { OnePage, one_page }
 import ../campus { busy_campus, in_office }
 import ../main { play }
 
@@ -50,5 +50,67 @@ test "a fact that's on no page says so" {
     ann = in_office("ann", "Admissions")
     tab = ann.client.open_tab("/facts/{ann.add_fact("Fee", "£25")}")
     expect tab.is_visible("No editor has listed this fact on a page yet.")
+  })
+}
+
+// ## What its office does
+
+test "an office enters a value, corrects a date that has passed, and withdraws the value" {
+  play(() => {
+    OnePage { ann, fee, .. } = one_page()
+    tab = ann.client.open_tab("/facts/{fee}")
+    tab.click("Enter a new value")
+    expect tab.value("Starting on") == "2027-03-01"
+    tab.type("New value", "£30")
+    tab.type("Starting on", "2026-09-01")
+    tab.type("Message for editors (optional)", "Agreed by Council.")
+    tab.click("Save the value")
+    expect tab.is_visible("That date has passed. Choose 1 March 2027 or later.")
+    tab.type("Starting on", "2027-09-01")
+    tab.click("Save the value")
+    expect tab.texts(css(".timeline .row")) == ["£30 Upcoming Withdraw", "£25 In force"]
+    expect tab.texts(css(".timeline p"))
+      == ["From 1 September 2027", "Agreed by Council.", "From 1 March 2027"]
+
+    tab.click("Withdraw £30")
+    tab.click("Withdraw it")
+    expect tab.texts(css(".timeline .row")) == ["£30 Withdrawn", "£25 In force"]
+  })
+}
+
+test "someone who is typing a value is told of their colleague's, before theirs replaces it" {
+  play(() => {
+    OnePage { ann, fee, .. } = one_page()
+    tab = ann.colleague("bo").client.open_tab("/facts/{fee}")
+    tab.click("Enter a new value")
+    tab.type("New value", "£31")
+    ann.enter(fee, "£30")
+    expect becomes_true(5s, () => tab.is_visible("Today it's £30."))
+    wait(1s)
+    tab.click("Save the value")
+    expect tab.has_text(css("body"), "has changed since") and ann.fact(fee).in_force.value == "£30"
+    tab.click("Save the value")
+    expect ann.fact(fee).in_force.value == "£31"
+  })
+}
+
+test "an office retires a fact, brings it back and hands it over" {
+  play(() => {
+    campus = busy_campus()
+    tab = campus.ann.client.open_tab("/facts/{campus.fee}")
+    tab.click("More for this fact")
+    tab.click("Retire")
+    tab.click("Retire it")
+    expect not tab.is_visible("Enter a new value")
+    tab.click("Bring it back")
+    expect tab.is_visible("Enter a new value") and tab.is_visible("Withdraw £35")
+
+    tab.click("More for this fact")
+    tab.click("Edit or hand over")
+    tab.type("Name", "Application fee")
+    tab.type("Kept by", "Finance")
+    tab.click("Save")
+    expect tab.texts(css("main hgroup")) == ["Application fee Kept by Finance"]
+    expect not tab.is_visible("Enter a new value") and not tab.is_visible("Withdraw £35")
   })
 }
