@@ -58,3 +58,7 @@ main > form.card { max-width: 32rem }
 .timeline > .is-in_force::before { background: var(--success-mark) }
 .timeline > .is-upcoming::before { background: var(--primary-text) }
 .timeline > .is-withdrawn b { text-decoration: line-through }
+
+/* A page */
+.site-link { color: var(--muted-foreground); font-weight: 400; overflow-wrap: anywhere }
+.site-link svg { display: inline; width: .85em; height: .85em; margin-inline-start: .3em; vertical-align: -.05em }

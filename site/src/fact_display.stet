@@ -72,7 +72,7 @@ pub view AppearanceTable(listed: List<ListedAppearance>) {
       view cell(row, field) {
         found = @by_id.get(row.id) else return
         match field {
-          "title" => <PageCell page={found.page}/>
+          "title" => <PageCell id={row.id} title={row.title} address={row.address}/>
           "team" => "{row.team}"
           "shown" => <span class="row">{row.shown} <StandingBadge standing={found.standing}/></span>
           else => <div class="two-lines">

@@ -47,6 +47,7 @@ pub view Shell(children: view()) in Layout {
       <Brand/>
       <nav>
         <NavLink section="facts" href="/facts"><Icon name={icons.stamp}/>"Facts"</NavLink>
+        <NavLink section="pages" href="/pages"><Icon name={icons.files}/>"Pages"</NavLink>
         <NavLink section="" href="/"><Icon name={icons.landmark}/>"Teams"</NavLink>
         if @is_staff {
           <NavLink section="people" href="/people"><Icon name={icons.users}/>"People"</NavLink>
