@@ -62,3 +62,10 @@ main > form.card { max-width: 32rem }
 /* A page */
 .site-link { color: var(--muted-foreground); font-weight: 400; overflow-wrap: anywhere }
 .site-link svg { display: inline; width: .85em; height: .85em; margin-inline-start: .3em; vertical-align: -.05em }
+.appearance { flex-wrap: wrap; align-items: center; gap: .5rem 1.5rem }
+.appearance > .subject { flex: 1 1 14rem }
+.appearance > .reading { flex: 1 1 14rem }
+.appearance .spot { font-style: italic }
+.appearance .name { justify-self: start; color: inherit; font-weight: 600; text-decoration: none }
+.appearance .name:hover { text-decoration: underline }
+.fact-picker [role=listbox] { max-height: 45vh; overflow: auto }

@@ -4,13 +4,20 @@ import icons { Icon }
 import router
 import widgets/dialog
 import widgets/menus
+import ../../share/dates
+import ../../src/appearances
+import ../../src/facts { FactSummary }
 import ../../src/pages { OpenPage }
+import ./appearance_forms { AddFactDialog }
+import ./appearance_row { AppearanceRow }
 import ./layout { Shell }
 import ./page_forms { EditPageDialog }
 import ./page_links { SiteLink }
 
 view PageScreen(id: Text) at "/pages/{id}" in Shell {
   live opened = await Server.pages.one(id)
+  live on_page = await Server.appearances.on_page(id)
+  var is_adding = false
 
   <title>{@opened.page.title}</title>
   <header>
@@ -20,10 +27,40 @@ view PageScreen(id: Text) at "/pages/{id}" in Shell {
     </hgroup>
     if @opened.may_change {
       <div class="row">
+        <button class="primary" on.click={@is_adding = true}>"Add a fact"</button>
         <PageMenu opened={@opened}/>
       </div>
     }
   </header>
+  <section>
+    <h2>"Facts on this page"</h2>
+    if @on_page.is_empty() {
+      <p class="empty">
+        "None are listed yet. Each fee, date or phone number that the page repeats belongs here."
+      </p>
+    }
+    <ul class="list">
+      for found in @on_page key found.fact.id {
+        <AppearanceRow fact={found.fact} appearance={found.appearance}>
+          <a class="name" href="/facts/{found.fact.id}">{found.fact.name}</a>
+          <small>{official_word(found.fact)}</small>
+        </AppearanceRow>
+      }
+    </ul>
+  </section>
+  if @is_adding {
+    <AddFactDialog
+      page_id={id}
+      listed_ids={@on_page.map(it => it.fact.id)}
+      on.close={@is_adding = false}
+    />
+  }
+}
+
+fn official_word(fact: FactSummary) -> Text {
+  today = "{fact.office} says {fact.in_force.value}"
+  next = fact.upcoming.first() else return today
+  "{today}, and {next.value} from {dates.written(next.starts)}"
 }
 
 view PageMenu(opened: OpenPage) {

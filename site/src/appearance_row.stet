@@ -1,0 +1,29 @@
+// A row for one fact on one page.
+import widgets/relative_time { RelativeTime }
+import ../../src/appearances { ListedAppearance }
+import ../../src/facts { FactSummary }
+import ./standings { StandingBadge }
+
+// `children` names the fact or the page, whichever the list is of.
+pub view AppearanceRow(fact: FactSummary, appearance: ListedAppearance, children: view()) {
+  <li class="appearance">
+    <div class="two-lines subject">
+      children()
+      if not appearance.spot.is_blank() { <small class="spot">{appearance.spot}</small> }
+    </div>
+    <div class="two-lines reading">
+      <span class="row shown">
+        <span>"Shows " <b>{appearance.shown}</b></span>
+        if fact.is_retired {
+          <span class="badge">"Retired"</span>
+        } else {
+          <StandingBadge standing={appearance.standing}/>
+        }
+      </span>
+      <small>
+        "Confirmed by {appearance.confirmed_by}, "
+        <RelativeTime at={appearance.confirmed_at} is_past={true}/>
+      </small>
+    </div>
+  </li>
+}
