@@ -69,3 +69,8 @@ main > form.card { max-width: 32rem }
 .appearance .name { justify-self: start; color: inherit; font-weight: 600; text-decoration: none }
 .appearance .name:hover { text-decoration: underline }
 .fact-picker [role=listbox] { max-height: 45vh; overflow: auto }
+
+/* Confirming */
+.appearance > .controls { flex: 0 1 20rem; flex-wrap: nowrap; justify-content: end; min-width: 0; margin-inline-start: auto }
+.controls > button:not(.icon) { flex: 0 1 auto; min-width: 0; height: auto; text-align: start; white-space: normal; overflow-wrap: anywhere }
+.appearance > .moved-on { flex: 1 1 100%; display: flex; flex-wrap: wrap; align-items: center; justify-content: space-between; gap: .5rem }

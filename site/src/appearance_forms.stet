@@ -1,7 +1,8 @@
 // The forms with which editors say which facts are on a page.
+import editing { Draft }
 import text_search
 import widgets/combobox { Combobox }
-import ../../src/appearances
+import ../../src/appearances { ListedAppearance }
 import ../../src/facts { FactSummary }
 import ../../src/overview
 import ./forms { Field, FormButtons, FormDialog }
@@ -59,4 +60,22 @@ pub view AddFactDialog(page_id: Str, listed_ids: List<Text>, on.close) {
 
 view FactName(fact: FactSummary) {
   <div class="two-lines"><b>{fact.name}</b> <small>{fact.office}</small></div>
+}
+
+pub view SpotDialog(fact: FactSummary, appearance: ListedAppearance, on.close) {
+  var draft = Draft.of(appearance.spot)
+
+  <FormDialog title="{fact.name} on “{appearance.page.title}”" on.close={on.close()}>
+    <form
+      edits={edit @draft}
+      key={fact.id}
+      on.submit={
+        await Server.appearances.set_spot(appearance.page.id, fact.id, form)
+        on.close()
+      }
+    >
+      <Field label="Where on the page" value={edit @draft} autofocus/>
+      <FormButtons submit="Save" on.cancel={on.close()}/>
+    </form>
+  </FormDialog>
 }

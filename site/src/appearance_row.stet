@@ -2,10 +2,16 @@
 import widgets/relative_time { RelativeTime }
 import ../../src/appearances { ListedAppearance }
 import ../../src/facts { FactSummary }
+import ./confirming { ConfirmControls }
 import ./standings { StandingBadge }
 
 // `children` names the fact or the page, whichever the list is of.
-pub view AppearanceRow(fact: FactSummary, appearance: ListedAppearance, children: view()) {
+pub view AppearanceRow(
+  fact: FactSummary,
+  appearance: ListedAppearance,
+  may_confirm: Bool,
+  children: view(),
+) {
   <li class="appearance">
     <div class="two-lines subject">
       children()
@@ -25,5 +31,6 @@ pub view AppearanceRow(fact: FactSummary, appearance: ListedAppearance, children
         <RelativeTime at={appearance.confirmed_at} is_past={true}/>
       </small>
     </div>
+    if may_confirm { <ConfirmControls fact={fact} appearance={appearance}/> }
   </li>
 }

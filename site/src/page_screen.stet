@@ -12,11 +12,13 @@ import ./appearance_forms { AddFactDialog }
 import ./appearance_row { AppearanceRow }
 import ./layout { Shell }
 import ./page_forms { EditPageDialog }
+import ./page_history { PageHistory }
 import ./page_links { SiteLink }
 
-view PageScreen(id: Text) at "/pages/{id}" in Shell {
+view PageScreen(id: Text, edit before: Text = "") at "/pages/{id}" in Shell {
   live opened = await Server.pages.one(id)
   live on_page = await Server.appearances.on_page(id)
+  live history = await Server.appearances.history(id, @before)
   var is_adding = false
 
   <title>{@opened.page.title}</title>
@@ -41,13 +43,20 @@ view PageScreen(id: Text) at "/pages/{id}" in Shell {
     }
     <ul class="list">
       for found in @on_page key found.fact.id {
-        <AppearanceRow fact={found.fact} appearance={found.appearance}>
+        <AppearanceRow
+          fact={found.fact}
+          appearance={found.appearance}
+          may_confirm={@opened.may_change}
+        >
           <a class="name" href="/facts/{found.fact.id}">{found.fact.name}</a>
           <small>{official_word(found.fact)}</small>
         </AppearanceRow>
       }
     </ul>
   </section>
+  if not @history.confirmations.is_empty() {
+    <PageHistory history={@history} cursor={edit @before}/>
+  }
   if @is_adding {
     <AddFactDialog
       page_id={id}
