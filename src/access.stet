@@ -140,3 +140,25 @@ pub fn State.appearance_to_change(self, viewer: Viewer, page_id: Str, fact_id: S
   @appearances.get((page_id, fact_id))
     else fail calls.not_found("That fact is no longer listed on this page.")
 }
+
+// ## What belongs to a viewer's own teams
+
+pub fn State.own_fact_ids(self, viewer: Viewer) -> List<Text> {
+  @teams_of(viewer).keys().flat_map(id => @facts.all_with_key(it => it.office, id).keys())
+}
+
+pub fn State.own_page_ids(self, viewer: Viewer) -> List<Text> {
+  @teams_of(viewer).keys().flat_map(id => @pages.all_with_key(it => it.team, id).keys())
+}
+
+// By the fact's id, and then the page's.
+pub fn State.own_appearances(self, viewer: Viewer) -> Map<Text, Map<Text, Appearance>> {
+  var found = Map<Text, Map<Text, Appearance>>()
+  for page_id in @own_page_ids(viewer) {
+    for fact_id, appearance in @facts_on(viewer, page_id) {
+      found.get_or_insert(fact_id, Map())[page_id] = appearance
+    }
+  }
+
+  found
+}

@@ -11,6 +11,7 @@ import ./people
 import ./reset
 import ./state { database }
 import ./teams
+import ./todo
 import ./university
 import ./versions
 
@@ -30,6 +31,7 @@ pub fn add(edit router: backend.Router) {
   people.add_routes(edit router)
   reset.add_routes(edit router)
   teams.add_routes(edit router)
+  todo.add_routes(edit router)
   university.add_routes(edit router)
   versions.add_routes(edit router)
   backend.add_sign_out(edit router, database)

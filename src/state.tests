@@ -3,6 +3,8 @@
 import time
 import ../share/dates { march }
 
+pub fn empty() -> State { State {} }
+
 // Ann is in Admissions, Fay in Finance, Ed in Physics and Hal in History.
 fn sample_state() -> State {
   var db = State {}

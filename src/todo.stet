@@ -1,0 +1,68 @@
+// Each editor's list of pages to change. It's worked out on each read and never saved, so it can't
+// fall behind a new value, a new day or a new colleague.
+import time { Date }
+import server/backend { Now, User }
+import ./appearances { ListedAppearance }
+import ./facts { DatedValue, FactSummary }
+import ./overview { ListedFact }
+import ./state { State, Viewer }
+
+// Pages that have to change to one value.
+pub data Task { fact: FactSummary, target: DatedValue, appearances: List<ListedAppearance> }
+
+// Both have the earliest start first.
+pub data Todo { due: List<Task> = [], upcoming: List<Task> = [] }
+
+pub fn for_editor(db: State, editor: Viewer, today: Date) -> Todo {
+  var todo = Todo {}
+  for fact_id, showing in db.own_appearances(editor) {
+    if db.fact(fact_id).is_retired { continue }
+    schedule = db.schedule(editor, fact_id, today)
+    fact = facts.summary(db, fact_id, schedule)
+    listed = showing.map((page_id, it) => appearances.listed(db, page_id, it, schedule))
+    if due_task(fact, listed) is some(task) { todo.due.push(task) }
+    todo.upcoming.append(upcoming_tasks(fact, listed))
+  }
+
+  todo.due.sort_by(it => (it.target.starts, it.fact.name[..]))
+  todo.upcoming.sort_by(it => (it.target.starts, it.fact.name[..]))
+  todo
+}
+
+fn due_task(fact: FactSummary, listed: [ListedAppearance]) -> Task? {
+  to_change = listed.filter(it => it.standing is not :current)
+  if to_change.is_empty() { return none }
+  Task { fact, target: fact.in_force, appearances: to_change }
+}
+
+// A page is only listed under the first upcoming value that it doesn't already show.
+fn upcoming_tasks(fact: FactSummary, listed: [ListedAppearance]) -> List<Task> {
+  var tasks = List<Task>()
+  for target in fact.upcoming {
+    to_change =
+      listed.filter(it => fact.upcoming.first_where(next => next.value != it.shown) == target)
+    if not to_change.is_empty() { tasks.push(Task { fact, target, appearances: to_change }) }
+  }
+
+  tasks
+}
+
+// `lagging` has the facts of the user's own offices that some page still gets wrong.
+pub data Home { todo: Todo, team_names: List<Text>, page_count: Int, lagging: List<ListedFact> }
+
+// This is none for someone who is waiting to be put in a team.
+export query home(user: User, db: State, now: Now) -> Home? {
+  if not db.may_read(user.id, user.role) { return none }
+  (viewer, today) = (db.viewer(user), db.calendar.today(now))
+  own_facts = db.own_fact_ids(viewer).map(id => overview.listed_fact(db, viewer, id, today))
+  Home {
+    todo: for_editor(db, viewer, today),
+    team_names: db.teams_of(viewer).map((_, team) => Text(team.name)),
+    page_count: db.own_page_ids(viewer).size,
+    lagging: own_facts.filter(it => is_lagging(it)),
+  }
+}
+
+fn is_lagging(listed: ListedFact) -> Bool {
+  not listed.fact.is_retired and listed.values.any(it => it.standing is not :current)
+}
