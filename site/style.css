@@ -66,11 +66,27 @@ main > form.card { max-width: 32rem }
 .appearance > .subject { flex: 1 1 14rem }
 .appearance > .reading { flex: 1 1 14rem }
 .appearance .spot { font-style: italic }
-.appearance .name { justify-self: start; color: inherit; font-weight: 600; text-decoration: none }
-.appearance .name:hover { text-decoration: underline }
+.name { justify-self: start; color: inherit; font-weight: 600; text-decoration: none }
+.name:hover { text-decoration: underline }
 .fact-picker [role=listbox] { max-height: 45vh; overflow: auto }
 
 /* Confirming */
 .appearance > .controls { flex: 0 1 20rem; flex-wrap: nowrap; justify-content: end; min-width: 0; margin-inline-start: auto }
 .controls > button:not(.icon) { flex: 0 1 auto; min-width: 0; height: auto; text-align: start; white-space: normal; overflow-wrap: anywhere }
 .appearance > .moved-on { flex: 1 1 100%; display: flex; flex-wrap: wrap; align-items: center; justify-content: space-between; gap: .5rem }
+
+/* Pages to change */
+.task { display: grid; gap: .75rem; grid-template-columns: minmax(0, 1fr) }
+.task > header { display: flex; flex-wrap: wrap; align-items: center; justify-content: space-between; gap: .5rem 1rem }
+.task h3 { font-size: 1.0625rem }
+.task > .list { border-block-start: 1px solid var(--border) }
+.task > .list > li:last-child { padding-block-end: 0 }
+.target { flex-wrap: nowrap }
+.target > .muted { flex: none }
+.target strong { padding: .1rem .5rem; border-radius: var(--radius); background: var(--selected); color: var(--primary-text); font: 600 1.25rem/1.4 var(--font-heading); overflow-wrap: anywhere }
+.page-chips { display: flex; flex-wrap: wrap; gap: .375rem; margin: 0; padding: 0; list-style: none }
+.page-chips > li { margin: 0 }
+.page-chips a { display: block; padding: .2rem .65rem; border-radius: 1rem; background: var(--secondary); color: inherit; text-decoration: none }
+.page-chips a:hover { background: var(--accent) }
+.steps { max-width: 46rem }
+.steps > li, .lagging li { align-items: center }

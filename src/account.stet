@@ -13,6 +13,7 @@ pub fn name_of(db: State, user_id: Str) -> Text { db.names.get(user_id) else "" 
 
 export query my_name(user: User, db: State) -> Text { name_of(db, user.id) }
 
+export query may_read(user: User, db: State) -> Bool { db.may_read(user.id, user.role) }
 export query is_staff(user: User) -> Bool { user.role >= Role.staff.rank() }
 export query is_admin(user: User) -> Bool { user.role >= Role.admin.rank() }
 

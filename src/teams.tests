@@ -9,14 +9,14 @@ with scenarios
 
 test "a new server has no teams, and shows a newcomer nothing" with test_tabs {
   play(() => {
-    expect signed_in("admin").open_tab("/").is_visible("There are no offices yet.")
+    expect signed_in("admin").open_tab("/teams").is_visible("There are no offices yet.")
     expect joined("ann").send(Server.teams.list()) fails e and e.kind is :forbidden
   })
 }
 
 test "staff add a team, put someone in it, rename it and remove it" with test_tabs {
   play(() => {
-    (ann, tab) = (joined("ann"), invited("sam", :staff).0.open_tab("/"))
+    (ann, tab) = (joined("ann"), invited("sam", :staff).0.open_tab("/teams"))
     tab.click("Add a team")
     tab.type("Name", "Admisions")
     tab.type("Kind", "office")
@@ -28,7 +28,7 @@ test "staff add a team, put someone in it, rename it and remove it" with test_ta
     tab.click("Rename")
     tab.type("Name", "Admissions")
     tab.click("Save")
-    anns_tab = ann.open_tab("/")
+    anns_tab = ann.open_tab("/teams")
     expect anns_tab.texts(css(".offices h3")) == ["Admissions"]
     expect anns_tab.texts(css(".offices .members")) == ["ann"]
     expect not anns_tab.is_visible("Add a team")

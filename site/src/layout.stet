@@ -4,6 +4,7 @@ import icons { Icon }
 import router
 import widgets/dialog
 import widgets/toasts
+import widgets/tooltips
 import ../../src/account
 import ./sign_in { SignInAgain }
 
@@ -17,6 +18,7 @@ pub view Layout(children: view()) {
     children()
     <dialog.ConfirmDialog/>
     <toasts.ToastList/>
+    <tooltips.Tooltips/>
   </div>
 
   // The last title wins, and the screen's may be private.
@@ -37,6 +39,7 @@ pub view Entrance(children: view()) in Layout {
 // Goes around the screens that need an account.
 pub view Shell(children: view()) in Layout {
   live name = await Server.account.my_name()
+  live may_read = await Server.account.may_read()
   live is_staff = await Server.account.is_staff()
   live is_admin = await Server.account.is_admin()
 
@@ -46,9 +49,12 @@ pub view Shell(children: view()) in Layout {
     <header>
       <Brand/>
       <nav>
-        <NavLink section="facts" href="/facts"><Icon name={icons.stamp}/>"Facts"</NavLink>
-        <NavLink section="pages" href="/pages"><Icon name={icons.files}/>"Pages"</NavLink>
-        <NavLink section="" href="/"><Icon name={icons.landmark}/>"Teams"</NavLink>
+        <NavLink section="" href="/"><Icon name={icons.list_checks}/>"To change"</NavLink>
+        if @may_read {
+          <NavLink section="facts" href="/facts"><Icon name={icons.stamp}/>"Facts"</NavLink>
+          <NavLink section="pages" href="/pages"><Icon name={icons.files}/>"Pages"</NavLink>
+          <NavLink section="teams" href="/teams"><Icon name={icons.landmark}/>"Teams"</NavLink>
+        }
         if @is_staff {
           <NavLink section="people" href="/people"><Icon name={icons.users}/>"People"</NavLink>
         }

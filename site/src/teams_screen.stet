@@ -8,7 +8,7 @@ import ./layout { Shell }
 import ./team_forms { MemberPicker, NewTeamDialog, RenameTeamDialog }
 import ../../src/account
 
-view TeamsScreen() at "/" in Shell {
+view TeamsScreen() at "/teams" in Shell {
   live all_teams = await Server.teams.list()
   live is_staff = await Server.account.is_staff()
   var is_adding = false

@@ -1,0 +1,92 @@
+// The list of pages to change, through the page.
+import test_tabs { css, open_tab }
+import server/scenarios { becomes_true, wait }
+import ../account { join_by_form, signed_in }
+import ../appearances { OnePage, one_page }
+import ../campus { busy_campus }
+import ../main { play }
+import ../people { id_of }
+import ../teams
+import ./page_screen { readings }
+
+with scenarios, test_tabs
+
+test "an editor sees their own team's pages to change, now and later" {
+  play(() => {
+    tab = busy_campus().ed.client.open_tab("/")
+    expect tab.texts(css(".stats div")) == ["To change now 2", "Coming up 2", "Your pages 4"]
+    expect tab.texts(css(".task header")) == [
+      "Fee Admissions · Started today, 1 March 2027 Change to £30",
+      "Helpline Finance · Started today, 1 March 2027 Change to 0222",
+      "Fee Admissions · Starts in 9 days, 10 March 2027 Change to £35",
+    ]
+    expect tab.texts(css(".due .appearance .name")) == ["Apply", "Welcome", "Apply"]
+    expect readings(tab)
+      == ["Shows £25 Out of date", "Shows £35 Too early", "Shows 0111 Out of date"]
+    expect tab.texts(css(".upcoming li")) == ["Apply", "Costs"]
+    expect tab.count(css(".lagging")) == 0
+    tab.click("Copy 0222")
+    expect tab.copied() == "0222"
+  })
+}
+
+test "someone in two teams gets the pages of both" {
+  play(() => {
+    campus = busy_campus()
+    signed_in("admin").send(Server.teams.add_member(campus.hal.team_id, campus.ed.id))
+    tab = campus.ed.client.open_tab("/")
+    expect tab.texts(css(".stats dd")) == ["4", "4", "6"]
+  })
+}
+
+test "an office sees which of its facts are still wrong somewhere" {
+  play(() => {
+    tab = busy_campus().ann.client.open_tab("/")
+    expect tab.texts(css(".lagging li")) == ["Fee On display: £30 · £25 · £35 · £52 1 of 5 current"]
+  })
+}
+
+test "a new value reaches each of a page's editors, and one of them clears it for both" {
+  play(() => {
+    OnePage { ann, ed, fee, .. } = one_page()
+    (eds, eves) = (ed.client.open_tab("/"), ed.colleague("eve").client.open_tab("/"))
+    expect eves.is_visible("There's nothing to change today.")
+    ann.enter(fee, "£30")
+    expect becomes_true(5s, () => [eds, eves].all(it => readings(it) == ["Shows £25 Out of date"]))
+    wait(1s)
+    eds.click("It now shows £30: Fee on Apply")
+    expect eds.is_visible("Recorded that “Apply” shows £30.")
+    expect becomes_true(5s, () => eves.is_visible("There's nothing to change today."))
+  })
+}
+
+test "a page stays on the list if it was changed to a value that has since been corrected" {
+  play(() => {
+    OnePage { ann, ed, fee, .. } = one_page()
+    ann.enter(fee, "£300")
+    tab = ed.client.open_tab("/")
+    ann.enter(fee, "£30")
+    expect becomes_true(5s, () => tab.is_visible("Switch to £30"))
+    wait(1s)
+    tab.click("It now shows £300: Fee on Apply")
+    expect readings(tab) == ["Shows £300 Out of date"]
+  })
+}
+
+test "a newcomer waits, and gets their list when they're put in a team" {
+  play(() => {
+    (ed, tab, admin) = (one_page().ed, open_tab("/"), signed_in("admin"))
+    join_by_form(tab, "neo")
+    expect tab.is_visible("Welcome") and not tab.is_visible("Facts")
+    admin.send(Server.teams.add_member(ed.team_id, id_of(admin, "neo")))
+    expect becomes_true(5s, () => tab.is_visible("Pages to change") and tab.is_visible("Facts"))
+  })
+}
+
+test "a new server tells its admin how to begin" {
+  play(() => {
+    tab = signed_in("admin").open_tab("/")
+    tab.click("Go to Teams")
+    expect tab.is_visible("Add a team")
+  })
+}
