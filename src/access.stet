@@ -16,6 +16,11 @@ pub fn State.viewer(self, user: User) -> Viewer { @let_in(user.id, user.role) }
 // The caller of a mutation.
 pub fn State.author(self, tx: Tx) -> Viewer { @let_in(tx.user_id, tx.role) }
 
+// Someone who is to be mailed their own list. main.stet claims that no query can use this.
+pub fn State.mail_recipient(self, id: Str) -> Viewer? {
+  if @may_read(id, Role.member.rank()) { Viewer { id } } else { none }
+}
+
 fn State.let_in(self, id: Str, rank: Int) -> Viewer {
   if not @may_read(id, rank) {
     fail calls.forbidden("You can use the register once you're in a team.")

@@ -8,6 +8,7 @@ import ./facts
 import ./overview
 import ./pages
 import ./people
+import ./reminders
 import ./reset
 import ./state { database }
 import ./teams
@@ -37,6 +38,8 @@ pub fn add(edit router: backend.Router) {
   backend.add_sign_out(edit router, database)
   router.background(() => account_mail.send_codes(database))
   router.background(() => account_mail.send_links(database))
+  router.background(() => reminders.queue_hourly())
+  router.background(() => reminders.send_queued())
 }
 
 // Says who sent each request.

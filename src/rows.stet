@@ -80,3 +80,8 @@ pub data AppearanceIndexes { fact: store.Index<Text> }
 pub AppearanceIndexes is store.Indexes<(Text, Text), Appearance> {
   fn add_keys(edit self, key: (Text, Text), _appearance: Appearance) { @fact.add(key.1) }
 }
+
+// ## Mail
+
+// When the server last looked for news to send to editors, and what day it was then.
+pub data MailRound { at: Moment = Moment.epoch(), day: Date = time.date(Moment.epoch()) }

@@ -10,6 +10,7 @@ pub State is saved_state.Stored {
   fn rules(before: State, after: State, edit tx: Tx) {
     State {
       calendar,
+      last_mail_round: _,
       names,
       teams,
       facts: _,

@@ -14,13 +14,14 @@ import ../share/values { Value }
 import ./calendar { Calendar }
 import ./roles { Role }
 import ./rows {
-  Appearance, AppearanceIndexes, Confirmation, Fact, FactIndexes, Note, Page, PageIndexes, Team,
-  TeamIndexes, UserName, Version,
+  Appearance, AppearanceIndexes, Confirmation, Fact, FactIndexes, MailRound, Note, Page,
+  PageIndexes, Team, TeamIndexes, UserName, Version,
 }
 import ./schedule { Schedule }
 
 pub type State {
   pub calendar: Calendar = Calendar {},
+  pub last_mail_round: MailRound = MailRound {},
 
   // By user id. Show these to others, and not email addresses.
   pub names: store.Table<Text, UserName> = store.Table(),
