@@ -84,7 +84,7 @@ fn text_of(list: Todo, site_url: Href) -> Text {
     text += paragraph("On {dates.written(task.target.starts)}", task)
   }
 
-  "{text}Once you've changed a page, confirm it at {site_url}\n"
+  "{text}An office may still correct a value.\nCheck your list, and confirm, at {site_url}\n"
 }
 
 fn paragraph(when: Str, task: Task) -> Text {

@@ -29,7 +29,8 @@ test "each editor who is affected gets one mail, with their own pages" {
       - Apply, which shows £25: https://uni.example/apply
       - Costs, which shows £30: https://uni.example/costs
 
-      Once you've changed a page, confirm it at https://app.example
+      An office may still correct a value.
+      Check your list, and confirm, at https://app.example
       """
   })
 }
