@@ -1,13 +1,20 @@
 import calls { Seen }
 import server/access_test { Customer }
-import server/scenarios { anonymous }
+import server/scenarios { TestClient, anonymous }
 import server/two_worlds
+import ../share/dates { march }
 import ./account { joined, signed_in }
-import ./campus { in_office }
+import ./appearances { OnePage, one_page }
+import ./campus { Actor, in_office }
+import ./facts { FactSummary, NewFact }
 import ./main { play }
+import ./overview
+import ./pages
 import ./people { invited }
 import ./teams
-import ./pages
+import ./todo
+import ./university
+import ./versions { NewValue }
 
 // This fails if a user can see or change what's another's, or use what's only for staff. It finds
 // each export by itself. Everyone in a team may read the register, so its queries are listed.
@@ -36,15 +43,68 @@ test "each route keeps users apart" with scenarios {
 test "only staff can tell what a member's email address is" with scenarios {
   set_time_limit(5m)
   two_worlds.run(play, worlds => {
-    (admin, bo) = (signed_in("admin"), in_office("bo", "Finance").client)
+    (admin, bo) = (signed_in("admin"), in_office("bo", "Finance"))
+    fee = bo.fact(bo.add_fact("Fee", "£25"))
     _ = worlds.secretly_either(
       owner: admin,
-      outsiders: [bo, anonymous()],
+      outsiders: [bo.client, anonymous()],
       () => admin.post_call(Server.people.invite("Ann", "ann@example.com", :member)),
       () => admin.post_call(Server.people.invite("Ann", "amy@example.com", :member)),
     )
 
-    _ = bo.post_call(Server.teams.remove(Seen.of(bo.send(Server.teams.list())[0])))
+    try_other_writes(bo.client, bo, fee)
+  })
+}
+
+test "someone who is in no team can't tell what next year's fee will be" with scenarios {
+  set_time_limit(5m)
+  two_worlds.run(play, worlds => {
+    (ann, stranger) = (in_office("ann", "Admissions"), joined("mal"))
+    fee = ann.add_fact("Fee", "£25")
+    _ = ann.add_page_showing("Apply", fee, "£25")
+    (seen, starts) = (Seen.of(ann.fact(fee)), march(20))
+    _ = worlds.secretly_either(
+      owner: ann.client,
+      outsiders: [stranger, anonymous()],
+      () => ann.client.post_call(Server.versions.enter(seen, NewValue { value: "£30", starts })),
+      () => ann.client.post_call(Server.versions.enter(seen, NewValue { value: "£40", starts })),
+    )
+
+    try_other_writes(stranger, ann, seen.value)
+  })
+}
+
+// These are the writes for which two_worlds can't make up arguments.
+fn try_other_writes(outsider: TestClient, insider: Actor, fact: FactSummary) {
+  new_fact = NewFact { name: "Deposit", kind: :fee, office_id: insider.team_id, value: "£30" }
+  guess = NewValue { value: "£30", starts: march(20) }
+  team = insider.client.send(Server.teams.list())[0]
+  _ = outsider.post_call(Server.facts.add(new_fact))
+  _ = outsider.post_call(Server.versions.enter(Seen.of(fact), guess))
+  _ = outsider.post_call(Server.facts.set_retired(Seen.of(fact), true))
+  _ = outsider.post_call(Server.teams.remove(Seen.of(team)))
+  _ = outsider.post_call(university.move_to("Asia/Tokyo"))
+}
+
+test "no query shows the register to someone who is in no team, or has left theirs" with scenarios {
+  play(() => {
+    OnePage { ed, fee, apply, .. } = one_page()
+    signed_in("admin").send(Server.teams.remove_member(ed.team_id, ed.id))
+    for outsider in [joined("mal"), ed.client] {
+      replies = [
+        outsider.post_call(Server.teams.list()),
+        outsider.post_call(Server.facts.one(fee)),
+        outsider.post_call(Server.versions.history(fee)),
+        outsider.post_call(Server.pages.one(apply)),
+        outsider.post_call(Server.appearances.on_page(apply)),
+        outsider.post_call(Server.appearances.history(apply)),
+        outsider.post_call(Server.overview.of_fact(fee)),
+        outsider.post_call(Server.overview.all_facts()),
+        outsider.post_call(Server.overview.all_pages()),
+      ]
+      expect replies.all(it => it.contains("You can use the register once you're in a team."))
+      expect outsider.send(Server.todo.home()) is none
+    }
   })
 }
 

@@ -12,7 +12,7 @@ fn sample_state() -> State {
   db.teams.put("finance", Team { name: "Finance", kind: :office, member_ids: ["fay"] })
   db.teams.put("physics", Team { name: "Physics", kind: :department, member_ids: ["ed"] })
   db.teams.put("history", Team { name: "History", kind: :department, member_ids: ["hal"] })
-  db.facts.put("fee", fee)
+  db.facts.put("fee", fee_fact)
   db.versions.put(("fee", "today"), version("ann", march(9)))
   db.versions.put(("fee", "tomorrow"), version("ann", march(10)))
   db.pages.put("apply", how_to_apply)
@@ -51,14 +51,14 @@ test "only an admin sets the time zone" {
 
 // ## Facts
 
-const fee = Fact { office_id: "admissions", name: "Fee", kind: :fee }
+const fee_fact = Fact { office_id: "admissions", name: "Fee", kind: :fee }
 
 fn version(by_id: Str, starts: Date) -> Version {
   Version { value: "£25", starts, entered_by: by_id, entered_at: now }
 }
 
 test "only the office that owns a fact can change it" {
-  handed_over = Fact { ..fee, office_id: "finance" }
+  handed_over = Fact { ..fee_fact, office_id: "finance" }
   expect is_allowed("ann", db => db.facts.put("fee", handed_over))
   expect not is_allowed(each("fay", "ed", "admin", ""), db => db.facts.put("fee", handed_over))
 }
@@ -90,8 +90,8 @@ test "a value says who entered it, and when" {
 }
 
 test "a fact always has an office and a value" {
-  expect not is_allowed("ann", db => db.facts.put("fee", Fact { ..fee, office_id: "physics" }))
-  expect not is_allowed("ann", db => db.facts.put("deposit", Fact { ..fee, name: "Deposit" }))
+  expect not is_allowed("ann", db => db.facts.put("fee", Fact { ..fee_fact, office_id: "physics" }))
+  expect not is_allowed("ann", db => db.facts.put("deposit", Fact { ..fee_fact, name: "Deposit" }))
   expect not is_allowed("staff", db => db.teams.remove("admissions"))
   expect is_allowed("staff", db => db.teams.remove("finance"))
 }

@@ -8,7 +8,7 @@ import ./people { invited }
 
 with scenarios
 
-fn move_to(zone: Text) -> ExportCall<Text?> {
+pub fn move_to(zone: Text) -> ExportCall<Text?> {
   Server.university.set_time_zone(Edit<Text?>.of("UTC", zone))
 }
 
