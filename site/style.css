@@ -6,6 +6,7 @@
 
 /* The frame */
 .brand { font-family: var(--font-heading); line-height: 1.15; white-space: normal }
+main > hgroup { margin-block-end: 1.75rem }
 .signed-in { flex-wrap: nowrap; justify-content: space-between }
 .signed-in a { display: flex; align-items: center; gap: .5rem; min-width: 0; color: inherit; text-decoration: none }
 .signed-in .wide-only { overflow: hidden; text-overflow: ellipsis; white-space: nowrap }
@@ -30,12 +31,13 @@ main > form.card { max-width: 32rem }
 
 /* Teams */
 .teams > li { flex-wrap: wrap }
-.teams h3 { flex: 0 0 16rem }
+.teams h3 { flex: 0 0 16rem; margin: 0 }
 .teams .members { flex: 1 1 14rem }
 
 /* Tables */
 .two-lines { display: grid; gap: .125rem; min-width: 0; overflow-wrap: anywhere }
-.two-lines small { color: var(--muted-foreground); font-weight: 400 }
+.two-lines small { color: var(--muted-foreground); font-weight: 400; white-space: normal }
+@media (min-width: 48rem) { td { padding-block: .5rem } }
 
 /* Standings */
 .is-current { --standing: var(--success-mark) }
@@ -49,10 +51,11 @@ main > form.card { max-width: 32rem }
 
 /* A fact */
 .stats dd { overflow-wrap: anywhere }
-.note { padding-inline-start: .75rem; border-inline-start: 3px solid var(--border); color: var(--muted-foreground); white-space: pre-line; overflow-wrap: anywhere }
+.note { max-width: none; padding-inline-start: .75rem; border-inline-start: 3px solid var(--border); color: var(--muted-foreground); white-space: pre-line; overflow-wrap: anywhere }
 .on-display .number { min-width: 4.5rem; text-align: end }
 .timeline { margin-block-end: 0; padding: 0; list-style: none }
 .timeline > li { position: relative; display: grid; gap: .125rem; margin: 0; margin-inline-start: .3rem; padding-block-end: 1rem; padding-inline-start: 1.1rem; border-inline-start: 2px solid var(--border); overflow-wrap: anywhere }
+.timeline p { margin: 0 }
 .timeline > li:last-child { padding-block-end: 0; border-color: transparent }
 .timeline > li::before { content: ""; position: absolute; inset-block-start: .35rem; inset-inline-start: calc(-.3rem - 1px); width: .6rem; height: .6rem; border-radius: 50%; background: var(--input) }
 .timeline > .is-in_force::before { background: var(--success-mark) }
@@ -63,12 +66,13 @@ main > form.card { max-width: 32rem }
 .site-link { color: var(--muted-foreground); font-weight: 400; overflow-wrap: anywhere }
 .site-link svg { display: inline; width: .85em; height: .85em; margin-inline-start: .3em; vertical-align: -.05em }
 .appearance { flex-wrap: wrap; align-items: center; gap: .5rem 1.5rem }
-.appearance > .subject { flex: 1 1 14rem }
+.appearance > .subject { flex: 1 1 17rem }
 .appearance > .reading { flex: 1 1 14rem }
 .appearance .spot { font-style: italic }
 .name { justify-self: start; color: inherit; font-weight: 600; text-decoration: none }
 .name:hover { text-decoration: underline }
-.fact-picker [role=listbox] { max-height: 45vh; overflow: auto }
+.fact-picker [role=listbox] { max-height: 45vh; margin: 0; overflow: auto }
+.fact-picker [role=option] { padding-block: .375rem }
 
 /* Confirming */
 .appearance > .controls { flex: 0 1 20rem; flex-wrap: nowrap; justify-content: end; min-width: 0; margin-inline-start: auto }
@@ -78,6 +82,7 @@ main > form.card { max-width: 32rem }
 /* Pages to change */
 .task { display: grid; gap: .75rem; grid-template-columns: minmax(0, 1fr) }
 .task > header { display: flex; flex-wrap: wrap; align-items: center; justify-content: space-between; gap: .5rem 1rem }
+.task > * { margin-block: 0 }
 .task h3 { font-size: 1.0625rem }
 .task > .list { border-block-start: 1px solid var(--border) }
 .task > .list > li:last-child { padding-block-end: 0 }

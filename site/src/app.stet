@@ -1,7 +1,6 @@
 // The page. Each screen is a view with an address, in one of the files that's imported here.
 import calls { CallError }
-import site
-import ./layout { Entrance }
+import ./layout { Entrance, Shell }
 import ./account_screen
 import ./fact_screen
 import ./facts_screen
@@ -14,17 +13,16 @@ import ./settings_screen
 import ./sign_in { SignInForm }
 import ./teams_screen
 
-// The page's settings, which an ordinary app leaves as they are.
-const config = site.Config {}
-
 // This takes a screen's place if there's no such address, or if a query that the screen awaits is
 // refused.
-view ErrorPage(error: CallError) at else in Entrance {
+view ErrorPage(error: CallError) at else in Shell {
   // If a session has just ended, the layout is already offering a sign-in.
   if error.kind is :signed_out and not Server.session_ended {
-    <SignInForm/>
+    <Entrance><SignInForm/></Entrance>
   } else {
-    <h1>{error.message}</h1>
-    <a href="/">"Go to the start"</a>
+    <div class="empty">
+      <h1>{error.message}</h1>
+      <a class="button" href="/">"Go to the start"</a>
+    </div>
   }
 }

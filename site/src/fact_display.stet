@@ -8,7 +8,7 @@ import ./page_links { PageCell }
 import ./standings { ShareBar, StandingBadge }
 
 pub view ValuesOnDisplay(display: Display) {
-  <section class="wide on-display">
+  <section class="on-display">
     <h2>"{display.values.size.with_noun("value", "different values")} on display"</h2>
     if display.values.is_empty() {
       <p class="empty">"No editor has listed this fact on a page yet."</p>

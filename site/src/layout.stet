@@ -25,8 +25,8 @@ pub view Layout(children: view()) {
   if Server.session_ended { <title>"Sign in again"</title> }
 }
 
-// Goes around the screens that need no account.
-pub view Entrance(children: view()) in Layout {
+// Goes around whatever is shown to someone who isn't signed in.
+pub view Entrance(children: view()) {
   <main class="flow narrow entrance">
     <hgroup>
       <Brand/>
@@ -69,7 +69,14 @@ pub view Shell(children: view()) in Layout {
           <Avatar name={@name}/>
           <span class="wide-only">{@name}</span>
         </a>
-        <button class="ghost small" on.click={Server.sign_out("/")}>"Sign out"</button>
+        <button
+          class="ghost icon"
+          aria-label="Sign out"
+          data-tip="Sign out"
+          on.click={Server.sign_out("/")}
+        >
+          <Icon name={icons.log_out}/>
+        </button>
       </div>
     </header>
     <main class="flow">children()</main>

@@ -29,7 +29,7 @@ pub view ShareBar(shown: [ShownValue]) {
 
 pub view Progress(shown: [ShownValue]) {
   if shown.is_empty() {
-    <span class="muted">"On no pages"</span>
+    <span class="progress muted">"On no pages"</span>
   } else {
     <span class="progress">
       <ShareBar shown={shown}/>

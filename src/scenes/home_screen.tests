@@ -90,3 +90,12 @@ test "a new server tells its admin how to begin" {
     expect tab.is_visible("Add a team")
   })
 }
+
+test "a visitor is told what the app is, and a wrong address leads back to the start" {
+  play(() => {
+    visitor = open_tab(each("/", "/facts", "/forgot-password"), browser: "visitor")
+    expect visitor.has_text(css("main"), "The register of which web pages repeat")
+    tab = signed_in("admin").open_tab("/facts/nonsense")
+    expect tab.is_visible("There's no such fact.") and tab.is_visible("Go to the start")
+  })
+}
