@@ -32,6 +32,7 @@ pub data Person {
   name: Text,
   email: Text,
   role: Role,
+  team_names: List<Text>,
   is_invited: Bool,
   is_disabled: Bool,
   may_change: Bool,
@@ -43,6 +44,7 @@ export query list(staff: Staff) -> List<Person> {
     name: account.name_of(database.state(), member.id),
     email: member.name,
     role: roles.with_rank(member.role),
+    team_names: teams.names_for(database.state(), member.id),
     is_invited: member.invited,
     is_disabled: member.disabled,
     may_change: member.role < staff.role

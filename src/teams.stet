@@ -24,6 +24,10 @@ export query mine(user: User, db: State) -> List<ListedTeam> {
   db.teams_of(db.viewer(user)).map((id, team) => listed(db, id, team))
 }
 
+pub fn names_for(db: State, person_id: Str) -> List<Text> {
+  db.teams.all_with_key(it => it.member, person_id).map(row => Text(row.value().name))
+}
+
 export mutation add(_: Staff, edit db: State, edit tx: Tx, name: Name, kind: TeamKind) -> Text {
   id = tx.new_id()
   save(edit db, id, Team { name, kind })

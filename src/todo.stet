@@ -6,6 +6,7 @@ import ./appearances { ListedAppearance }
 import ./facts { DatedValue, FactSummary }
 import ./overview { ListedFact }
 import ./state { State, Viewer }
+import ./teams
 
 // Pages that have to change to one value.
 pub data Task { fact: FactSummary, target: DatedValue, appearances: List<ListedAppearance> }
@@ -57,7 +58,7 @@ export query home(user: User, db: State, now: Now) -> Home? {
   own_facts = db.own_fact_ids(viewer).map(id => overview.listed_fact(db, viewer, id, today))
   Home {
     todo: for_editor(db, viewer, today),
-    team_names: db.teams_of(viewer).map((_, team) => Text(team.name)),
+    team_names: teams.names_for(db, viewer.id),
     page_count: db.own_page_ids(viewer).size,
     lagging: own_facts.filter(it => is_lagging(it)),
   }
