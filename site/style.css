@@ -25,6 +25,7 @@ main > hgroup { margin-block-end: 1.75rem }
 fieldset[name=code] { display: contents }
 
 /* Forms */
+form > p { margin-block: 0 }
 main > form.card { max-width: 32rem }
 .form-dialog { width: 32rem; text-align: start; white-space: normal }
 .form-dialog > h2 { margin-block-end: 1rem }
@@ -35,6 +36,7 @@ main > form.card { max-width: 32rem }
 .teams .members { flex: 1 1 14rem }
 
 /* Tables */
+td .row { flex-wrap: wrap; row-gap: .125rem }
 .two-lines { display: grid; gap: .125rem; min-width: 0; overflow-wrap: anywhere }
 .two-lines small { color: var(--muted-foreground); font-weight: 400; white-space: normal }
 @media (min-width: 48rem) { td { padding-block: .5rem } }

@@ -19,6 +19,7 @@ pub view AddFactDialog(page_id: Str, listed_ids: List<Text>, on.close) {
 
   <FormDialog title="Add a fact to this page" on.close={on.close()}>
     if @picked is some(fact) {
+      // allow(unchecked-edit): Every field starts blank.
       <form
         on.submit={
           await Server.appearances.add(page_id, fact.id, form)

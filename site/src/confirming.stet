@@ -95,6 +95,7 @@ view AppearanceMenu(fact: FactSummary, appearance: ListedAppearance) {
 
 view OtherValueDialog(fact: FactSummary, appearance: ListedAppearance, on.close) {
   <FormDialog title="{fact.name} on “{appearance.page.title}”" on.close={on.close()}>
+    // allow(unchecked-edit): This starts blank, and a confirmation is added to the earlier ones.
     <form
       on.submit={
         receipt = await Server.appearances.confirm(appearance.page.id, fact.id, form)

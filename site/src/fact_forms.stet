@@ -10,6 +10,7 @@ pub view NewFactDialog(offices: List<ListedTeam>, on.close) {
   var kind = Kind.fee
 
   <FormDialog title="Add a fact" on.close={on.close()}>
+    // allow(unchecked-edit): This only adds a fact.
     <form
       on.submit={
         id = await Server.facts.add(form)
@@ -25,7 +26,7 @@ pub view NewFactDialog(offices: List<ListedTeam>, on.close) {
       />
       <label>
         "Kind"
-        <select name="kind" value="fee" on.change={@kind = Kind.from_name(value) else :fee}>
+        <select name="kind" value={edit @kind}>
           for choice in Kind.all { <option value={choice.name}>{choice.label}</option> }
         </select>
       </label>
