@@ -15,6 +15,7 @@ pub data FactSummary {
   name: Text,
   kind: Kind,
   office: Text,
+  guidance: Text,
   is_retired: Bool,
   in_force: DatedValue,
   upcoming: List<DatedValue>,
@@ -27,6 +28,7 @@ pub fn summary(db: State, id: Str, schedule: Schedule) -> FactSummary {
     name: fact.name,
     kind: fact.kind,
     office: db.team(fact.office_id).name,
+    guidance: fact.note,
     is_retired: fact.is_retired,
     in_force: dated(schedule.in_force()),
     upcoming: schedule.upcoming().map(it => dated(it)),

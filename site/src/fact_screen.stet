@@ -38,7 +38,7 @@ view FactScreen(id: Text) at "/facts/{id}" in Shell {
       <dd>"{current_count(@display.values)} of {page_count(@display.values)}"</dd>
     </div>
   </dl>
-  if not @opened.details.note.is_blank() { <p class="note">{@opened.details.note}</p> }
+  if not @fact.guidance.is_blank() { <p class="note">{@fact.guidance}</p> }
   <div class="columns">
     <ValuesOnDisplay display={@display}/>
     <Timeline fact_id={id} history={@history} may_change={@opened.may_change}/>

@@ -57,6 +57,7 @@ view TaskHeader(task: Task, today: Date) {
       </button>
     </div>
   </header>
+  if not task.fact.guidance.is_blank() { <p class="note">{task.fact.guidance}</p> }
   if not task.target.note.is_blank() { <p class="note">{task.target.note}</p> }
 }
 

@@ -1,12 +1,16 @@
 // The list of pages to change, through the page.
+import calls { Seen }
 import test_tabs { css, open_tab }
 import server/scenarios { becomes_true, wait }
+import ../../share/dates { march }
 import ../account { join_by_form, signed_in }
 import ../appearances { OnePage, one_page }
 import ../campus { busy_campus }
+import ../facts { NewFact }
 import ../main { play }
 import ../people { id_of }
 import ../teams
+import ../versions { NewValue }
 import ./page_screen { readings }
 
 with scenarios, test_tabs
@@ -27,6 +31,25 @@ test "an editor sees their own team's pages to change, now and later" {
     expect tab.count(css(".lagging")) == 0
     tab.click("Copy 0222")
     expect tab.copied() == "0222"
+  })
+}
+
+test "an editor sees the office's guidance and its message beside the value" {
+  play(() => {
+    OnePage { ann, ed, .. } = one_page()
+    fact = NewFact {
+      name: "Rent",
+      kind: :fee,
+      office_id: ann.team_id,
+      value: "£90",
+      note: "Say “a week”.",
+    }
+
+    rent = ann.client.send(Server.facts.add(fact))
+    _ = ed.add_page_showing("Rooms", rent, "£90")
+    new = NewValue { value: "£95", starts: march(1), note: "It now includes heating." }
+    ann.client.send(Server.versions.enter(Seen.of(ann.fact(rent)), new))
+    expect ed.client.open_tab("/").texts(css(".task .note")) == [fact.note, new.note]
   })
 }
 
