@@ -109,3 +109,12 @@ test "a fact is listed on a page once, and an old screen can't bring it back" {
       and e.message == "Its office has retired that fact."
   })
 }
+
+test "a fact isn't taken off a page on which a colleague has just seen another value" {
+  play(() => {
+    OnePage { ed, fee, apply, .. } = one_page()
+    _ = ed.colleague("eve").client.send(Server.appearances.confirm(apply, fee, "£20"))
+    expect ed.client.send(Server.appearances.remove(apply, fee, Seen.of(Text("£25")))) fails e
+      and e.code == "changed_elsewhere"
+  })
+}

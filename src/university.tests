@@ -3,8 +3,12 @@ import test_tabs { role }
 import server/scenarios { becomes_true, wait }
 import ../share/dates { march }
 import ./account { signed_in }
+import ./appearances { OnePage, one_page }
 import ./main { play }
+import ./overview
 import ./people { invited }
+import ./todo
+import ./versions
 
 with scenarios
 
@@ -41,5 +45,23 @@ test "only an admin sets the zone, and only to one that exists" {
     expect invited("sam", :staff).0.send(move_to("Asia/Tokyo")) fails e and e.kind is :forbidden
     expect signed_in("admin").send(move_to("Atlantis")) fails e
       and e.message == "Choose a time zone from the list."
+  })
+}
+
+test "everything goes by the university's date, and not by UTC's" {
+  play(() => {
+    _ = signed_in("admin").send(move_to("Pacific/Auckland"))
+    OnePage { ann, ed, fee, apply } = one_page()
+    ann.enter(fee, "£30", on_march: 2)
+    wait(2h)  // It's now 2 March there, and 11:00 on 1 March in UTC.
+    client = ed.client
+    expect ed.fact(fee).in_force.value == "£30"
+    expect client.send(Server.versions.history(fee))[0].phase is :in_force
+    expect client.send(Server.appearances.on_page(apply))[0].appearance.standing is :outdated
+    expect client.send(Server.overview.of_fact(fee)).values[0].standing is :outdated
+    expect client.send(Server.overview.all_facts())[0].values[0].standing is :outdated
+    expect client.send(Server.overview.all_pages())[0].standings == [:outdated]
+    expect client.send(Server.todo.home())?.todo.due.size == 1
+    expect client.send(Server.appearances.confirm(apply, fee, "£25")).in_force == "£30"
   })
 }

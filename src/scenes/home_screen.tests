@@ -53,6 +53,23 @@ test "an editor sees the office's guidance and its message beside the value" {
   })
 }
 
+test "both lists are in the order that their values start" {
+  play(() => {
+    campus = busy_campus()
+    wait(24h)
+    campus.ann.enter(campus.fee, "£31", on_march: 2)
+    rent = campus.fay.add_fact("Rent", "£90")
+    _ = campus.ed.add_page_showing("Rooms", rent, "£90")
+    campus.fay.enter(rent, "£95", on_march: 3)
+    expect campus.ed.client.open_tab("/").texts(css(".task hgroup")) == [
+      "Helpline Finance · Started yesterday, 1 March 2027",
+      "Fee Admissions · Started today, 2 March 2027",
+      "Rent Finance · Starts tomorrow, 3 March 2027",
+      "Fee Admissions · Starts in 8 days, 10 March 2027",
+    ]
+  })
+}
+
 test "someone in two teams gets the pages of both" {
   play(() => {
     campus = busy_campus()
