@@ -27,3 +27,18 @@ A *team* is an office or a department. Only offices keep facts, and any team can
 8. An office sees every value that's on display, with each page counted once.
 9. Only staff set up teams and say who is in them. Only an admin sets the time zone.
 10. No page is registered twice, and nothing is left without an owner.
+
+## Other rules that a user would notice
+- A value starts at midnight in the university's time zone, which is UTC until an admin sets it. Changing the zone never turns the date back.
+- A fact's first value is in force as soon as it's added. Its kind can't be changed.
+- A second value for today corrects the first. A second one for a later day is refused until the first is withdrawn, and so is a value that would change nothing.
+- A date is always written as in "15 January 2027". One that needs more words, such as a time of day, is a fact of the kind Other.
+- A page is listed as current only if every fact on it is. One with no facts is neither current nor out of date.
+- "Coming up" lists a page under the first upcoming value that it doesn't already show.
+- If the official value changes while a screen is open, the button to confirm keeps the value that it first offered, until the editor switches it.
+- If two editors confirm different values, the one that arrives last counts, and both are in the history.
+- A fact is retired and never deleted. It then leaves everyone's lists and counts for no page, until it's brought back.
+- An office can hand a fact to another office, and a team can hand a page to another team, which isn't asked first. A team can't be removed while it has either.
+- Two addresses are the same page if they differ only in http or https, "www.", the case of the host, a usual port, a last slash or a place within the page.
+- Editors are mailed their list, at most once an hour, when a value that affects their pages has been entered or has started. Withdrawing one sends no mail.
+- Admins can demote or disable each other, and staff can disable members.
