@@ -52,9 +52,9 @@ test "a value that's no longer in force is recorded as the editor saw it" {
 
 test "colleagues who confirm at the same moment are both in the history" {
   play(() => {
+    OnePage { ed, fee, apply, .. } = one_page()
+    editors = [copy ed, ed.colleague("eve")]
     simulate(only: [], () => {
-      OnePage { ed, fee, apply, .. } = one_page()
-      editors = [copy ed, ed.colleague("eve")]
       _ = tasks.map_index(
         2,
         i => editors[i].client.send(Server.appearances.confirm(apply, fee, "£{i}")),

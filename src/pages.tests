@@ -22,8 +22,8 @@ test "a page needs a web address that nobody has registered" {
 
 test "of two teams that register a page at the same moment, one gets it" {
   play(() => {
+    editors = [in_department("ed", "Physics"), in_department("hal", "History")]
     simulate(only: [], () => {
-      editors = [in_department("ed", "Physics"), in_department("hal", "History")]
       replies = tasks.map_index(2, i => {
         details = PageDetails {
           title: "Apply",

@@ -78,10 +78,10 @@ test "nobody outside its office can enter or withdraw a value, not even an admin
 
 test "of colleagues who enter values at the same moment, just one succeeds" {
   play(() => {
+    ann = in_office("ann", "Admissions")
+    fee = ann.add_fact("Fee", "£25")
+    (seen, office) = (Seen.of(ann.fact(fee)), ["bo", "cy", "di"].map(it => ann.colleague(it)))
     simulate(only: [], () => {
-      ann = in_office("ann", "Admissions")
-      fee = ann.add_fact("Fee", "£25")
-      (seen, office) = (Seen.of(ann.fact(fee)), ["bo", "cy", "di"].map(it => ann.colleague(it)))
       replies = tasks.map_index(office.size, i => {
         new = NewValue { value: "£3{i}", starts: march(1) }
         office[i].client.post_call(Server.versions.enter(seen, new))
