@@ -16,7 +16,7 @@ Sign in at http://127.0.0.1:8081. Choose the time zone under Settings, and then 
 - Only a page's editors change it, or say what it shows.
 - Only staff change the teams, and only an admin changes the time zone.
 - A value is never backdated or edited, or withdrawn once it has started.
-- Each value and confirmation is saved with who made it and when. A page's history is never changed while the page is registered.
+- Each value and confirmation is saved with who made it and when. A page's history is only ever added to, for as long as the page is registered.
 
 It also proves a part of each of these.
 
