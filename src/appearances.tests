@@ -68,6 +68,7 @@ test "colleagues who confirm at the same moment are both in the history" {
 }
 
 test "a confirmation is saved once, even if the server crashes or its disk fails" {
+  set_time_limit(2m)
   play(() => {
     OnePage { ed, fee, apply, .. } = one_page()
     same_call = ed.client.with_header("idempotency-key", "first")

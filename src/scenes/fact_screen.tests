@@ -8,6 +8,7 @@ import ../main { play }
 with scenarios, test_tabs
 
 test "an office sees each value on display, who shows it and on which pages" {
+  set_time_limit(2m)  // Reading the bar's style takes Chromium.
   play(() => {
     campus = busy_campus()
     tab = campus.ann.client.open_tab("/facts/{campus.fee}")
