@@ -5,7 +5,7 @@ import server/backend { Now, Tx, User }
 import ./account
 import ./facts { FactSummary }
 import ./pages { PageSummary }
-import ./rows { Appearance, Note }
+import ./rows { Appearance, Confirmation, Note }
 import ./schedule { Schedule, Standing }
 import ./state { State }
 
@@ -70,6 +70,21 @@ export query history(user: User, db: State, page_id: Text, cursor: Text = "") ->
   History { confirmations, older: newest.next }
 }
 
+// What the caller sent has been saved in their name, once it's been tidied, whatever is in force.
+spec fn is_recorded(
+  before: State,
+  after: State,
+  tx: Tx,
+  page_id: Text,
+  fact_id: Text,
+  sent: Text,
+) -> Bool {
+  fact = before.facts.row(fact_id) else return false
+  value = fact.kind.parse(sent) else return false
+  seen = Confirmation { fact_id, value, editor_id: tx.user_id, at: tx.now }
+  after.has_recorded(before, page_id, seen)
+}
+
 export mutation add(
   edit db: State,
   edit tx: Tx,
@@ -78,6 +93,9 @@ export mutation add(
   value: Text,
   spot: Note = "",
 ) {
+  claim if succeeds { is_recorded(old db, db, tx, page_id, fact_id, value) }
+  claim if succeeds { db.appearance(page_id, fact_id)?.spot == spot }
+
   author = db.author(tx)
   _ = db.page_to_change(author, page_id)
   fact = db.fact(fact_id)
@@ -100,10 +118,8 @@ export mutation confirm(
   fact_id: Text,
   value: Text,
 ) -> Receipt {
-  claim if succeeds {
-    db.facts.row(fact_id) is some(fact)
-      and db.confirmed_value(page_id, fact_id) == fact.kind.parse(value)
-  }
+  claim if succeeds { is_recorded(old db, db, tx, page_id, fact_id, value) }
+  claim db.appearance(page_id, fact_id)?.spot == (old db).appearance(page_id, fact_id)?.spot
 
   author = db.author(tx)
   spot = db.appearance_to_change(author, page_id, fact_id).spot

@@ -133,11 +133,19 @@ fn history_rules(before: State, after: State, edit tx: Tx) {
   is_recorded = appearances.all_changes(before.appearances, (key, old_row, new_row) => {
     new_row is none
       or new_row?.latest == old_row?.latest
-      or confirmations.count_under(key.0) > before.confirmations.count_under(key.0)
+      or adds_to_history(before, after, key.0, new_row?.latest)
   })
 
-  kept_recorded = tx.keeps_rule("each confirmation adds to its page's history", is_recorded)
+  kept_recorded = tx.keeps_rule("each confirmation is added to its page's history", is_recorded)
   proved require kept_recorded
+
+  is_true = confirmations.all_changes(before.confirmations, (key, _, new_entry) => {
+    entry = new_entry else return true
+    appearances.get((key.0, entry.fact_id))?.latest == entry
+  })
+
+  kept_true = tx.keeps_rule("a new entry in a page's history is what the page now shows", is_true)
+  proved require kept_true
 
   history_stays = confirmations.all_changes(before.confirmations, (key, old_row, _) => {
     old_row is none or not pages.has(key.0)
@@ -145,4 +153,12 @@ fn history_rules(before: State, after: State, edit tx: Tx) {
 
   kept_history = tx.keeps_rule("a page's history stays for as long as the page", history_stays)
   proved require kept_history
+}
+
+// This reads only the change's own entries, however long the history is.
+fn adds_to_history(before: State, after: State, page_id: Str, seen: Confirmation?) -> Bool {
+  not after.confirmations.all_changes(
+    before.confirmations,
+    (key, _, entry) => key.0 != page_id or entry != seen,
+  )
 }

@@ -77,8 +77,21 @@ pub fn State.record(edit self, edit tx: Tx, page_id: Str, fact_id: Str, value: V
   @appearances.put((page_id, fact_id), Appearance { spot, latest })
 }
 
-pub spec fn State.confirmed_value(self, page_id: Text, fact_id: Text) -> Value? {
-  @appearances.row((page_id, fact_id))?.latest.value
+// The page is now listed as showing `seen`, and its history has one more entry, which is `seen`.
+// Every other fact on this page and on any other is as it was `before`, and so is every other
+// entry.
+pub spec fn State.has_recorded(self, before: State, page_id: Text, seen: Confirmation) -> Bool {
+  @appearance(page_id, seen.fact_id)?.latest == seen
+    and @appearances.differs_only_at(before.appearances, (page_id, seen.fact_id))
+    and any id: Text {
+      before.confirmations.row((page_id, id)) is none
+        and @confirmations.row((page_id, id)) == seen
+        and @confirmations.differs_only_at(before.confirmations, (page_id, id))
+    }
+}
+
+pub spec fn State.appearance(self, page_id: Text, fact_id: Text) -> Appearance? {
+  @appearances.row((page_id, fact_id))
 }
 
 pub fn State.set_spot(edit self, page_id: Str, fact_id: Str, spot: Note) {

@@ -15,6 +15,8 @@ fn sample_state() -> State {
   db.facts.put("fee", fee_fact)
   db.versions.put(("fee", "today"), version("ann", march(9)))
   db.versions.put(("fee", "tomorrow"), version("ann", march(10)))
+  db.facts.put("deposit", Fact { ..fee_fact, name: "Deposit" })
+  db.versions.put(("deposit", "today"), version("ann", march(9)))
   db.pages.put("apply", how_to_apply)
   confirm(edit db, "first", confirmation("ed", at: now - 1h))
   db
@@ -91,7 +93,7 @@ test "a value says who entered it, and when" {
 
 test "a fact always has an office and a value" {
   expect not is_allowed("ann", db => db.facts.put("fee", Fact { ..fee_fact, office_id: "physics" }))
-  expect not is_allowed("ann", db => db.facts.put("deposit", Fact { ..fee_fact, name: "Deposit" }))
+  expect not is_allowed("ann", db => db.facts.put("rent", Fact { ..fee_fact, name: "Rent" }))
   expect not is_allowed("staff", db => db.teams.remove("admissions"))
   expect is_allowed("staff", db => db.teams.remove("finance"))
 }
@@ -138,6 +140,26 @@ test "each confirmation goes into its page's history, and stays there" {
   expect not is_allowed("ed", db => db.appearances.put(("apply", "fee"), unrecorded))
   expect not is_allowed("ed", db => db.confirmations.put(("apply", "first"), confirmation("ed")))
   expect not is_allowed("ed", db => db.confirmations.remove(("apply", "first")))
+}
+
+test "the history gets the fact and the value that were confirmed, and no others" {
+  seen = confirmation("ed")
+  wrong = each(Confirmation { ..seen, value: "£1" }, Confirmation { ..seen, fact_id: "deposit" })
+  expect not is_allowed("ed", db => {
+    db.appearances.put(("apply", "fee"), Appearance { latest: seen })
+    db.confirmations.put(("apply", "new"), wrong)
+  })
+
+  expect not is_allowed("ed", db => db.confirmations.put(("apply", "new"), wrong))
+}
+
+test "one fact's entry in the history doesn't stand for another's" {
+  deposit = Confirmation { ..confirmation("ed"), fact_id: "deposit" }
+  expect is_allowed("ed", db => confirm(edit db, "new", deposit))
+  expect not is_allowed("ed", db => {
+    confirm(edit db, "new", deposit)
+    db.appearances.put(("apply", "fee"), Appearance { latest: confirmation("ed") })
+  })
 }
 
 test "only a real fact appears on a page, and a page takes its rows with it" {
