@@ -24,7 +24,7 @@ pub fn listed(
   appearance: Appearance,
   schedule: Schedule,
 ) -> ListedAppearance {
-  claim if succeeds and schedule.has_begun() {
+  claim if succeeds {
     (result.standing is :current) == schedule.has_in_force(appearance.latest.value)
   }
 

@@ -43,6 +43,22 @@ pub fn read_value(kind: Kind, typed: Str) -> Value {
   kind.parse(typed) else fail calls.invalid(kind.problem, field: "value")
 }
 
+// What the caller sent has been saved as an official value in their name, once it's been tidied.
+pub spec fn is_entered(
+  before: State,
+  after: State,
+  tx: Tx,
+  id: Text,
+  sent: Text,
+  starts: Date,
+  note: Note,
+) -> Bool {
+  fact = after.facts.row(id) else return false
+  value = fact.kind.parse(sent) else return false
+  version = Version { value, starts, note, entered_by: tx.user_id, entered_at: tx.now }
+  after.has_entered(before, id, version)
+}
+
 // What its office can edit. Choosing another office hands the fact over.
 pub data FactDetails { name: Name, note: Note, office_id: Text }
 
@@ -65,6 +81,10 @@ export query one(user: User, db: State, now: Now, id: Text) -> OpenFact {
 pub data NewFact { name: Name, kind: Kind, office_id: Text, value: Text, note: Note = "" }
 
 export mutation add(edit db: State, edit tx: Tx, new: NewFact) -> Text {
+  claim if succeeds {
+    is_entered(old db, db, tx, result, new.value, db.calendar.today(tx.now), "")
+  }
+
   NewFact { name, kind, office_id, value, note } = new
   db.check_in_team(db.author(tx), office_id)
   id = tx.new_id()

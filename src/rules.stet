@@ -57,6 +57,14 @@ fn fact_rules(before: State, after: State, edit tx: Tx) {
   kept_facts = tx.keeps_rule("only the office that owns a fact can change it", facts_by_office)
   proved require kept_facts
 
+  // A kind says how values are tidied, so after a change a page might never match again.
+  kind_stays = facts.all_changes(before.facts, (_, old_fact, new_fact) => {
+    old_fact is none or new_fact?.kind == old_fact?.kind
+  })
+
+  kept_kind = tx.keeps_rule("a fact keeps its kind", kind_stays)
+  proved require kept_kind
+
   values_by_office = versions.all_changes(before.versions, (key, _, _) => {
     facts.get(key.0) is some(fact) and before.is_in_team(tx.user_id, fact.office_id)
   })
@@ -77,6 +85,15 @@ fn fact_rules(before: State, after: State, edit tx: Tx) {
     past_is_kept,
   )
   proved require kept_past
+
+  // With the rule above, a fact has a value in force on every day from the one that it's added.
+  starts_at_once = facts.all_changes(before.facts, (id, old_fact, _) => {
+    old_fact is not none
+      or versions.all().under(id).values().any(it => it.starts == today and not it.is_withdrawn)
+  })
+
+  kept_start = tx.keeps_rule("a new fact has a value that starts that day", starts_at_once)
+  proved require kept_start
 
   is_signed = versions.all_new_values(
     before.versions,

@@ -21,9 +21,14 @@ fn Schedule.is_upcoming(self, version: Version) -> Bool {
   not version.is_withdrawn and version.starts > @today
 }
 
-// Of the values that have started, the one in force has the latest start. Of two that start on one
-// day, the second is a correction of the first.
+// A fact's first value starts on the day that it's added, as rules.stet has it. If the server's
+// clock is put back past that day, it's still the one in force.
 pub spec fn Schedule.is_in_force(self, at: Int) -> Bool {
+  if @has_begun() { @started_last(at) } else { at == 0 }
+}
+
+// Of two values that start on one day, the second is a correction of the first.
+spec fn Schedule.started_last(self, at: Int) -> Bool {
   0 <= at < @versions.size
     and not @versions[at].is_withdrawn
     and @versions[at].starts <= @today
@@ -43,11 +48,9 @@ pub spec fn Schedule.has_begun(self) -> Bool {
   any version in @versions { not version.is_withdrawn and version.starts <= @today }
 }
 
-// A fact's first value starts on the day that it's added. If the server's clock is put back past
-// that day, it's still the one in force.
 pub fn Schedule.position_in_force(self) -> Size {
   claim result < @versions.size
-  claim if @has_begun() { @is_in_force(result) } else { result == 0 }
+  claim every at: Int { @is_in_force(at) == (at == result) }
 
   var found: Size = 0
   for at, version in @versions {
@@ -72,7 +75,7 @@ pub fn Schedule.phase(self, at: Size) -> Phase {
 }
 
 pub fn Schedule.standing(self, shown: Str) -> Standing {
-  claim if @has_begun() { (result is :current) == @has_in_force(shown) }
+  claim (result is :current) == @has_in_force(shown)
 
   if shown == @in_force().value { return :current }
   if @versions.any(it => it.value == shown and @has_started(it)) { return :outdated }

@@ -62,8 +62,25 @@ pub fn State.add_version(
   starts: Date,
   note: Note,
 ) {
+  claim @has_entered(old self, fact_id, Version {
+    value,
+    starts,
+    note,
+    entered_by: tx.user_id,
+    entered_at: tx.now,
+  })
+
   version = Version { value, starts, note, entered_by: tx.user_id, entered_at: tx.now }
   @versions.insert((fact_id, tx.new_id()), version)
+}
+
+// The fact has one more value than it had `before`, and no other value has changed.
+pub spec fn State.has_entered(self, before: State, fact_id: Text, version: Version) -> Bool {
+  any id: Text {
+    before.versions.row((fact_id, id)) is none
+      and @versions.row((fact_id, id)) == version
+      and @versions.differs_only_at(before.versions, (fact_id, id))
+  }
 }
 
 pub fn State.withdraw_version(edit self, fact_id: Str, id: Str) {

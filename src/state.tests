@@ -85,6 +85,18 @@ test "a value is never backdated or edited, or withdrawn once it has started" {
   }) == (key.1 == "tomorrow")
 }
 
+test "a new fact has a value that starts that day" {
+  (day, is_withdrawn) = (each(9, 10), each(false, true))
+  expect is_allowed("ann", db => {
+    db.facts.put("rent", Fact { ..fee_fact, name: "Rent" })
+    db.versions.put(("rent", "first"), Version { ..version("ann", march(day)), is_withdrawn })
+  }) == (day == 9 and not is_withdrawn)
+}
+
+test "a fact keeps its kind" {
+  expect not is_allowed("ann", db => db.facts.put("fee", Fact { ..fee_fact, kind: :date }))
+}
+
 test "a value says who entered it, and when" {
   forged =
     each(version("fay", march(9)), Version { ..version("ann", march(9)), entered_at: now - 1h })

@@ -39,6 +39,10 @@ export query history(user: User, db: State, now: Now, id: Text) -> List<ListedVe
 pub data NewValue { value: Text, starts: Date, note: Note = "" }
 
 export mutation enter(edit db: State, edit tx: Tx, seen: Seen<FactSummary>, new: NewValue) {
+  claim if succeeds {
+    facts.is_entered(old db, db, tx, seen.value.id, new.value, new.starts, new.note)
+  }
+
   (id, fact) = (seen.value.id, facts.to_decide_on(db, tx, seen))
   if fact.is_retired {
     fail calls.invalid("This fact is retired. Bring it back first.")
