@@ -7,6 +7,8 @@ pub check Viewer { pub readonly id: Text }
 
 // Anyone can join, so an account alone opens nothing.
 pub fn State.may_read(self, user_id: Str, rank: Int) -> Bool {
+  claim result == @is_reader(user_id, rank)
+
   @teams.count_by(it => it.member, user_id) > 0 or rank >= Role.staff.rank()
 }
 
@@ -34,6 +36,8 @@ fn State.let_in(self, id: Str, rank: Int) -> Viewer {
 pub fn State.all_teams(self, _viewer: Viewer) -> Map<Text, Team> { @teams.all().to_map() }
 
 pub fn State.teams_of(self, viewer: Viewer) -> Map<Text, Team> {
+  claim every id: Text { result.has(id) == @is_member(viewer.id, id) }
+
   @teams.all_with_key(it => it.member, viewer.id).to_map()
 }
 
@@ -43,8 +47,7 @@ pub fn State.team(self, id: Str) -> Team {
 
 pub fn State.is_in_team(self, user_id: Str, team_id: Str) -> Bool {
   // The rules and the mutations both call this, so only this claim would notice a mistake in it.
-  claim result
-    == (@teams.row(team_id) is some(team) and any id in team.member_ids { id == user_id })
+  claim result == @is_member(user_id, team_id)
 
   @teams.get(team_id) is some(team) and team.member_ids.has(user_id)
 }
@@ -74,6 +77,12 @@ pub fn State.fact_to_change(self, viewer: Viewer, id: Str) -> Fact {
 }
 
 pub fn State.schedule(self, _viewer: Viewer, fact_id: Str, today: Date) -> Schedule {
+  claim if succeeds {
+    @saved_schedule(fact_id, today) == result
+  } else {
+    @saved_schedule(fact_id, today) is none
+  }
+
   versions = @versions.all().under(fact_id).values()
   if versions.is_empty() { fail calls.not_found("There's no such fact.") }
   Schedule { versions, today }
@@ -118,11 +127,15 @@ pub fn State.page_to_change(self, viewer: Viewer, id: Str) -> Page {
 
 // By the fact's id.
 pub fn State.facts_on(self, _viewer: Viewer, page_id: Str) -> Map<Text, Appearance> {
+  claim every fact_id: Text { result.get(fact_id) == @appearance(page_id, fact_id) }
+
   Map.of(@appearances.all().under(page_id).to_list(), ((key, appearance)) => (key.1, appearance))
 }
 
 // By the page's id.
 pub fn State.pages_showing(self, _viewer: Viewer, fact_id: Str) -> Map<Text, Appearance> {
+  claim every page_id: Text { result.get(page_id) == @appearance(page_id, fact_id) }
+
   found = @appearances.all_with_key(it => it.fact, fact_id).to_list()
   Map.of(found, ((key, appearance)) => (key.0, appearance))
 }
@@ -153,14 +166,51 @@ pub fn State.own_fact_ids(self, viewer: Viewer) -> List<Text> {
 }
 
 pub fn State.own_page_ids(self, viewer: Viewer) -> List<Text> {
-  @teams_of(viewer).keys().flat_map(id => @pages.all_with_key(it => it.team, id).keys())
+  claim every page_id: Text { result.has(page_id) == @edits(viewer.id, page_id) }
+
+  @teams_of(viewer).keys().flat_map(id => @page_ids_of(id))
+}
+
+fn State.page_ids_of(self, team_id: Str) -> List<Text> {
+  claim every page_id: Text {
+    result.has(page_id) == (@pages.row(page_id)?.team_id == team_id)
+  }
+
+  @pages.all_with_key(it => it.team, team_id).keys()
 }
 
 // By the fact's id, and then the page's.
 pub fn State.own_appearances(self, viewer: Viewer) -> Map<Text, Map<Text, Appearance>> {
+  claim every page_id: Text {
+    every fact_id: Text {
+      result.get(fact_id)?.get(page_id)
+        == if @edits(viewer.id, page_id) { @appearance(page_id, fact_id) } else { none }
+    }
+  }
+
   var found = Map<Text, Map<Text, Appearance>>()
-  for page_id in @own_page_ids(viewer) {
-    for fact_id, appearance in @facts_on(viewer, page_id) {
+  page_ids = @own_page_ids(viewer)
+  for done, page_id in page_ids {
+    invariant every page: Text {
+      every fact: Text {
+        found.get(fact)?.get(page)
+          == if page_ids[..done].has(page) { @appearance(page, fact) } else { none }
+      }
+    }
+
+    on_page = @facts_on(viewer, page_id)
+    spec earlier = found
+    for fact_id, appearance in on_page {
+      invariant every page: Text {
+        every fact: Text {
+          if page == page_id and on_page.has(fact) and not _rest.has(fact) {
+            found.get(fact)?.get(page) == on_page.get(fact)
+          } else {
+            found.get(fact)?.get(page) == earlier.get(fact)?.get(page)
+          }
+        }
+      }
+
       found.get_or_insert(fact_id, Map())[page_id] = appearance
     }
   }

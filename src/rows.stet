@@ -24,6 +24,10 @@ pub data TeamIndexes { name: store.Index<Text>, member: store.Index<Text> }
 
 pub TeamIndexes is store.Indexes<Text, Team> {
   fn add_keys(edit self, _id: Text, team: Team) {
+    claim every id: Text {
+      @member.has(id) == ((old @member).has(id) or team.member_ids.has(id))
+    }
+
     @name.add_unique(unicode.name_key(team.name))
     for member_id in team.member_ids { @member.add(member_id) }
   }

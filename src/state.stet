@@ -2,6 +2,7 @@
 // who may see and do what.
 part access
 part invariants
+part meaning
 part rules
 
 import calls
