@@ -135,9 +135,16 @@ pub fn State.facts_on(self, _viewer: Viewer, page_id: Str) -> Map<Text, Appearan
 // By the page's id.
 pub fn State.pages_showing(self, _viewer: Viewer, fact_id: Str) -> Map<Text, Appearance> {
   claim every page_id: Text { result.get(page_id) == @appearance(page_id, fact_id) }
+  claim every value: Text {
+    result.values().count(it => it.latest.value == value) == @count_showing(fact_id, value)
+  } by {
+    counts_agree(self, fact_id, result, value)
+  }
 
   found = @appearances.all_with_key(it => it.fact, fact_id).to_list()
-  Map.of(found, ((key, appearance)) => (key.0, appearance))
+  showing = Map.of(found, ((key, appearance)) => (key.0, appearance))
+  prove every page_id: Text { showing.get(page_id) == @appearance(page_id, fact_id) }
+  showing
 }
 
 const history_page_size = 10

@@ -1,5 +1,6 @@
 // Which facts appear on a page, and the value that its editors have confirmed for each.
 import calls { Edit, Seen }
+import time { Date }
 import unicode
 import server/backend { Now, Tx, User }
 import ./account
@@ -18,6 +19,17 @@ pub data ListedAppearance {
   confirmed_at: Moment,
 }
 
+// It has the value that was last confirmed for the fact on its page, and how that stands today.
+pub spec fn ListedAppearance.is_true_to(self, db: State, fact_id: Text, today: Date) -> Bool {
+  db.appearance(@page.id, fact_id) is some(saved)
+    and db.saved_schedule(fact_id, today) is some(schedule)
+    and @describes(saved, schedule)
+}
+
+pub spec fn ListedAppearance.describes(self, saved: Appearance, schedule: Schedule) -> Bool {
+  @shown == saved.latest.value and @standing == schedule.true_standing(@shown)
+}
+
 pub fn listed(
   db: State,
   page_id: Str,
@@ -25,7 +37,7 @@ pub fn listed(
   schedule: Schedule,
 ) -> ListedAppearance {
   claim if succeeds {
-    (result.standing is :current) == schedule.has_in_force(appearance.latest.value)
+    result.page.id == page_id and result.describes(appearance, schedule)
   }
 
   ListedAppearance {
@@ -36,6 +48,29 @@ pub fn listed(
     confirmed_by: account.name_of(db, appearance.latest.editor_id),
     confirmed_at: appearance.latest.at,
   }
+}
+
+// `showing` is by the page's id.
+pub fn all_listed(
+  db: State,
+  showing: Map<Text, Appearance>,
+  schedule: Schedule,
+) -> List<ListedAppearance> {
+  claim if succeeds {
+    every it in result {
+      showing.get(it.page.id) is some(saved) and it.describes(saved, schedule)
+    }
+  }
+
+  claim if succeeds {
+    every page_id, _ in showing {
+      any it in result { it.page.id == page_id }
+    }
+  }
+
+  claim if succeeds { result.all_distinct(it => it.page.id) }
+
+  showing.map((page_id, it) => listed(db, page_id, it, schedule))
 }
 
 pub data FactOnPage { fact: FactSummary, appearance: ListedAppearance }

@@ -21,3 +21,29 @@ pub spec fn State.edits(self, user_id: Text, page_id: Text) -> Bool {
 pub spec fn State.is_reader(self, user_id: Text, rank: Int) -> Bool {
   rank >= Role.staff.rank() or any team_id: Text { @is_member(user_id, team_id) }
 }
+
+pub spec fn State.count_showing(self, fact_id: Text, value: Text) -> Int {
+  @appearances.entries().count(((key, it)) => key.1 == fact_id and it.latest.value == value)
+}
+
+// A map that has just a fact's rows, by page, gives the same counts as the table does.
+proof fn counts_agree(db: State, fact_id: Text, showing: Map<Text, Appearance>, value: Text) {
+  require every page_id: Text { showing.get(page_id) == db.appearance(page_id, fact_id) }
+  claim showing.values().count(it => it.latest.value == value) == db.count_showing(fact_id, value)
+
+  found = showing.entry_list().filter(it => it.value.latest.value == value)
+  saved =
+    db.appearances.entries().filter(((key, it)) => key.1 == fact_id and it.latest.value == value)
+  prove db.appearances.entries().all_distinct(row => row.0)
+  prove saved.all_distinct(row => row.0)
+  prove every it in found { db.appearance(it.key, fact_id) == it.value }
+  prove every it in found {
+    any row in db.appearances.entries() {
+      row.0.0 == it.key and row.0.1 == fact_id and row.1 == it.value
+    }
+  }
+
+  prove every row in saved { showing.get(row.0.0) == row.1 }
+  pigeonhole(found, it => it.key, saved.map(row => row.0.0))
+  pigeonhole(saved, row => row.0.0, found.map(it => it.key))
+}

@@ -13,20 +13,74 @@ import ./state { State, Viewer }
 
 pub data ShownValue { key value: Text, standing: Standing, page_count: Int }
 
+// Each value that a page shows for the fact is there once, with its standing and its number of
+// pages, and no other value is.
+pub spec fn are_on_display(values: [ShownValue], db: State, fact_id: Text, today: Date) -> Bool {
+  opaque
+
+  schedule = db.saved_schedule(fact_id, today) else return false
+  are_right = every it in values {
+    it.page_count == db.count_showing(fact_id, it.value)
+      and it.page_count > 0
+      and it.standing == schedule.true_standing(it.value)
+  }
+
+  misses_none = every value: Text {
+    if db.count_showing(fact_id, value) > 0 {
+      any it in values { it.value == value }
+    }
+  }
+
+  are_right and misses_none and values.all_distinct(it => it.value)
+}
+
+// Each page that has the fact is there once, with what it shows, and no other page is.
+spec fn are_showing(listed: [ListedAppearance], db: State, fact_id: Text, today: Date) -> Bool {
+  are_right = every it in listed { it.is_true_to(db, fact_id, today) }
+  misses_none = every page_id: Text {
+    if db.appearance(page_id, fact_id) is not none {
+      any it in listed { it.page.id == page_id }
+    }
+  }
+
+  are_right and misses_none and listed.all_distinct(it => it.page.id)
+}
+
 // The value in force comes first among `values`, and then the most common.
 pub data Display { values: List<ShownValue>, appearances: List<ListedAppearance> }
 
 export query of_fact(user: User, db: State, now: Now, id: Text) -> Display {
+  claim if succeeds {
+    are_on_display(result.values, db, id, db.calendar.today(now))
+  }
+
+  claim if succeeds {
+    are_showing(result.appearances, db, id, db.calendar.today(now))
+  }
+
   viewer = db.viewer(user)
   schedule = db.schedule(viewer, id, db.calendar.today(now))
   showing = db.pages_showing(viewer, id)
   Display {
     values: shown_values(showing, schedule),
-    appearances: showing.map((page_id, it) => appearances.listed(db, page_id, it, schedule)),
+    appearances: appearances.all_listed(db, showing, schedule),
   }
 }
 
 fn shown_values(showing: Map<Text, Appearance>, schedule: Schedule) -> List<ShownValue> {
+  claim result.all_distinct(it => it.value)
+  claim every it in result {
+    it.page_count == showing.values().count(one => one.latest.value == it.value)
+      and it.page_count > 0
+      and it.standing == schedule.true_standing(it.value)
+  }
+
+  claim every value: Text {
+    if showing.values().count(one => one.latest.value == value) > 0 {
+      any it in result { it.value == value }
+    }
+  }
+
   tally(showing.map((_, it) => Text(it.latest.value)))
     .map((value, page_count) => ShownValue {
       value,
@@ -51,6 +105,20 @@ fn tally(shown: [Text]) -> Map<Text, Int> {
 pub data ListedFact { fact: FactSummary, values: List<ShownValue>, is_mine: Bool }
 
 export query all_facts(user: User, db: State, now: Now) -> List<ListedFact> {
+  claim if succeeds {
+    every it in result {
+      are_on_display(it.values, db, it.fact.id, db.calendar.today(now))
+    }
+  }
+
+  claim if succeeds {
+    every id: Text {
+      if db.facts.row(id) is not none {
+        any it in result { it.fact.id == id }
+      }
+    }
+  }
+
   (viewer, today) = (db.viewer(user), db.calendar.today(now))
   db.fact_ids(viewer)
     .map(id => listed_fact(db, viewer, id, today))
@@ -58,6 +126,10 @@ export query all_facts(user: User, db: State, now: Now) -> List<ListedFact> {
 }
 
 pub fn listed_fact(db: State, viewer: Viewer, id: Str, today: Date) -> ListedFact {
+  claim if succeeds {
+    result.fact.id == id and are_on_display(result.values, db, id, today)
+  }
+
   schedule = db.schedule(viewer, id, today)
   ListedFact {
     fact: facts.summary(db, id, schedule),

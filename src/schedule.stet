@@ -44,7 +44,22 @@ pub spec fn Schedule.has_in_force(self, value: Str) -> Bool {
   any at, version in @versions { @is_in_force(at) and version.value == value }
 }
 
-pub spec fn Schedule.has_begun(self) -> Bool {
+pub spec fn Schedule.true_standing(self, shown: Str) -> Standing {
+  if @has_in_force(shown) { return :current }
+  if any it in @versions {
+    it.value == shown and not it.is_withdrawn and it.starts <= @today
+  } {
+    return :outdated
+  }
+
+  if any it in @versions { it.value == shown and not it.is_withdrawn } {
+    :early
+  } else {
+    :unofficial
+  }
+}
+
+spec fn Schedule.has_begun(self) -> Bool {
   any version in @versions { not version.is_withdrawn and version.starts <= @today }
 }
 
@@ -76,6 +91,7 @@ pub fn Schedule.phase(self, at: Size) -> Phase {
 
 pub fn Schedule.standing(self, shown: Str) -> Standing {
   claim (result is :current) == @has_in_force(shown)
+  claim result == @true_standing(shown)
 
   if shown == @in_force().value { return :current }
   if @versions.any(it => it.value == shown and @has_started(it)) { return :outdated }

@@ -20,7 +20,7 @@ pub fn for_editor(db: State, editor: Viewer, today: Date) -> Todo {
     if db.fact(fact_id).is_retired { continue }
     schedule = db.schedule(editor, fact_id, today)
     fact = facts.summary(db, fact_id, schedule)
-    listed = showing.map((page_id, it) => appearances.listed(db, page_id, it, schedule))
+    listed = appearances.all_listed(db, showing, schedule)
     if due_task(fact, listed) is some(task) { todo.due.push(task) }
     todo.upcoming.append(upcoming_tasks(fact, listed))
   }
