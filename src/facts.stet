@@ -22,6 +22,10 @@ pub data FactSummary {
 }
 
 pub fn summary(db: State, id: Str, schedule: Schedule) -> FactSummary {
+  claim if succeeds {
+    result.id == id and schedule.has_in_force(result.in_force.value)
+  }
+
   fact = db.fact(id)
   FactSummary {
     id,

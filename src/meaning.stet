@@ -22,6 +22,21 @@ pub spec fn State.is_reader(self, user_id: Text, rank: Int) -> Bool {
   rank >= Role.staff.rank() or any team_id: Text { @is_member(user_id, team_id) }
 }
 
+pub spec fn State.is_tracked(self, fact_id: Text) -> Bool {
+  @facts.row(fact_id) is some(fact) and not fact.is_retired
+}
+
+pub spec fn State.has_in_force(self, fact_id: Text, value: Text, today: Date) -> Bool {
+  @saved_schedule(fact_id, today) is some(schedule) and schedule.has_in_force(value)
+}
+
+// The page has a fact that isn't retired, and was last seen with a value that isn't today's.
+pub spec fn State.has_to_change(self, page_id: Text, fact_id: Text, today: Date) -> Bool {
+  @is_tracked(fact_id)
+    and @appearance(page_id, fact_id) is some(saved)
+    and not @has_in_force(fact_id, saved.latest.value, today)
+}
+
 pub spec fn State.count_showing(self, fact_id: Text, value: Text) -> Int {
   @appearances.entries().count(((key, it)) => key.1 == fact_id and it.latest.value == value)
 }

@@ -14,9 +14,48 @@ pub data Task { fact: FactSummary, target: DatedValue, appearances: List<ListedA
 // Both have the earliest start first.
 pub data Todo { due: List<Task> = [], upcoming: List<Task> = [] }
 
+// Every one of the editor's pages that has to change is listed, under each fact that it gets wrong.
+pub spec fn misses_no_page(due: [Task], db: State, editor_id: Text, today: Date) -> Bool {
+  every fact_id: Text { covers(due, db, editor_id, fact_id, today) }
+}
+
+spec fn covers(due: [Task], db: State, editor_id: Text, fact_id: Text, today: Date) -> Bool {
+  every page_id: Text {
+    if db.edits(editor_id, page_id) and db.has_to_change(page_id, fact_id, today) {
+      any task in due { task.fact.id == fact_id and task.has_page(page_id) }
+    }
+  }
+}
+
+spec fn Task.has_page(self, page_id: Text) -> Bool {
+  any it in @appearances { it.page.id == page_id }
+}
+
+// Nobody is asked to change a page that's right or that isn't theirs, or to put a wrong value on
+// it.
+pub spec fn Task.is_needed(self, db: State, editor_id: Text, today: Date) -> Bool {
+  db.has_in_force(@fact.id, @target.value, today)
+    and @target == @fact.in_force
+    and not @appearances.is_empty()
+    and every it in @appearances {
+      db.edits(editor_id, it.page.id)
+        and db.has_to_change(it.page.id, @fact.id, today)
+        and it.is_true_to(db, @fact.id, today)
+    }
+}
+
 pub fn for_editor(db: State, editor: Viewer, today: Date) -> Todo {
+  claim if succeeds { misses_no_page(result.due, db, editor.id, today) }
+  claim if succeeds {
+    every task in result.due { task.is_needed(db, editor.id, today) }
+  }
+
   var todo = Todo {}
-  for fact_id, showing in db.own_appearances(editor) {
+  own = db.own_appearances(editor)
+  for fact_id, showing in own {
+    invariant every task in todo.due { task.is_needed(db, editor.id, today) }
+    invariant every id: Text { _rest.has(id) or covers(todo.due, db, editor.id, id, today) }
+
     if db.fact(fact_id).is_retired { continue }
     schedule = db.schedule(editor, fact_id, today)
     fact = facts.summary(db, fact_id, schedule)
@@ -53,6 +92,21 @@ pub data Home { todo: Todo, team_names: List<Text>, page_count: Int, lagging: Li
 
 // This is none for someone who is waiting to be put in a team.
 export query home(user: User, db: State, now: Now) -> Home? {
+  claim if succeeds { (result is not none) == db.is_reader(user.id, user.role) }
+  claim if succeeds and result is some(sent) {
+    misses_no_page(sent.todo.due, db, user.id, db.calendar.today(now))
+  }
+
+  claim if succeeds and result is some(sent) {
+    every task in sent.todo.due { task.is_needed(db, user.id, db.calendar.today(now)) }
+  }
+
+  claim if succeeds and result is some(sent) {
+    every it in sent.lagging {
+      overview.are_on_display(it.values, db, it.fact.id, db.calendar.today(now))
+    }
+  }
+
   if not db.may_read(user.id, user.role) { return none }
   (viewer, today) = (db.viewer(user), db.calendar.today(now))
   own_facts = db.own_fact_ids(viewer).map(id => overview.listed_fact(db, viewer, id, today))
