@@ -42,6 +42,7 @@ pub State is saved_state.Stored {
   fn invariants(before: State, after: State, edit checks: saved_state.Checks) {
     fact_invariants(before, after, edit checks)
     page_invariants(before, after, edit checks)
+    proved require if before.is_whole() and checks.have_passed() { after.is_whole() }
   }
 }
 

@@ -121,7 +121,7 @@ pub fn State.remove_appearance(edit self, page_id: Str, fact_id: Str) {
 }
 
 pub fn State.remove_page(edit self, id: Str) {
-  for key in @appearances.all().under(id).keys() { @appearances.remove(key) }
-  for key in @confirmations.all().under(id).keys() { @confirmations.remove(key) }
+  _ = @appearances.remove_range(:under(id))
+  _ = @confirmations.remove_range(:under(id))
   @pages.remove(id)
 }

@@ -106,6 +106,11 @@ test "a value says who entered it, and when" {
 test "a fact always has an office and a value" {
   expect not is_allowed("ann", db => db.facts.put("fee", Fact { ..fee_fact, office_id: "physics" }))
   expect not is_allowed("ann", db => db.facts.put("rent", Fact { ..fee_fact, name: "Rent" }))
+  expect not is_allowed("ann", db => db.facts.remove("deposit"))
+  expect not is_allowed("staff", db => {
+    _ = db.teams.update("admissions", it => { it.kind = :department })
+  })
+
   expect not is_allowed("staff", db => db.teams.remove("admissions"))
   expect is_allowed("staff", db => db.teams.remove("finance"))
 }

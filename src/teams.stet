@@ -30,23 +30,24 @@ pub fn names_for(db: State, person_id: Str) -> List<Text> {
 
 export mutation add(_: Staff, edit db: State, edit tx: Tx, name: Name, kind: TeamKind) -> Text {
   id = tx.new_id()
-  save(edit db, id, Team { name, kind })
+  team = Team { name, kind }
+  check_name(db, id, team)
+  db.teams.insert(id, team)
   id
 }
 
 export mutation rename(_: Staff, edit db: State, id: Text, name: Edit<Name>) -> Name {
   var team = db.team(id)
   team.name = name.over(team.name)
-  save(edit db, id, team)
+  check_name(db, id, team)
+  db.teams.put(id, team)
   team.name
 }
 
-fn save(edit db: State, id: Str, team: Team) {
+fn check_name(db: State, id: Str, team: Team) {
   if db.teams.has_conflict(id, team) {
     fail calls.invalid("There's already a team with that name.", field: "name")
   }
-
-  db.teams.put(id, team)
 }
 
 export mutation remove(_: Staff, edit db: State, seen: Seen<ListedTeam>) {
