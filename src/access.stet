@@ -58,7 +58,11 @@ pub fn State.check_in_team(self, viewer: Viewer, team_id: Str) {
 
 // ## Facts
 
-pub fn State.fact_ids(self, _viewer: Viewer) -> List<Text> { @facts.all().keys() }
+pub fn State.fact_ids(self, _viewer: Viewer) -> List<Text> {
+  claim every id: Text { result.has(id) == (@facts.row(id) is not none) }
+
+  @facts.all().keys()
+}
 
 pub fn State.fact(self, id: Str) -> Fact {
   @facts.get(id) else fail calls.not_found("There's no such fact.")
@@ -82,6 +86,8 @@ pub fn State.schedule(self, _viewer: Viewer, fact_id: Str, today: Date) -> Sched
   } else {
     @saved_schedule(fact_id, today) is none
   }
+
+  claim if @is_whole() and @facts.row(fact_id) is not none { succeeds }
 
   versions = @versions.all().under(fact_id).values()
   if versions.is_empty() { fail calls.not_found("There's no such fact.") }
@@ -169,7 +175,17 @@ pub fn State.appearance_to_change(self, viewer: Viewer, page_id: Str, fact_id: S
 // ## What belongs to a viewer's own teams
 
 pub fn State.own_fact_ids(self, viewer: Viewer) -> List<Text> {
-  @teams_of(viewer).keys().flat_map(id => @facts.all_with_key(it => it.office, id).keys())
+  claim every fact_id: Text { result.has(fact_id) == @keeps(viewer.id, fact_id) }
+
+  @teams_of(viewer).keys().flat_map(id => @fact_ids_of(id))
+}
+
+fn State.fact_ids_of(self, office_id: Str) -> List<Text> {
+  claim every fact_id: Text {
+    result.has(fact_id) == (@facts.row(fact_id)?.office_id == office_id)
+  }
+
+  @facts.all_with_key(it => it.office, office_id).keys()
 }
 
 pub fn State.own_page_ids(self, viewer: Viewer) -> List<Text> {
@@ -195,9 +211,17 @@ pub fn State.own_appearances(self, viewer: Viewer) -> Map<Text, Map<Text, Appear
     }
   }
 
+  claim if @is_whole() {
+    every fact_id, _ in result { @facts.row(fact_id) is not none }
+  }
+
   var found = Map<Text, Map<Text, Appearance>>()
   page_ids = @own_page_ids(viewer)
   for done, page_id in page_ids {
+    invariant if @is_whole() {
+      every fact, _ in found { @facts.row(fact) is not none }
+    }
+
     invariant every page: Text {
       every fact: Text {
         found.get(fact)?.get(page)
@@ -208,6 +232,10 @@ pub fn State.own_appearances(self, viewer: Viewer) -> Map<Text, Map<Text, Appear
     on_page = @facts_on(viewer, page_id)
     spec earlier = found
     for fact_id, appearance in on_page {
+      invariant if @is_whole() {
+        every fact, _ in found { @facts.row(fact) is not none }
+      }
+
       invariant every page: Text {
         every fact: Text {
           if page == page_id and on_page.has(fact) and not _rest.has(fact) {

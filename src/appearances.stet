@@ -68,6 +68,10 @@ pub fn all_listed(
     }
   }
 
+  claim if db.is_whole() and every page_id, _ in showing { db.pages.row(page_id) is not none } {
+    succeeds
+  }
+
   claim if succeeds { result.all_distinct(it => it.page.id) }
 
   showing.map((page_id, it) => listed(db, page_id, it, schedule))
@@ -105,6 +109,13 @@ export query history(user: User, db: State, page_id: Text, cursor: Text = "") ->
   History { confirmations, older: newest.next }
 }
 
+// The caller is one of the page's editors, and has sent a value of the fact's kind.
+spec fn is_allowed(db: State, tx: Tx, page_id: Text, fact_id: Text, sent: Text) -> Bool {
+  db.edits(tx.user_id, page_id)
+    and db.facts.row(fact_id) is some(fact)
+    and fact.kind.parse(sent) is not none
+}
+
 // What the caller sent has been saved in their name, once it's been tidied, whatever is in force.
 spec fn is_recorded(
   before: State,
@@ -131,6 +142,11 @@ export mutation add(
   claim if succeeds { is_recorded(old db, db, tx, page_id, fact_id, value) }
   claim if succeeds { db.appearance(page_id, fact_id)?.spot == spot }
 
+  claim succeeds
+    == (is_allowed(old db, tx, page_id, fact_id, value)
+      and (old db).is_tracked(fact_id)
+      and (old db).appearance(page_id, fact_id) is none)
+
   author = db.author(tx)
   _ = db.page_to_change(author, page_id)
   fact = db.fact(fact_id)
@@ -154,6 +170,14 @@ export mutation confirm(
   value: Text,
 ) -> Receipt {
   claim if succeeds { is_recorded(old db, db, tx, page_id, fact_id, value) }
+
+  // What's in force plays no part in whether it's accepted.
+  claim if (old db).is_whole() {
+    succeeds
+      == (is_allowed(old db, tx, page_id, fact_id, value)
+        and (old db).appearance(page_id, fact_id) is not none)
+  }
+
   claim db.appearance(page_id, fact_id)?.spot == (old db).appearance(page_id, fact_id)?.spot
 
   author = db.author(tx)

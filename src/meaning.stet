@@ -14,6 +14,10 @@ pub spec fn State.is_member(self, user_id: Text, team_id: Text) -> Bool {
   @teams.row(team_id) is some(team) and any id in team.member_ids { id == user_id }
 }
 
+pub spec fn State.keeps(self, user_id: Text, fact_id: Text) -> Bool {
+  @facts.row(fact_id) is some(fact) and @is_member(user_id, fact.office_id)
+}
+
 pub spec fn State.edits(self, user_id: Text, page_id: Text) -> Bool {
   @pages.row(page_id) is some(page) and @is_member(user_id, page.team_id)
 }

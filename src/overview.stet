@@ -50,6 +50,10 @@ spec fn are_showing(listed: [ListedAppearance], db: State, fact_id: Text, today:
 pub data Display { values: List<ShownValue>, appearances: List<ListedAppearance> }
 
 export query of_fact(user: User, db: State, now: Now, id: Text) -> Display {
+  claim if db.is_whole() and db.is_reader(user.id, user.role) and db.facts.row(id) is not none {
+    succeeds
+  }
+
   claim if succeeds {
     are_on_display(result.values, db, id, db.calendar.today(now))
   }
@@ -105,6 +109,7 @@ fn tally(shown: [Text]) -> Map<Text, Int> {
 pub data ListedFact { fact: FactSummary, values: List<ShownValue>, is_mine: Bool }
 
 export query all_facts(user: User, db: State, now: Now) -> List<ListedFact> {
+  claim if db.is_whole() and db.is_reader(user.id, user.role) { succeeds }
   claim if succeeds {
     every it in result {
       are_on_display(it.values, db, it.fact.id, db.calendar.today(now))
@@ -120,12 +125,13 @@ export query all_facts(user: User, db: State, now: Now) -> List<ListedFact> {
   }
 
   (viewer, today) = (db.viewer(user), db.calendar.today(now))
-  db.fact_ids(viewer)
-    .map(id => listed_fact(db, viewer, id, today))
-    .sorted_by(it => unicode.name_key(it.fact.name))
+  ids = db.fact_ids(viewer)
+  prove every id in ids { db.facts.row(id) is not none }
+  ids.map(id => listed_fact(db, viewer, id, today)).sorted_by(it => unicode.name_key(it.fact.name))
 }
 
 pub fn listed_fact(db: State, viewer: Viewer, id: Str, today: Date) -> ListedFact {
+  claim if db.is_whole() and db.facts.row(id) is not none { succeeds }
   claim if succeeds {
     result.fact.id == id and are_on_display(result.values, db, id, today)
   }

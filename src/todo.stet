@@ -45,6 +45,7 @@ pub spec fn Task.is_needed(self, db: State, editor_id: Text, today: Date) -> Boo
 }
 
 pub fn for_editor(db: State, editor: Viewer, today: Date) -> Todo {
+  claim if db.is_whole() { succeeds }
   claim if succeeds { misses_no_page(result.due, db, editor.id, today) }
   claim if succeeds {
     every task in result.due { task.is_needed(db, editor.id, today) }
@@ -92,6 +93,7 @@ pub data Home { todo: Todo, team_names: List<Text>, page_count: Int, lagging: Li
 
 // This is none for someone who is waiting to be put in a team.
 export query home(user: User, db: State, now: Now) -> Home? {
+  claim if db.is_whole() { succeeds }
   claim if succeeds { (result is not none) == db.is_reader(user.id, user.role) }
   claim if succeeds and result is some(sent) {
     misses_no_page(sent.todo.due, db, user.id, db.calendar.today(now))
