@@ -96,8 +96,21 @@ pub fn State.schedule(self, _viewer: Viewer, fact_id: Str, today: Date) -> Sched
 
 // The schedule of each fact that isn't retired, by the fact's id.
 pub fn State.tracked_schedules(self, viewer: Viewer, today: Date) -> Map<Text, Schedule> {
-  tracked = @fact_ids(viewer).filter(id => not @fact(id).is_retired)
-  Map.of(tracked, id => (id, @schedule(viewer, id, today)))
+  claim if succeeds { @are_tracked(result, today) }
+
+  var schedules = Map<Text, Schedule>()
+  ids = @fact_ids(viewer)
+  for done, id in ids {
+    invariant every fact: Text {
+      schedules.has(fact) == (ids[..done].has(fact) and @is_tracked(fact))
+    }
+
+    invariant every fact, schedule in schedules { @saved_schedule(fact, today) == schedule }
+
+    if not @fact(id).is_retired { schedules[id] = @schedule(viewer, id, today) }
+  }
+
+  schedules
 }
 
 // These are in the order of the schedule's versions.

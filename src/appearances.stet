@@ -79,15 +79,30 @@ pub fn all_listed(
 
 pub data FactOnPage { fact: FactSummary, appearance: ListedAppearance }
 
+spec fn FactOnPage.is_true_to(self, db: State, page_id: Text, today: Date) -> Bool {
+  opaque
+
+  db.has_in_force(@fact.id, @fact.in_force.value, today)
+    and @appearance.page.id == page_id
+    and @appearance.is_true_to(db, @fact.id, today)
+}
+
 export query on_page(user: User, db: State, now: Now, page_id: Text) -> List<FactOnPage> {
+  claim if succeeds {
+    every it in result { it.is_true_to(db, page_id, db.calendar.today(now)) }
+  }
+
   (viewer, today) = (db.viewer(user), db.calendar.today(now))
-  found = db.facts_on(viewer, page_id).map((fact_id, appearance) => {
+  var found = List<FactOnPage>()
+  for fact_id, appearance in db.facts_on(viewer, page_id) {
+    invariant every it in found { it.is_true_to(db, page_id, today) }
+
     schedule = db.schedule(viewer, fact_id, today)
-    FactOnPage {
+    found.push(FactOnPage {
       fact: facts.summary(db, fact_id, schedule),
       appearance: listed(db, page_id, appearance, schedule),
-    }
-  })
+    })
+  }
 
   found.sorted_by(it => unicode.name_key(it.fact.name))
 }

@@ -73,6 +73,10 @@ fn details_of(fact: Fact) -> FactDetails {
 pub data OpenFact { fact: FactSummary, details: FactDetails, may_change: Bool }
 
 export query one(user: User, db: State, now: Now, id: Text) -> OpenFact {
+  claim if succeeds {
+    db.has_in_force(id, result.fact.in_force.value, db.calendar.today(now))
+  }
+
   viewer = db.viewer(user)
   fact = db.fact(id)
   OpenFact {

@@ -30,6 +30,11 @@ pub spec fn State.is_tracked(self, fact_id: Text) -> Bool {
   @facts.row(fact_id) is some(fact) and not fact.is_retired
 }
 
+pub spec fn State.are_tracked(self, schedules: Map<Text, Schedule>, today: Date) -> Bool {
+  (every id: Text { schedules.has(id) == @is_tracked(id) })
+    and every id, schedule in schedules { @saved_schedule(id, today) == schedule }
+}
+
 pub spec fn State.has_in_force(self, fact_id: Text, value: Text, today: Date) -> Bool {
   @saved_schedule(fact_id, today) is some(schedule) and schedule.has_in_force(value)
 }

@@ -5,7 +5,7 @@ import server/backend { Now, User }
 import ./appearances { ListedAppearance }
 import ./facts { FactSummary }
 import ./pages { PageSummary }
-import ./rows { Appearance }
+import ./rows { Appearance, Page }
 import ./schedule { Schedule, Standing }
 import ./state { State, Viewer }
 
@@ -149,17 +149,47 @@ pub fn listed_fact(db: State, viewer: Viewer, id: Str, today: Date) -> ListedFac
 // `standings` has one for each fact on the page, apart from those that are retired.
 pub data ListedPage { page: PageSummary, standings: List<Standing>, is_mine: Bool }
 
+// Its standings are all current exactly when none of its facts has to change.
+spec fn ListedPage.is_judged_truly(self, db: State, today: Date) -> Bool {
+  opaque
+
+  (every it in @standings { it is :current })
+    == every fact_id: Text { not db.has_to_change(@page.id, fact_id, today) }
+}
+
 export query all_pages(user: User, db: State, now: Now) -> List<ListedPage> {
-  viewer = db.viewer(user)
-  schedules = db.tracked_schedules(viewer, db.calendar.today(now))
-  db.all_pages(viewer).map((id, page) => ListedPage {
+  claim if succeeds {
+    every it in result { it.is_judged_truly(db, db.calendar.today(now)) }
+  }
+
+  (viewer, today) = (db.viewer(user), db.calendar.today(now))
+  schedules = db.tracked_schedules(viewer, today)
+  db.all_pages(viewer).map((id, page) => listed_page(db, viewer, id, page, schedules))
+}
+
+fn listed_page(
+  db: State,
+  viewer: Viewer,
+  id: Str,
+  page: Page,
+  schedules: Map<Text, Schedule>,
+) -> ListedPage {
+  claim every today: Date {
+    if succeeds and db.are_tracked(schedules, today) { result.is_judged_truly(db, today) }
+  }
+
+  ListedPage {
     page: pages.summary(db, id),
     standings: standings(db.facts_on(viewer, id), schedules),
     is_mine: db.is_in_team(viewer.id, page.team_id),
-  })
+  }
 }
 
 fn standings(on_page: Map<Text, Appearance>, schedules: Map<Text, Schedule>) -> List<Standing> {
+  claim (every it in result { it is :current }) == every id, it in on_page {
+    if schedules.get(id) is some(one) { one.has_in_force(it.latest.value) }
+  }
+
   var found = List<Standing>()
   for fact_id, appearance in on_page {
     schedule = schedules.get(fact_id) else continue

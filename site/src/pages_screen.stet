@@ -71,6 +71,9 @@ data Row {
 Row is fields.Fields
 
 fn Row.new(listed: ListedPage) -> Row {
+  claim (result.status is :current)
+    == (not listed.standings.is_empty() and every it in listed.standings { it is :current })
+
   ListedPage { page, standings, .. } = listed
   (facts, to_change) = (standings.size, standings.count(it => it is not :current))
   status: Status = if to_change > 0 {
