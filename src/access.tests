@@ -74,6 +74,28 @@ test "someone who is in no team can't tell what next year's fee will be" with sc
   })
 }
 
+// privacy.stet proves this of the exports that it lists. This also finds one that's added later.
+test "someone who is in no team can't tell what's in the register" with scenarios {
+  set_time_limit(5m)
+  two_worlds.run(play, worlds => {
+    (ann, stranger) = (in_office("ann", "Admissions"), joined("mal"))
+    fee = ann.fact(ann.add_fact("Fee", "£25"))
+    _ = worlds.secretly_either(
+      owner: ann.client,
+      outsiders: [stranger],
+      () => fill_register(ann, "Rent", "£30"),
+      () => fill_register(ann, "Fine", "£40"),
+    )
+
+    try_other_writes(stranger, ann, fee)
+  })
+}
+
+fn fill_register(ann: Actor, name: Str, value: Str) -> scenarios.Reply {
+  page = ann.add_page_showing(name, ann.add_fact(name, value), value)
+  ann.client.post_call(Server.appearances.on_page(page))
+}
+
 // These are the writes for which two_worlds can't make up arguments.
 fn try_other_writes(outsider: TestClient, insider: Actor, fact: FactSummary) {
   new_fact = NewFact { name: "Deposit", kind: :fee, office_id: insider.team_id, value: "£30" }
