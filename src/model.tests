@@ -34,10 +34,11 @@ pub data ModelFact {
   office: Int,
   official: Text = "£0",
   waiting: Map<Int, Text> = Map(),
+  replaced: List<Text> = [],
   is_retired: Bool = false,
 }
 
-pub data ModelPage { team: Int, shown: Map<Int, Text> = Map() }
+pub data ModelPage { team: Int, shown: Map<Int, Text> = Map(), history: List<Text> = [] }
 
 pub data Model {
   day: Int = 0,
@@ -55,14 +56,14 @@ pub fn Model.apply(edit self, step: Step) -> Bool {
       return @is_in(person, @facts[fact].office) and @facts[fact].apply(change, @day)
     :on_page(person, page, change) => {
       if change is :list(fact, _) and @facts[fact].is_retired { return false }
-      return @is_in(person, @pages[page].team) and @pages[page].apply(change)
+      return @is_in(person, @pages[page].team) and @pages[page].apply(change, person)
     }
     :join(person, team) => _ = @memberships.add((person, team))
     :leave(person, team) => _ = @memberships.swap_remove((person, team))
     :next_day => {
       @day += 1
       for edit fact in @facts {
-        if fact.waiting.swap_remove(@day) is some(value) { fact.official = value }
+        if fact.waiting.swap_remove(@day) is some(value) { fact.start(value) }
       }
     }
   }
@@ -77,7 +78,7 @@ fn ModelFact.apply(edit self, step: FactStep, today: Int) -> Bool {
     :enter(price, days_ahead) => {
       (value, day) = ("£{price}", today + days_ahead)
       if @is_retired or @waiting.has(day) or value == @value_on(day) { return false }
-      if day == today { @official = value } else { @waiting[day] = value }
+      if day == today { @start(value) } else { @waiting[day] = value }
     }
     :withdraw(days_ahead) => return @waiting.swap_remove(today + days_ahead) is not none
     :set_retired(is_retired) => @is_retired = is_retired
@@ -88,16 +89,24 @@ fn ModelFact.apply(edit self, step: FactStep, today: Int) -> Bool {
   true
 }
 
+fn ModelFact.start(edit self, value: Text) {
+  @replaced.push(@official)
+  @official = value
+}
+
 fn ModelFact.value_on(self, day: Int) -> Text {
   latest = @waiting.keys().filter(it => it <= day).max() else return @official
   @waiting[latest]
 }
 
-fn ModelPage.apply(edit self, step: PageStep) -> Bool {
+fn ModelPage.apply(edit self, step: PageStep, person: Int) -> Bool {
   match step {
     :list(fact, _) if @shown.has(fact) => return false
     :confirm(fact, _) if not @shown.has(fact) => return false
-    :list(fact, price) | :confirm(fact, price) => @shown[fact] = "£{price}"
+    :list(fact, price) | :confirm(fact, price) => {
+      @shown[fact] = "£{price}"
+      @history.push("Person {person} saw Fact {fact} as £{price}")
+    }
     :unlist(fact) => return @shown.swap_remove(fact) is not none
     :hand_over(team) => @team = team
     :start_again => self = ModelPage { team: @team }
@@ -125,4 +134,41 @@ pub fn Model.todo(self, person: Int) -> List<Text> {
   }
 
   lines.sorted()
+}
+
+pub fn Model.page_count(self, person: Int) -> Int { @pages.count(it => @is_in(person, it.team)) }
+
+// The facts of a person's offices that some page gets wrong.
+pub fn Model.lagging(self, person: Int) -> List<Text> {
+  var names = List<Text>()
+  for number, fact in @facts {
+    is_wrong = @pages.any(page => page.shown.get(number) is some(it) and it != fact.official)
+    if is_wrong and @is_in(person, fact.office) and not fact.is_retired {
+      names.push("Fact {number}")
+    }
+  }
+
+  names
+}
+
+fn ModelFact.standing(self, value: Str) -> Text {
+  if value == @official { return "current" }
+  if @replaced.has(value) { return "outdated" }
+  if @waiting.values().has(value) { "early" } else { "unofficial" }
+}
+
+pub fn Model.on_display(self, fact: Int) -> List<Text> {
+  var lines = List<Text>()
+  for value in numbers.map(price => "£{price}") {
+    count = @pages.count(page => page.shown.get(fact) == value)
+    if count > 0 { lines.push("{value} {@facts[fact].standing(value)} {count}") }
+  }
+
+  lines
+}
+
+pub fn Model.standings(self, page: Int) -> List<Text> {
+  shown = @pages[page].shown
+  tracked = shown.keys().filter(fact => not @facts[fact].is_retired)
+  tracked.map(fact => @facts[fact].standing(shown[fact])).sorted()
 }

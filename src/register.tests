@@ -8,6 +8,7 @@ import ../share/dates { march }
 import ./appearances
 import ./facts { FactDetails, NewFact }
 import ./model { FactStep, Model, PageStep, Step, department, fact_numbers, numbers }
+import ./overview
 import ./pages { PageDetails }
 import ./roles { Role }
 import ./rows { Team }
@@ -143,6 +144,37 @@ fn check_first_screens(real: Real, plain: Model) {
     home = sent else continue
     expect (lines("Now", home.todo.due) + lines("Later", home.todo.upcoming)).sorted()
       == plain.todo(person)
+    expect home.page_count == plain.page_count(person)
+    expect home.lagging.map(it => it.fact.name).sorted() == plain.lagging(person)
+  }
+}
+
+fn check_facts(real: Real, plain: Model) {
+  for number, id in real.fact_ids {
+    values = overview.of_fact(founder(), real.db, real.now, id).values
+    expect values.map(it => "{it.value} {it.standing.name} {it.page_count}").sorted()
+      == plain.on_display(number)
+  }
+}
+
+fn check_pages(real: Real, plain: Model) {
+  listed = overview.all_pages(founder(), real.db, real.now).sorted_by(it => it.page.title[..])
+  expect listed.map(it => it.page.id) == real.page_ids
+  for number, id in real.page_ids {
+    expect listed[number].standings.map(it => Text(it.name)).sorted() == plain.standings(number)
+    on_page = appearances.on_page(founder(), real.db, real.now, id)
+    expect on_page.map(it => "{it.fact.name} {it.appearance.shown}")
+      == plain.pages[number].shown.map((fact, value) => "Fact {fact} {value}").sorted()
+    expect real.whole_history(id) == plain.pages[number].history.reversed()
+  }
+}
+
+fn Real.whole_history(self, page_id: Str) -> List<Text> {
+  var entries = List<Text>(), cursor = ""
+  loop {
+    history = appearances.history(founder(), @db, page_id, cursor)
+    entries.append(history.confirmations.map(it => "{it.editor} saw {it.fact} as {it.value}"))
+    cursor = history.older else return entries
   }
 }
 
@@ -165,6 +197,8 @@ fn compare(steps: [Step]) {
   for step in steps {
     expect real.apply(step) == plain.apply(step)
     check_first_screens(real, plain)
+    check_facts(real, plain)
+    check_pages(real, plain)
   }
 }
 
