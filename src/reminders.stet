@@ -8,6 +8,7 @@ import server/mail
 import server/saved_state { Tx }
 import ../share/dates
 import ./mail_settings
+import ./roles { Role }
 import ./rows { MailRound }
 import ./schedule { Schedule }
 import ./state { database, State }
@@ -73,6 +74,12 @@ fn send(editor_id: Str) {
 }
 
 fn current_list(db: State, editor_id: Str, now: Moment) -> Todo {
+  claim if succeeds {
+    todo.misses_no_page(result.due, db, editor_id, db.calendar.today(now))
+  }
+
+  claim if not db.is_reader(editor_id, Role.member.rank()) { succeeds and result == Todo {} }
+
   editor = db.mail_recipient(editor_id) else return Todo {}
   todo.for_editor(db, editor, db.calendar.today(now)) catch e { fail error.other("{e}") }
 }

@@ -1,10 +1,13 @@
-import server/scenarios { Checkpoint, checkpoint, kill, last_as_reply, start, wait }
+import calls { Seen }
+import server/scenarios { Checkpoint, checkpoint, kill, last_as_reply, set_peer, start, wait }
 import ./account { signed_in }
 import ./appearances { OnePage, one_page }
 import ./campus { busy_campus }
 import ./main { play }
-import ./people
-import ./versions { withdraw_latest }
+import ./people { id_of }
+import ./teams
+import ./university { move_to }
+import ./versions { NewValue, withdraw_latest }
 
 with scenarios
 
@@ -12,12 +15,16 @@ fn mails_to(name: Str, since: Checkpoint) -> Int {
   since.outgoing_calls("MAIL {name}@example.com").size
 }
 
+fn last_mail_to(name: Str, since: Checkpoint) -> scenarios.Reply {
+  last_as_reply(since.outgoing_calls("MAIL {name}@example.com"))
+}
+
 test "each editor who is affected gets one mail, with their own pages" {
   play(() => {
     (_, since) = (busy_campus(), checkpoint())
     wait(3h)
     expect ["ed", "hal", "ann"].map(name => mails_to(name, since)) == [1, 1, 0]
-    expect last_as_reply(since.outgoing_calls("MAIL ed@example.com")).body.lines().join("\n") == """
+    expect last_mail_to("ed", since).body.lines().join("\n") == """
       Now, change Fee to £30 on:
       - Apply, which shows £25: https://uni.example/apply
       - Welcome, which shows £35: https://uni.example/welcome
@@ -54,7 +61,9 @@ test "a second mail comes when the value starts, even if the server was down the
 
 test "nobody is mailed about a value that was withdrawn at once" {
   play(() => {
-    OnePage { ann, fee, .. } = one_page()
+    OnePage { ann, ed, fee, apply } = one_page()
+    _ = ed.client.send(Server.appearances.confirm(apply, fee, each("£25", "£20")))
+    wait(1h)
     since = checkpoint()
     ann.enter(fee, "£300", on_march: 2)
     ann.client.send(withdraw_latest(ann, fee))
@@ -71,5 +80,52 @@ test "someone whose account is disabled gets no mail" {
     ann.enter(fee, "£30")
     wait(2h)
     expect ["ed", "lee"].map(name => mails_to(name, since)) == [1, 0]
+  })
+}
+
+// The address may have been mistyped, and a mail can hold a fee that hasn't been announced.
+test "someone who hasn't accepted their invitation gets no list" {
+  play(() => {
+    (OnePage { ann, ed, fee, .. }, admin) = (one_page(), signed_in("admin"))
+    admin.send(Server.people.invite("Ivy", "ivy@example.com", :member))
+    admin.send(Server.teams.add_member(ed.team_id, id_of(admin, "ivy")))
+    since = checkpoint()
+    ann.enter(fee, "31,415", on_march: 20)
+    wait(2h)
+    expect since.places_reached("31,415") == [:mail("ed@example.com")]
+  })
+}
+
+test "the mail goes by the university's date, and has the office's message" {
+  play(() => {
+    _ = signed_in("admin").send(move_to("Pacific/Auckland"))  // It's 22:00 on 1 March there.
+    OnePage { ann, fee, .. } = one_page()
+    since = checkpoint()
+    new = NewValue { value: "£30", starts: dates.march(2), note: "Say that it's per year." }
+    ann.client.send(Server.versions.enter(Seen.of(ann.fact(fee)), new))
+    wait(90m)
+    expect last_mail_to("ed", since).header("subject") == "Changes coming to your pages"
+    expect last_mail_to("ed", since).contains("Admissions says: Say that it's per year.")
+    wait(1h)
+    expect last_mail_to("ed", since).header("subject") == "Pages to change now"
+  })
+}
+
+test "after mail has been down, an editor gets the latest list once, and a leaver gets none" {
+  play(() => {
+    OnePage { ann, ed, fee, .. } = one_page()
+    leaver = ed.colleague("lee")
+    set_peer("smtp", :down)
+    for value in ["£30", "£35"] {
+      ann.enter(fee, value)
+      wait(65m)
+    }
+
+    signed_in("admin").send(Server.teams.remove_member(leaver.team_id, leaver.id))
+    since = checkpoint()
+    set_peer("smtp", :ok)
+    wait(2h)
+    expect ["ed", "lee"].map(name => mails_to(name, since)) == [1, 0]
+    expect last_mail_to("ed", since).contains("Now, change Fee to £35 on:")
   })
 }
