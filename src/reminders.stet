@@ -21,7 +21,14 @@ Reminders is jobs.Queue { name = "reminders" }
 
 pub fn queue_hourly() { jobs.every(database, "queue reminders", 1h, queue) }
 
+// This is just under an hour, since a round can start a little late.
+const least_gap = 59m
+
 fn queue(edit db: State, edit tx: Tx) {
+  // A round that was missed is made when the server starts, which may be minutes before the next.
+  // Any news since then keeps until the one after.
+  if db.last_mail_round.at <= tx.now < db.last_mail_round.at + least_gap { return }
+
   today = db.calendar.today(tx.now)
   for id in db.names.all().keys() {
     is_wanted = has_news_for(db, id, today) catch e { fail error.other("{e}") }

@@ -129,3 +129,22 @@ test "after mail has been down, an editor gets the latest list once, and a leave
     expect last_mail_to("ed", since).contains("Now, change Fee to £35 on:")
   })
 }
+
+test "a restart just before the hour doesn't bring two mails within minutes" {
+  play(() => {
+    OnePage { ann, fee, .. } = one_page()
+    since = checkpoint()
+    ann.enter(fee, "£30")
+    kill()
+    wait(110m)
+    start([])  // It's 10:50, and the round at 10:00 was missed.
+    wait(5m)
+    expect mails_to("ed", since) == 1
+    ann.enter(fee, "£35")
+    wait(50m)
+    expect mails_to("ed", since) == 1
+    wait(1h)
+    expect mails_to("ed", since) == 2
+    expect last_mail_to("ed", since).contains("Now, change Fee to £35 on:")
+  })
+}
