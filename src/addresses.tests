@@ -7,7 +7,11 @@ test "only a web address is accepted" {
 }
 
 test "the usual spellings of an address are one page" {
-  spelling = each("http://uni.example/fees/", "https://WWW.Uni.Example:443/fees#home")
+  spelling = each(
+    "http://uni.example/fees/",
+    "http://uni.example:80/fees",
+    "https://WWW.Uni.Example:443/fees#home",
+  )
   expect key(spelling) == key("https://uni.example/fees")
 }
 

@@ -90,6 +90,11 @@ pub data NewFact { name: Name, kind: Kind, office_id: Text, value: Text, note: N
 
 export mutation add(edit db: State, edit tx: Tx, new: NewFact) -> Text {
   claim if succeeds {
+    db.facts.row(result)
+      == Fact { office_id: new.office_id, name: new.name, kind: new.kind, note: new.note }
+  }
+
+  claim if succeeds {
     is_entered(old db, db, tx, result, new.value, db.calendar.today(tx.now), "")
   }
 

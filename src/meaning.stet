@@ -2,6 +2,14 @@
 // and it uses none of the code that it checks.
 part of state
 
+pub spec fn State.appearance(self, page_id: Text, fact_id: Text) -> Appearance? {
+  @appearances.row((page_id, fact_id))
+}
+
+pub spec fn State.version(self, fact_id: Text, id: Text) -> Version? {
+  @versions.row((fact_id, id))
+}
+
 // This is none if the fact has no values. Their ids are in the order that they were entered.
 pub spec fn State.saved_schedule(self, fact_id: Text, today: Date) -> Schedule? {
   opaque

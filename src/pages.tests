@@ -20,6 +20,21 @@ test "a page needs a web address that nobody has registered" {
   })
 }
 
+test "a page can't move to another's address, but can respell its own" {
+  play(() => {
+    ed = in_department("ed", "Physics")
+    (_, costs) = (ed.add_page("Apply"), ed.add_page("Costs"))
+    details = ed.client.send(Server.pages.one(costs)).details
+    taking = Edit.of(details, PageDetails { ..details, address: "www.uni.example/apply/" })
+    expect ed.client.send(Server.pages.update(costs, taking)) fails e
+      and e.message == "Physics has already registered that, as “Apply”."
+
+    respelling = Edit.of(details, PageDetails { ..details, address: "www.uni.example/costs/" })
+    expect ed.client.send(Server.pages.update(costs, respelling)).address
+      == "https://www.uni.example/costs/"
+  })
+}
+
 test "of two teams that register a page at the same moment, one gets it" {
   play(() => {
     editors = [in_department("ed", "Physics"), in_department("hal", "History")]

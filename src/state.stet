@@ -108,10 +108,6 @@ pub spec fn State.has_recorded(self, before: State, page_id: Text, seen: Confirm
     }
 }
 
-pub spec fn State.appearance(self, page_id: Text, fact_id: Text) -> Appearance? {
-  @appearances.row((page_id, fact_id))
-}
-
 pub fn State.set_spot(edit self, page_id: Str, fact_id: Str, spot: Note) {
   _ = @appearances.update((page_id, fact_id), appearance => { appearance.spot = spot })
 }

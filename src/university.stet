@@ -16,6 +16,8 @@ export query time_zones(staff: Staff) -> List<Text> {
 }
 
 export mutation set_time_zone(staff: Staff, edit db: State, now: Now, zone: Edit<Text?>) -> Text? {
+  claim db.calendar.today(now) >= (old db).calendar.today(now)
+
   roles.check_at_least(staff.role, :admin)
   chosen = zone.over(db.calendar.zone) else ""
   db.calendar =

@@ -71,6 +71,13 @@ fn check_fits(schedule: Schedule, value: Str, starts: Date) {
 
 // A value is never edited, so its id is enough to say what the person saw.
 export mutation withdraw(edit db: State, edit tx: Tx, id: Text, version_id: Text) {
+  // Asking twice is harmless, even after the day that the value would have started.
+  claim succeeds
+    == ((old db).keeps(tx.user_id, id)
+      and (old db).version(id, version_id) is some(saved)
+      and (saved.is_withdrawn or saved.starts > db.calendar.today(tx.now)))
+  claim if succeeds { db.version(id, version_id)?.is_withdrawn == true }
+
   version = db.version_to_change(db.author(tx), id, version_id)
   if version.is_withdrawn { return }
   if version.starts <= db.calendar.today(tx.now) {
