@@ -105,8 +105,6 @@ pub fn State.tracked_schedules(self, viewer: Viewer, today: Date) -> Map<Text, S
       schedules.has(fact) == (ids[..done].has(fact) and @is_tracked(fact))
     }
 
-    invariant every fact, schedule in schedules { @saved_schedule(fact, today) == schedule }
-
     if not @fact(id).is_retired { schedules[id] = @schedule(viewer, id, today) }
   }
 

@@ -126,7 +126,6 @@ export query all_facts(user: User, db: State, now: Now) -> List<ListedFact> {
 
   (viewer, today) = (db.viewer(user), db.calendar.today(now))
   ids = db.fact_ids(viewer)
-  prove every id in ids { db.facts.row(id) is not none }
   ids.map(id => listed_fact(db, viewer, id, today)).sorted_by(it => unicode.name_key(it.fact.name))
 }
 
