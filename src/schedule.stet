@@ -46,17 +46,13 @@ pub spec fn Schedule.has_in_force(self, value: Str) -> Bool {
 
 pub spec fn Schedule.true_standing(self, shown: Str) -> Standing {
   if @has_in_force(shown) { return :current }
-  if any it in @versions {
+  was_official = any it in @versions {
     it.value == shown and not it.is_withdrawn and it.starts <= @today
-  } {
-    return :outdated
   }
 
-  if any it in @versions { it.value == shown and not it.is_withdrawn } {
-    :early
-  } else {
-    :unofficial
-  }
+  if was_official { return :outdated }
+  is_announced = any it in @versions { it.value == shown and not it.is_withdrawn }
+  if is_announced { :early } else { :unofficial }
 }
 
 spec fn Schedule.has_begun(self) -> Bool {

@@ -96,8 +96,7 @@ pub fn State.record(edit self, edit tx: Tx, page_id: Str, fact_id: Str, value: V
 }
 
 // The page is now listed as showing `seen`, and its history has one more entry, which is `seen`.
-// Every other fact on this page and on any other is as it was `before`, and so is every other
-// entry.
+// Every other fact on every page is as it was `before`, and so is every other entry.
 pub spec fn State.has_recorded(self, before: State, page_id: Text, seen: Confirmation) -> Bool {
   @appearance(page_id, seen.fact_id)?.latest == seen
     and @appearances.differs_only_at(before.appearances, (page_id, seen.fact_id))

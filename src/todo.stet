@@ -31,9 +31,8 @@ spec fn Task.has_page(self, page_id: Text) -> Bool {
   any it in @appearances { it.page.id == page_id }
 }
 
-// Nobody is asked to change a page that's right or that isn't theirs, or to put a wrong value on
-// it.
-pub spec fn Task.is_needed(self, db: State, editor_id: Text, today: Date) -> Bool {
+// Nobody is asked to change a page that's right or that isn't theirs, or to a value that's wrong.
+spec fn Task.is_needed(self, db: State, editor_id: Text, today: Date) -> Bool {
   db.has_in_force(@fact.id, @target.value, today)
     and @target == @fact.in_force
     and not @appearances.is_empty()
