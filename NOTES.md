@@ -5,6 +5,7 @@
 - **May an office backdate a value?** For now it may not. A value that should have started last week starts today, so the record of what was in force stays true.
 - **Is a page that was changed early current?** The brief says that only today's value counts, so it isn't. It's marked "Too early", and is on its editors' list until the value starts.
 - **Who decides who is in an office?** For now, staff and admins do. They can add themselves, which everyone can then see under Teams.
+- **What about a team that has nobody left in it?** For now it keeps its pages and facts. Its pages are then on nobody's list until staff put someone in it, though each office still sees what they show.
 
 ## Rules that must always hold
 A *team* is an office or a department. Only offices keep facts, and any team can keep pages. A page's *editors* are the people in its team.

@@ -11,28 +11,41 @@ Sign in at http://127.0.0.1:8081. Choose the time zone under Settings, and then 
 [NOTES.md](NOTES.md) has the rules, and who may do what. In the code, start with src/rows.stet, src/rules.stet and src/schedule.stet. The screens are in site/src/, and most of their tests in src/scenes/.
 
 ## What's proved
-`stet prove` shows that no mutation or job can break these. It takes Stet's store and sign-in on trust.
-- Only someone in a fact's office changes the fact or its values.
+`stet prove` takes Stet's store and sign-in on trust, and says nothing of a call that panics or runs out of time. src/meaning.stet defines the words that the claims use.
+
+No mutation or job can break these, including one that's added later. They're also checked on every change, and no change may skip their proof.
+- Only someone in a fact's office changes the fact or its values. A fact keeps its kind, and is never deleted.
 - Only a page's editors change it, or say what it shows.
 - Only staff change the teams, and only an admin changes the time zone.
-- A value is never backdated or edited, or withdrawn once it has started.
-- Each value and confirmation is saved with who made it and when. A page's history is only ever added to, for as long as the page is registered.
+- A new fact has a value that starts that day. A value is never backdated or edited, or withdrawn once it has started.
+- Each value and confirmation is saved with who made it and when.
+- Each confirmation is added to its page's history, with its fact and its value, and stays there for as long as the page is registered.
+- Every fact has an office and a value, and every page has a team. Only real facts are listed on a page or in its history.
 
-It also proves a part of each of these.
+These are proved of the queries and mutations that exist today. "Today" is whatever date the calendar gives, and that the day turns at midnight in the university's zone is only tested.
 
 | Proved | Only tested |
 |-|-|
-| Given a fact's values and a day by which one has started, a value is called current exactly when it equals the one in force. A value that starts later makes no difference to which that is | Working out today's date, and that each screen passes the right values and day |
-| A confirmation that's accepted saves the value that was sent, once it's been tidied, whatever is in force | The tidying, that an old value is accepted, and that the button sends the value that the editor read |
-| Counting the values on display misses none, invents none and counts each page once | Finding the pages to count, and drawing the result |
-| Changing the time zone never turns the date back | That the day turns at midnight there |
+| On a page's screen, a fact's screen and the list to change now, a value is sent as current exactly when it equals the one in force today. The list of pages calls a page current only if none of its facts has to change | Drawing them, that the list has every page and calls the right ones current, and that a page's screen has every fact on it |
+| Confirming, or first listing a fact on a page, saves the value that was sent, once it's been tidied. It adds just that entry to the history, and leaves every other fact on every page as it was | The tidying, that the button sends the value that the editor read, and reading the history back |
+| An editor's confirmation of a listed fact is accepted whatever is in force, if it's a value of the fact's kind. So is first listing a fact that isn't retired | Which texts are values of each kind |
+| An editor is always sent their list. It has every page of theirs that doesn't show today's value of a fact that isn't retired, and asks for that value. No other page is listed to change now | "Coming up", the order, and drawing the list |
+| The list that's read for a mail misses none of those pages, and is empty for someone in no team | The mail's text, and when and to whom it goes |
+| Anyone who may read the register is sent every fact, with each value on display once, its standing and its number of pages. A fact's screen also gets each of those pages once | Drawing them, and which of an office's facts are on its first screen |
+| Adding a fact or entering a value saves the value that was sent, once it's been tidied, with its start. An office can always withdraw a value that hasn't started | Which new facts and values are refused |
+| A member who is in no team gets the same refusal from each of the register's queries and mutations, whatever is saved, and nothing for the first screen. src/privacy.stet lists them | That the list is complete, that visitors are refused, and that only staff see email addresses. How long a reply takes isn't checked at all |
+| Changing the time zone never turns the date back | |
 
-## What's only tested
+## What's only checked as it runs
+A change that broke one of these would save nothing. Both are tested too.
+- No page is registered twice. Which addresses count as one page is only tested.
+- Only staff set someone else's name.
+
+## What's tested
 `stet test --scripts` runs all the tests. It needs Chromium and Python 3.9 or later.
-- Each editor's list, which is also compared with a plain model over random entries, confirmations and days.
-- That someone in no team can't read the register, and that only staff see email addresses.
-- The screens and the mail, including old screens, lost replies, people who act at once, and restarts. A script runs the built server with 200 facts and 3,000 pages.
-- That no page is registered twice, and that no fact or page loses its team. These are also checked on every change.
+- src/register.tests compares the register with a plain model, over random steps by three people in three teams, with two facts and three pages. They enter, withdraw, confirm, retire, hand over, remove, join and leave while days pass. After each step it compares whether that was refused, everyone's list, the values on display and each page's history.
+- The screens and the mail, including old screens, lost replies, people who act at once, restarts and a mail relay that's down. The tests of people who act at once try only about ten orders each.
+- A script runs the built server with 200 facts and 3,000 pages.
 
 ## Stet's parts
 The screens use the starter's look, data_table, dialog, toasts, tabs, menus, tooltips, combobox, relative_time, avatar and icons. The pages to change are a plain list and not a data_table, since each row has to remember the value that it first offered, which paging or filtering would lose. diff_view is left out because a value is only a few words, and shortcuts because no screen has more than a few commands.
