@@ -113,6 +113,35 @@ test "a page stays on the list if it was changed to a value that has since been 
   })
 }
 
+test "a page that left the list for a moment still offers the value that the editor read" {
+  play(() => {
+    OnePage { ann, ed, fee, .. } = one_page()
+    ann.enter(fee, "£300")
+    tab = ed.client.open_tab("/")
+    for value in ["£25", "£30"] {
+      ann.enter(fee, value)
+      wait(5s)
+    }
+
+    tab.click("It now shows £300: Fee on Apply")
+    expect readings(tab) == ["Shows £300 Out of date"]
+  })
+}
+
+test "an editor can confirm the value that they read, after the office has gone back on it" {
+  play(() => {
+    OnePage { ann, ed, fee, .. } = one_page()
+    ann.enter(fee, "£300")
+    tab = ed.client.open_tab("/")
+    ann.enter(fee, "£25")
+    wait(5s)
+    expect not tab.is_visible("There's nothing to change today.")
+    expect tab.is_visible("The official value changed from £300 to £25 while this screen was open.")
+    tab.click("It now shows £300: Fee on Apply")
+    expect readings(tab) == ["Shows £300 Out of date"]
+  })
+}
+
 test "a newcomer waits, and gets their list when they're put in a team" {
   play(() => {
     (ed, tab, admin) = (one_page().ed, open_tab("/"), signed_in("admin"))
