@@ -1,0 +1,92 @@
+// Rule 3, for a screen that's left open while other people do anything to the fact or the page.
+import calls { Edit, Seen }
+import test_tabs { BrowserTab, css }
+import server/scenarios { wait }
+import ../appearances { OnePage, history_of, one_page }
+import ../campus { Actor }
+import ../facts
+import ../main { play }
+import ../pages { PageDetails }
+
+with scenarios, test_tabs
+
+table Price  | text: Str {
+  old_fee    | "£25"
+  first_read | "£30"
+  other      | "£35"
+}
+
+type Change =
+  | enter(Price)
+  | confirm(Price)
+  | retire_for_a_while
+  | unlist_for_a_while
+  | hand_over_for_a_while
+
+// This is long enough for an open screen to follow a change.
+const a_while = 3s
+
+fn OnePage.shown(self) -> Text {
+  copy @ed.client.send(Server.appearances.on_page(@apply))[0].appearance.shown
+}
+
+fn OnePage.make(self, change: Change) {
+  match change {
+    :enter(price) => if @ann.fact(@fee).in_force.value != price.text {
+      @ann.enter(@fee, price.text)
+    }
+    :confirm(price) => _ = @ed.client.send(Server.appearances.confirm(@apply, @fee, price.text))
+    :retire_for_a_while => for is_retired in [true, false] {
+      @ann.client.send(Server.facts.set_retired(Seen.of(@ann.fact(@fee)), is_retired))
+      wait(a_while)
+    }
+    :unlist_for_a_while => {
+      shown = @shown()
+      @ed.client.send(Server.appearances.remove(@apply, @fee, Seen.of(shown)))
+      wait(a_while)
+      @ed.client.send(Server.appearances.add(@apply, @fee, shown))
+    }
+    :hand_over_for_a_while => {
+      hand_over(@apply, @ed, @ann)
+      wait(a_while)
+      hand_over(@apply, @ann, @ed)
+    }
+  }
+
+  wait(a_while)
+}
+
+fn hand_over(page_id: Str, giver: Actor, taker: Actor) {
+  details = giver.client.send(Server.pages.one(page_id)).details
+  change = Edit.of(details, PageDetails { ..details, team_id: taker.team_id })
+  _ = giver.client.send(Server.pages.update(page_id, change))
+}
+
+const confirm_button = ".controls > button:not(.icon)"
+
+test "an open screen confirms the value that it first offered, whatever has happened since" (
+  is_first_screen: Bool,
+  changes: [Change; 5],
+) {
+  set_time_limit(5m)
+  play(() => {
+    campus = one_page()
+    campus.ann.enter(campus.fee, "£30")
+    tab = campus.ed.client.open_tab(if is_first_screen { "/" } else { "/pages/{campus.apply}" })
+    var is_answered = false
+    for change in changes {
+      campus.make(change)
+      offers = tab.texts(css(confirm_button))
+      expect offers.all(it => it.ends_with(" £30"))
+
+      // The editor may have typed £30 into the page, so they have to be able to say so.
+      if change is :confirm(_) { is_answered = true }
+      if not is_answered { expect offers.size == 1 }
+    }
+
+    if tab.count(css(confirm_button)) == 1 {
+      tab.click(css(confirm_button))
+      expect campus.shown() == "£30"
+    }
+  })
+}
