@@ -36,7 +36,7 @@ A *team* is an office or a department. Only offices keep facts, and any team can
 - A date is always written as in "15 January 2027". One that needs more words, such as a time of day, is a fact of the kind Other.
 - A page is listed as current only if every fact on it is. One with no facts is neither current nor out of date.
 - "Coming up" lists a page under the first upcoming value that it doesn't already show.
-- If the official value changes while a screen is open, the button to confirm keeps the value that it first offered, until the editor switches it.
+- If the official value changes while a screen is open, the button to confirm keeps the value that it first offered, until the editor switches it. If the office goes back to what a page was listed with, the page stays on that open list until they answer, since they may have changed it already.
 - If two editors confirm different values, the one that arrives last counts, and both are in the history.
 - A fact is retired and never deleted. It then leaves everyone's lists and counts for no page, until it's brought back.
 - An office can hand a fact to another office, and a team can hand a page to another team, which isn't asked first. A team can't be removed while it has either.

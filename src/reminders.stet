@@ -44,7 +44,7 @@ fn queue(edit db: State, edit tx: Tx) {
 
 fn has_news_for(db: State, editor_id: Str, today: Date) -> Bool {
   editor = db.mail_recipient(editor_id) else return false
-  Todo { due, upcoming } = todo.for_editor(db, editor, today)
+  Todo { due, upcoming, .. } = todo.for_editor(db, editor, today)
   (due + upcoming).any(it => has_news(db.schedule(editor, it.fact.id, today), db.last_mail_round))
 }
 
@@ -61,7 +61,7 @@ pub fn send_queued() {
 fn send(editor_id: Str) {
   member = database.members().get(editor_id) else return
   list = current_list(database.state(), editor_id, Clock.now())
-  if member.disabled or member.invited or list == Todo {} { return }
+  if member.disabled or member.invited or list.is_empty() { return }
 
   address = smtp.Address.parse_international(member.name)
     else fail jobs.give_up(error.other("the editor's address isn't valid"))

@@ -111,6 +111,20 @@ test "the mail goes by the university's date, and has the office's message" {
   })
 }
 
+test "an editor who has caught up by the time that mail is back gets none" {
+  play(() => {
+    OnePage { ann, ed, fee, apply } = one_page()
+    set_peer("smtp", :down)
+    ann.enter(fee, "£30")
+    wait(65m)
+    _ = ed.client.send(Server.appearances.confirm(apply, fee, "£30"))
+    since = checkpoint()
+    set_peer("smtp", :ok)
+    wait(2h)
+    expect mails_to("ed", since) == 0
+  })
+}
+
 test "after mail has been down, an editor gets the latest list once, and a leaver gets none" {
   play(() => {
     OnePage { ann, ed, fee, .. } = one_page()

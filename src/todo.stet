@@ -11,8 +11,11 @@ import ./teams
 // Pages that have to change to one value.
 pub data Task { fact: FactSummary, target: DatedValue, appearances: List<ListedAppearance> }
 
-// Both have the earliest start first.
-pub data Todo { due: List<Task> = [], upcoming: List<Task> = [] }
+// `due` and `upcoming` have the earliest start first. `current` has the pages that already show
+// today's value, for a screen that was asking for another until the office changed it.
+pub data Todo { due: List<Task> = [], upcoming: List<Task> = [], current: List<Task> = [] }
+
+pub fn Todo.is_empty(self) -> Bool { @due.is_empty() and @upcoming.is_empty() }
 
 // Every one of the editor's pages that has to change is listed, under each fact that it gets wrong.
 pub spec fn misses_no_page(due: [Task], db: State, editor_id: Text, today: Date) -> Bool {
@@ -43,6 +46,15 @@ spec fn Task.is_needed(self, db: State, editor_id: Text, today: Date) -> Bool {
     }
 }
 
+// The editor's page does show today's value, and is sent as current.
+spec fn Task.is_done(self, db: State, editor_id: Text, today: Date) -> Bool {
+  every it in @appearances {
+    db.edits(editor_id, it.page.id)
+      and it.standing is :current
+      and it.is_true_to(db, @fact.id, today)
+  }
+}
+
 pub fn for_editor(db: State, editor: Viewer, today: Date) -> Todo {
   claim if db.is_whole() { succeeds }
   claim if succeeds { misses_no_page(result.due, db, editor.id, today) }
@@ -50,17 +62,25 @@ pub fn for_editor(db: State, editor: Viewer, today: Date) -> Todo {
     every task in result.due { task.is_needed(db, editor.id, today) }
   }
 
+  claim if succeeds {
+    every task in result.current { task.is_done(db, editor.id, today) }
+  }
+
   var todo = Todo {}
   own = db.own_appearances(editor)
   for fact_id, showing in own {
     invariant every task in todo.due { task.is_needed(db, editor.id, today) }
+    invariant every task in todo.current { task.is_done(db, editor.id, today) }
     invariant every id: Text { _rest.has(id) or covers(todo.due, db, editor.id, id, today) }
 
     if db.fact(fact_id).is_retired { continue }
     schedule = db.schedule(editor, fact_id, today)
     fact = facts.summary(db, fact_id, schedule)
     listed = appearances.all_listed(db, showing, schedule)
-    if due_task(fact, listed) is some(task) { todo.due.push(task) }
+    to_change = listed.filter(it => it.standing is not :current)
+    if task_for_today(fact, to_change) is some(task) { todo.due.push(task) }
+    current = listed.filter(it => it.standing is :current)
+    if task_for_today(fact, current) is some(task) { todo.current.push(task) }
     todo.upcoming.append(upcoming_tasks(fact, listed))
   }
 
@@ -69,10 +89,9 @@ pub fn for_editor(db: State, editor: Viewer, today: Date) -> Todo {
   todo
 }
 
-fn due_task(fact: FactSummary, listed: [ListedAppearance]) -> Task? {
-  to_change = listed.filter(it => it.standing is not :current)
-  if to_change.is_empty() { return none }
-  Task { fact, target: fact.in_force, appearances: to_change }
+fn task_for_today(fact: FactSummary, take listed: List<ListedAppearance>) -> Task? {
+  if listed.is_empty() { return none }
+  Task { fact, target: fact.in_force, appearances: listed }
 }
 
 // A page is only listed under the first upcoming value that it doesn't already show.
@@ -100,6 +119,10 @@ export query home(user: User, db: State, now: Now) -> Home? {
 
   claim if succeeds and result is some(sent) {
     every task in sent.todo.due { task.is_needed(db, user.id, db.calendar.today(now)) }
+  }
+
+  claim if succeeds and result is some(sent) {
+    every task in sent.todo.current { task.is_done(db, user.id, db.calendar.today(now)) }
   }
 
   claim if succeeds and result is some(sent) {

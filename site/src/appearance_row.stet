@@ -3,6 +3,7 @@ import widgets/relative_time { RelativeTime }
 import ../../src/appearances { ListedAppearance }
 import ../../src/facts { FactSummary }
 import ./confirming { ConfirmControls }
+import ./offers { Offers }
 import ./standings { StandingBadge }
 
 // `children` names the fact or the page, whichever the list is of.
@@ -10,6 +11,7 @@ pub view AppearanceRow(
   fact: FactSummary,
   appearance: ListedAppearance,
   may_confirm: Bool,
+  edit offers: Offers,
   children: view(),
 ) {
   <li class="appearance">
@@ -31,6 +33,8 @@ pub view AppearanceRow(
         <RelativeTime at={appearance.confirmed_at} is_past={true}/>
       </small>
     </div>
-    if may_confirm { <ConfirmControls fact={fact} appearance={appearance}/> }
+    if may_confirm {
+      <ConfirmControls fact={fact} appearance={appearance} offers={edit @offers}/>
+    }
   </li>
 }

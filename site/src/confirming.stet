@@ -8,13 +8,18 @@ import ../../src/appearances { ListedAppearance, Receipt }
 import ../../src/facts { FactSummary }
 import ./appearance_forms { SpotDialog }
 import ./forms { FormButtons, FormDialog }
+import ./offers { Offers }
 import ./shown_value { ShownValueFields }
 
-// An editor reads a value here, goes away to type it into their page, and comes back to confirm.
-// If the office has changed it meanwhile, the button must still mean the value that they read. So
-// `offered` doesn't follow the server, and only moves on when they ask.
-pub view ConfirmControls(fact: FactSummary, appearance: ListedAppearance) {
-  var offered = fact.in_force.value
+// `offered` doesn't follow the server, and only moves on when the editor asks.
+pub view ConfirmControls(fact: FactSummary, appearance: ListedAppearance, edit offers: Offers) {
+  live offered = @offers.value(fact, appearance)
+
+  task remember {
+    restart on appearance.shown
+
+    @offers.remember(fact, appearance)
+  }
 
   <div class="row controls">
     if not fact.is_retired {
@@ -27,7 +32,7 @@ pub view ConfirmControls(fact: FactSummary, appearance: ListedAppearance) {
       <p>
         "The official value changed from {@offered} to {fact.in_force.value} while this screen was open."
       </p>
-      <button class="small" on.click={@offered = fact.in_force.value}>
+      <button class="small" on.click={@offers.switch(fact, appearance)}>
         "Switch to {fact.in_force.value}"
       </button>
     </div>

@@ -6,6 +6,7 @@ import ../../src/overview { ListedFact }
 import ../../src/todo { Home, Task }
 import ../../src/university
 import ./layout { Shell }
+import ./offers { Offers }
 import ./standings { Progress }
 import ./task_cards { DueCard, UpcomingCard }
 import ./welcome { SetUpSteps, WaitingForTeam }
@@ -13,16 +14,18 @@ import ./welcome { SetUpSteps, WaitingForTeam }
 view HomeScreen() at "/" in Shell {
   live home = await Server.todo.home()
   live today = await Server.university.today()
+  var offers = Offers()
 
   match @home {
     none => <WaitingForTeam/>
     some(found) if found.team_names.is_empty() => <SetUpSteps/>
-    some(found) => <Lists home={found} today={@today}/>
+    some(found) => <Lists home={found} today={@today} offers={edit @offers}/>
   }
 }
 
-view Lists(home: Home, today: Date) {
+view Lists(home: Home, today: Date, edit offers: Offers) {
   live due = home.todo.due
+  live overtaken = @offers.overtaken(home.todo.current)
   live upcoming = home.todo.upcoming
 
   <title>"Pages to change"</title>
@@ -44,12 +47,17 @@ view Lists(home: Home, today: Date) {
         </p>
         <a class="button" href="/pages">"Go to your pages"</a>
       </div>
-    } else if @due.is_empty() {
+    } else if @due.is_empty() and @overtaken.is_empty() {
       <p class="alert success">
         <Icon name={icons.circle_check}/>"There's nothing to change today."
       </p>
     }
-    for task in @due key task.fact.id { <DueCard task={task} today={today}/> }
+    for task in @due key task.fact.id {
+      <DueCard task={task} today={today} offers={edit @offers}/>
+    }
+    for task in @overtaken key task.fact.id {
+      <DueCard task={task} today={today} offers={edit @offers}/>
+    }
   </section>
   if not @upcoming.is_empty() {
     <section class="upcoming">

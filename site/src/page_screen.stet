@@ -11,6 +11,7 @@ import ../../src/pages { OpenPage }
 import ./appearance_forms { AddFactDialog }
 import ./appearance_row { AppearanceRow }
 import ./layout { Shell }
+import ./offers { Offers }
 import ./page_forms { EditPageDialog }
 import ./page_history { PageHistory }
 import ./page_links { SiteLink }
@@ -19,6 +20,7 @@ view PageScreen(id: Text, edit before: Text = "") at "/pages/{id}" in Shell {
   live opened = await Server.pages.one(id)
   live on_page = await Server.appearances.on_page(id)
   live history = await Server.appearances.history(id, @before)
+  var offers = Offers()
   var is_adding = false
 
   <title>{@opened.page.title}</title>
@@ -47,6 +49,7 @@ view PageScreen(id: Text, edit before: Text = "") at "/pages/{id}" in Shell {
           fact={found.fact}
           appearance={found.appearance}
           may_confirm={@opened.may_change}
+          offers={edit @offers}
         >
           <a class="name" href="/facts/{found.fact.id}">{found.fact.name}</a>
           <small>{official_word(found.fact)}</small>

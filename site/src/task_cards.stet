@@ -5,14 +5,20 @@ import widgets/toasts
 import ../../share/dates
 import ../../src/todo { Task }
 import ./appearance_row { AppearanceRow }
+import ./offers { Offers }
 import ./page_links { SiteLink }
 
-pub view DueCard(task: Task, today: Date) {
+pub view DueCard(task: Task, today: Date, edit offers: Offers) {
   <article class="card task">
     <TaskHeader task={task} today={today}/>
     <ul class="list">
       for appearance in task.appearances key appearance.page.id {
-        <AppearanceRow fact={task.fact} appearance={appearance} may_confirm={true}>
+        <AppearanceRow
+          fact={task.fact}
+          appearance={appearance}
+          may_confirm={true}
+          offers={edit @offers}
+        >
           <a class="name" href="/pages/{appearance.page.id}">{appearance.page.title}</a>
           <small><SiteLink address={appearance.page.address}/></small>
         </AppearanceRow>

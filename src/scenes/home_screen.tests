@@ -4,7 +4,7 @@ import test_tabs { css, open_tab }
 import server/scenarios { becomes_true, wait }
 import ../../share/dates { march }
 import ../account { join_by_form, signed_in }
-import ../appearances { OnePage, one_page }
+import ../appearances { OnePage, history_of, one_page }
 import ../campus { busy_campus }
 import ../facts { NewFact }
 import ../main { play }
@@ -139,6 +139,31 @@ test "an editor can confirm the value that they read, after the office has gone 
     expect tab.is_visible("The official value changed from £300 to £25 while this screen was open.")
     tab.click("It now shows £300: Fee on Apply")
     expect readings(tab) == ["Shows £300 Out of date"]
+  })
+}
+
+test "an editor who hadn't changed their page yet clears it by switching to the value that's back" {
+  play(() => {
+    OnePage { ann, ed, fee, apply } = one_page()
+    ann.enter(fee, "£300")
+    tab = ed.client.open_tab("/")
+    ann.enter(fee, "£25")
+    wait(5s)
+    expect readings(tab) == ["Shows £25 Current"]
+    tab.click("Switch to £25")
+    expect tab.is_visible("There's nothing to change today.")
+    expect history_of(ed, apply) == ["ed £25"]
+  })
+}
+
+test "a page that a colleague has brought up to date leaves the list, whatever it first offered" {
+  play(() => {
+    OnePage { ann, ed, fee, apply } = one_page()
+    ann.enter(fee, "£300")
+    tab = ed.client.open_tab("/")
+    ann.enter(fee, "£30")
+    _ = ed.colleague("eve").client.send(Server.appearances.confirm(apply, fee, "£30"))
+    expect becomes_true(5s, () => tab.is_visible("There's nothing to change today."))
   })
 }
 
