@@ -25,3 +25,25 @@ test "different pages are kept apart" {
   )
   expect key("https://{other}") != key("https://uni.example/fees")
 }
+
+test "https:// can be left out of an address that has another inside it" {
+  typed = "uni.example/apply?from=https://uni.example/fees"
+  expect parse(typed) == "https://{typed}"
+}
+
+fn key_of(typed: Str) -> Text { key(parse(typed) else panic("that's a web address")) }
+
+test "a site that puts its paths after #! has a page for each" {
+  expect key_of("uni.example/#!/fees") != key_of("uni.example/#!/apply")
+}
+
+test "a page isn't taken for a new one because of how it was copied" {
+  (first, second) = each(
+    ("uni.example/#/fees", "uni.example/#/fees/"),
+    ("uni.example/#/fees", "uni.example/#/fees#home"),
+    ("uni.example/", "uni.example/#/"),
+    ("uni.example/café", "uni.example/caf%c3%a9"),
+    ("uni.example/fees", "uni.example/fees\u{a0}"),
+  )
+  expect key_of(first) == key_of(second)
+}
