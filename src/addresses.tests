@@ -47,3 +47,78 @@ test "a page isn't taken for a new one because of how it was copied" {
   )
   expect key_of(first) == key_of(second)
 }
+
+// ## Any page, however it's spelled
+
+type Choice = Int where 0 <= it <= 5
+
+// No two entries in one of these lists name the same thing.
+const hosts: List<Text> = [
+  "uni.example", "law.uni.example", "www2.uni.example", "uni.example:81", "uni.example:8443",
+  "uni.example.org",
+]
+
+const paths: List<Text> = ["", "/fees", "/Fees", "/~ann/café", "/a%2Fb", "/a/b"]
+const queries: List<Text> = ["", "?id=2", "?q=é", "?q=c+d", "?q=c%2Bd", "?to=https://uni.example/"]
+const routes: List<Text> = ["", "#/fees", "#/c", "#/c%23", "#!/apply", "#!visit"]
+
+data WebPage { host: Choice, path: Choice, query: Choice, route: Choice }
+
+table Scheme | prefix: Str {
+  left_out   | ""
+  plain      | "http://"
+  secure     | "https://"
+}
+
+data Spelling {
+  scheme: Scheme,
+  has_www: Bool,
+  has_capitals: Bool,
+  has_usual_port: Bool,
+  has_last_slash: Bool,
+  has_empty_route: Bool,
+  has_place: Bool,
+  is_escaped: Bool,
+  is_padded: Bool,
+}
+
+fn Spelling.write(self, page: WebPage) -> Text {
+  var host = copy hosts[page.host], route = copy routes[page.route]
+  if @has_www { host = "www.{host}" }
+  if @has_capitals { host = host.upper_ascii() }
+  if @has_usual_port and not host.has(':') {
+    host += if @scheme is :plain { ":80" } else { ":443" }
+  }
+
+  slash = if @has_last_slash { "/" } else { "" }
+  if not route.is_empty() { route += slash } else if @has_empty_route { route = "#/" }
+  var text = "{@scheme.prefix}{host}{paths[page.path]}{slash}{queries[page.query]}{route}"
+  if @has_place { text += "#contact" }
+  if @is_escaped { text = text.replace("é", "%c3%a9").replace("~", "%7E") }
+  if @is_padded { " {text}\u{a0}" } else { text }
+}
+
+test "every spelling of a page is accepted, and is that page" (
+  page: WebPage,
+  first: Spelling,
+  second: Spelling,
+) {
+  expect key_of(first.write(page)) == key_of(second.write(page))
+}
+
+test "two pages that differ in one part are never taken for one" (
+  page: WebPage,
+  choice: Choice,
+  first: Spelling,
+  second: Spelling,
+) {
+  other = each(
+    WebPage { ..page, host: choice },
+    WebPage { ..page, path: choice },
+    WebPage { ..page, query: choice },
+    WebPage { ..page, route: choice },
+  )
+  if other != page {
+    expect key_of(first.write(page)) != key_of(second.write(other))
+  }
+}
