@@ -55,8 +55,9 @@ fn checked(db: State, id: Str, details: PageDetails) -> Page {
   address = Address.of(addresses.parse(details.address) else "")
     else fail calls.invalid("Enter the page's web address.", field: "address")
 
-  if db.pages.find(it => it.address, addresses.key(address)) is some((other_id, other))
-      and other_id != id {
+  registered = db.pages.all_with_key(it => it.address, addresses.key(address)).keys()
+  if not registered.has(id) and registered.first() is some(other_id) {
+    other = db.page(other_id)
     team = db.team(other.team_id).name
     fail calls.invalid("{team} has already registered that, as “{other.title}”.", field: "address")
   }

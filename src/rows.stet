@@ -68,7 +68,10 @@ pub data PageIndexes { team: store.Index<Text>, address: store.Index<Text> }
 pub PageIndexes is store.Indexes<Text, Page> {
   fn add_keys(edit self, _id: Text, page: Page) {
     @team.add(page.team_id)
-    @address.add_unique(addresses.key(page.address))
+
+    // rules.stet keeps these unique. With `add_unique`, a release that finds two saved addresses to
+    // be one page wouldn't start.
+    @address.add(addresses.key(page.address))
   }
 }
 

@@ -115,6 +115,13 @@ fn page_rules(before: State, after: State, edit tx: Tx) {
   kept_pages = tx.keeps_rule("only a page's editors can change it", pages_by_editors)
   proved require kept_pages
 
+  is_only_one = pages.all_new_values(
+    before.pages,
+    page => addresses.key(page.address),
+    key => pages.count_by(it => it.address, key) == 1,
+  )
+  tx.guard_rule("no page is registered twice", is_only_one)
+
   shown_by_editors = appearances.all_changes(
     before.appearances,
     (key, _, _) => before.is_editor(tx.user_id, key.0),

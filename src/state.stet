@@ -12,6 +12,7 @@ import server/members
 import server/saved_state { Tx }
 import server/store
 import ../share/values { Value }
+import ./addresses
 import ./calendar { Calendar }
 import ./roles { Role }
 import ./rows {

@@ -2,6 +2,7 @@
 // would notice if a rule were weakened or removed.
 import time
 import ../share/dates { march }
+import ./pages
 
 pub fn empty() -> State { State {} }
 
@@ -128,6 +129,24 @@ test "only a page's editors can change it" {
 test "a page always has a team" {
   expect not is_allowed("ed", db => db.pages.put("apply", Page { ..how_to_apply, team_id: "law" }))
   expect not is_allowed("staff", db => db.teams.remove("physics"))
+}
+
+test "no page is registered twice" {
+  (same, other) = ("http://www.uni.example/a/", "https://uni.example/b")
+  expect is_allowed("ed", db => db.pages.put("new", Page { ..how_to_apply, address: other }))
+  expect is_allowed("ed", db => db.pages.put("apply", Page { ..how_to_apply, address: same }))
+  expect not is_allowed("ed", db => db.pages.put("new", Page { ..how_to_apply, address: same }))
+}
+
+test "a page that an earlier release let in twice can still be edited" {
+  var before = sample_state(), tx = saved_state.fake_tx("ed", now)
+  before.pages.put("twin", how_to_apply)
+  var after = copy before
+  details = pages.PageDetails { title: "Apply", address: how_to_apply.address, team_id: "physics" }
+  change = calls.Edit.of(details, pages.PageDetails { ..details, team_id: "history" })
+  _ = pages.update(edit after, edit tx, each("apply", "twin"), change)
+  saved_state.run_rules(before, after, edit tx)
+  expect tx.broken_rule is none
 }
 
 // ## What pages show
