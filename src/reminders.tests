@@ -162,3 +162,19 @@ test "a restart just before the hour doesn't bring two mails within minutes" {
     expect last_mail_to("ed", since).contains("Now, change Fee to £35 on:")
   })
 }
+
+test "a mail that was held up until just before the hour isn't followed by another within minutes" {
+  play(() => {
+    OnePage { ann, fee, .. } = one_page()
+    set_peer("smtp", :down)
+    ann.enter(fee, "£30")
+    wait(105m)
+    ann.enter(fee, "£35")
+    since = checkpoint()
+    set_peer("smtp", :ok)
+    wait(30m)
+    expect mails_to("ed", since) <= 1
+    wait(1h)
+    expect last_mail_to("ed", since).contains("Now, change Fee to £35 on:")
+  })
+}
