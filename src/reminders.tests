@@ -178,3 +178,34 @@ test "a mail that was held up until just before the hour isn't followed by anoth
     expect last_mail_to("ed", since).contains("Now, change Fee to £35 on:")
   })
 }
+
+type Minutes = Int where 0 <= it <= 70
+type Trouble = no_trouble | relay_down | server_down
+
+// The office enters a value, and then this much time passes.
+data Spell { trouble: Trouble, minutes: Minutes }
+
+test "whatever goes down, an editor's mails are an hour apart, and the last is up to date" (
+  spells: [Spell; 20],
+) {
+  set_time_limit(5m)
+  play(() => {
+    OnePage { ann, fee, .. } = one_page()
+    since = checkpoint()
+    for number, spell in spells {
+      ann.enter(fee, "£{100 + number}", on_march: ann.client.send(Server.university.today()).day)
+      set_peer("smtp", if spell.trouble is :relay_down { :down } else { :ok }, optional: true)
+      if spell.trouble is :server_down { kill() }
+      wait(1m * spell.minutes)
+      if spell.trouble is :server_down { start([]) }
+    }
+
+    set_peer("smtp", :ok, optional: true)
+    wait(150m)
+    expect last_mail_to("ed", since).contains("Now, change Fee to £119 on:")
+
+    // The relay takes a moment over each, so this goes by the nearest minute.
+    times = since.outgoing_calls("MAIL ed@example.com").map(it => Duration.from_ms(it.at))
+    for i in 1..times.size { expect times[i] - times[i - 1] >= 59m + 30s }
+  })
+}
