@@ -209,3 +209,17 @@ test "whatever goes down, an editor's mails are an hour apart, and the last is u
     for i in 1..times.size { expect times[i] - times[i - 1] >= 59m + 30s }
   })
 }
+
+test "a mail still arrives after the relay has been down for days" {
+  set_time_limit(2m)
+  play(() => {
+    OnePage { ann, fee, .. } = one_page()
+    set_peer("smtp", :down)
+    ann.enter(fee, "£30")
+    wait(each(70h, 80h, 200h))
+    since = checkpoint()
+    set_peer("smtp", :ok)
+    wait(2h)
+    expect mails_to("ed", since) == 1
+  })
+}
