@@ -41,5 +41,5 @@ A *team* is an office or a department. Only offices keep facts, and any team can
 - A fact is retired and never deleted. It then leaves everyone's lists and counts for no page, until it's brought back.
 - An office can hand a fact to another office, and a team can hand a page to another team, which isn't asked first. A team can't be removed while it has either.
 - Two addresses are the same page if they differ only in http or https, "www.", the case of the host, a usual port, a last slash, how a character is escaped or a place within the page. What follows "#/" or "#!" is a page of its own.
-- Editors are mailed their list, at most once an hour, when a value that affects their pages has been entered or has started. Withdrawing one sends no mail.
+- Editors are mailed their list, at most once an hour, when a value that affects their pages has been entered or has started. A mail that can't be sent is tried again each hour, unless the relay has refused it for good.
 - Admins can demote or disable each other, and staff can disable members.

@@ -5,6 +5,7 @@ import smtp
 import time { Date }
 import server/jobs
 import server/mail
+import server/rules
 import server/saved_state { Tx }
 import ../share/dates
 import ./mail_settings
@@ -21,14 +22,7 @@ Reminders is jobs.Queue { name = "reminders" }
 
 pub fn queue_hourly() { jobs.every(database, "queue reminders", 1h, queue) }
 
-// This is just under an hour, since a round can start a little late.
-const least_gap = 59m
-
 fn queue(edit db: State, edit tx: Tx) {
-  // A round that was missed is made when the server starts, which may be minutes before the next.
-  // Any news since then keeps until the one after.
-  if db.last_mail_round.at <= tx.now < db.last_mail_round.at + least_gap { return }
-
   today = db.calendar.today(tx.now)
   for id in db.names.all().keys() {
     is_wanted = has_news_for(db, id, today) catch e { fail error.other("{e}") }
@@ -65,6 +59,11 @@ fn send(editor_id: Str) {
 
   address = smtp.Address.parse_international(member.name)
     else fail jobs.give_up(error.other("the editor's address isn't valid"))
+
+  // A job that's told to wait starts its tries afresh, so it outlasts an outage of any length.
+  wait = database.change(rules.no_caller(), (db, tx) => take_turn(edit db, editor_id, tx.now))
+  if wait > 0s { fail jobs.again_in(wait) }
+
   mailer = mail_settings.mailer()
   message = smtp.Mail {
     sender: smtp.Mailbox { name: "Where That Fact Appears", address: mailer.sender },
@@ -78,6 +77,19 @@ fn send(editor_id: Str) {
   }
 
   with mail.Transport = mailer.relay { jobs.require_sent(mail.try_send("", message)) }
+}
+
+const least_gap = 1h
+
+// Returns how long a mail to this editor has to wait. If that's no time, the next will have to.
+// A try counts before it's made, since one that fails or is cut short may still have got through.
+fn take_turn(edit db: State, editor_id: Str, now: Moment) -> Duration {
+  if db.last_mailed.get(editor_id) is some(last) and last <= now < last + least_gap {
+    return last + least_gap - now
+  }
+
+  db.last_mailed.put(editor_id, now)
+  0s
 }
 
 fn current_list(db: State, editor_id: Str, now: Moment) -> Todo {

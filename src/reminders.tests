@@ -223,3 +223,18 @@ test "a mail still arrives after the relay has been down for days" {
     expect mails_to("ed", since) == 1
   })
 }
+
+test "an editor who has to wait their hour doesn't hold up another's mail" {
+  play(() => {
+    OnePage { ann, ed, fee, .. } = one_page()
+    ann.enter(fee, "£30")
+    kill()
+    wait(115m)
+    start([])  // It's 10:55, and Ed is mailed.
+    wait(1m)
+    (_, since) = (["eve", "lee", "max"].map(name => ed.colleague(name)), checkpoint())
+    ann.enter(fee, "£35")
+    wait(5m)
+    expect ["ed", "eve", "lee", "max"].map(name => mails_to(name, since)) == [0, 1, 1, 1]
+  })
+}

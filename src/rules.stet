@@ -11,6 +11,7 @@ pub State is saved_state.Stored {
     State {
       calendar,
       last_mail_round: _,
+      last_mailed: _,
       names,
       teams,
       facts: _,

@@ -25,6 +25,9 @@ pub type State {
   pub calendar: Calendar = Calendar {},
   pub last_mail_round: MailRound = MailRound {},
 
+  // By user id. When a mail of their list was last tried, whether or not it got through.
+  pub last_mailed: store.Table<Text, Moment> = store.Table(),
+
   // By user id. Show these to others, and not email addresses.
   pub names: store.Table<Text, UserName> = store.Table(),
   pub teams: store.Table<Text, Team, store.InMemory, TeamIndexes> = store.Table(),
