@@ -1,11 +1,16 @@
 # Notes
 
 ## Open questions for the owner
-- **Are "£9,250" and "£9250" the same value?** For now they aren't. Values are compared as they're written, apart from spacing, since a wrong guess would call a page current when it isn't. Editors pick from the official values, and only type one that's none of those.
+- **Are "£9,250" and "£9250" the same value?** For now they aren't, and nor are "020 7946" and "0207946". Values are compared as they're written, apart from extra spaces and invisible characters, since a wrong guess would call a page current when it isn't. Editors pick from the official values, and only type one that's none of those.
 - **May an office backdate a value?** For now it may not. A value that should have started last week starts today, so the record of what was in force stays true.
 - **Is a page that was changed early current?** The brief says that only today's value counts, so it isn't. It's marked "Too early", and is on its editors' list until the value starts.
 - **Who decides who is in an office?** For now, staff and admins do. They can add themselves, which everyone can then see under Teams.
-- **What about a team that has nobody left in it?** For now it keeps its pages and facts. Its pages are then on nobody's list until staff put someone in it, though each office still sees what they show.
+- **What about a team that has nobody left in it?** For now it keeps its pages and facts, and can be handed more. Its pages are then on nobody's list until staff put someone in it, though each office still sees what they show. The same goes if all its people are disabled, and Teams doesn't show that they are. Staff could be warned of both.
+- **Should editors be told when an office takes a value back?** For now they aren't mailed if it's withdrawn, or if the office returns to the value that their page is listed with. Someone who acts on the earlier mail, or reloads their list after changing the page, then has a wrong page that's registered as current. They could be mailed, or asked to confirm again.
+- **Should a page that joins a list in some other way be mailed?** For now it isn't when it's handed over, when its fact is brought back, or when the editor is new to the team. It's only on their screen.
+- **Does a page stay current when its address is changed?** For now it does, since it has usually just moved. Its editors could be asked to confirm it again.
+- **Should a wrong time zone be possible to undo?** For now, choosing one where it's already tomorrow starts tomorrow's values at once, and choosing the right one doesn't stop them. So an admin can bring an office's value into force up to a day early.
+- **Will values be written in Persian or a similar script?** For now invisible characters are removed from a value, including the joiners that those scripts spell with. A phone number also needs one of the digits 0 to 9.
 
 ## Rules that must always hold
 A *team* is an office or a department. Only offices keep facts, and any team can keep pages. A page's *editors* are the people in its team.
@@ -37,6 +42,7 @@ A *team* is an office or a department. Only offices keep facts, and any team can
 - A page is listed as current only if every fact on it is. One with no facts is neither current nor out of date.
 - "Coming up" lists a page under the first upcoming value that it doesn't already show.
 - If the official value changes while a screen is open, the button to confirm keeps the value that it first offered, until the editor switches it. If the office goes back to what a page was listed with, the page stays on that open list until they answer, since they may have changed it already.
+- A screen that's reloaded or opened again offers the value in force then.
 - If two editors confirm different values, the one that arrives last counts, and both are in the history.
 - A fact is retired and never deleted. It then leaves everyone's lists and counts for no page, until it's brought back.
 - An office can hand a fact to another office, and a team can hand a page to another team, which isn't asked first. A team can't be removed while it has either.

@@ -11,7 +11,7 @@ Sign in at http://127.0.0.1:8081. Choose the time zone under Settings, and then 
 [NOTES.md](NOTES.md) has the rules, and who may do what. In the code, start with src/rows.stet, src/rules.stet and src/schedule.stet. The screens are in site/src/, and most of their tests in src/scenes/.
 
 ## What's proved
-`stet prove` takes Stet's store and sign-in on trust, and says nothing of a call that panics or runs out of time. src/meaning.stet defines the words that the claims use.
+`stet prove` takes Stet's store and sign-in on trust, and says nothing of a call that panics or runs out of time. src/meaning.stet defines the words that the claims use. "Today" is whatever date the server's clock and calendar give, and that the day turns at midnight in the university's zone is only tested.
 
 No mutation or job can break these, including one that's added later. They're also checked on every change, and no change may skip their proof.
 - Only someone in a fact's office changes the fact or its values. A fact keeps its kind, and is never deleted.
@@ -20,9 +20,9 @@ No mutation or job can break these, including one that's added later. They're al
 - A new fact has a value that starts that day. A value is never backdated or edited, or withdrawn once it has started.
 - Each value and confirmation is saved with who made it and when.
 - Each confirmation is added to its page's history, with its fact and its value, and stays there for as long as the page is registered.
-- Every fact has an office and a value, and every page has a team. Only real facts are listed on a page or in its history.
+- Every fact has an office and a value, and every page has a team, though that may have nobody in it. Only real facts are listed on a page or in its history.
 
-These are proved of the queries and mutations that exist today. "Today" is whatever date the calendar gives, and that the day turns at midnight in the university's zone is only tested.
+These are proved of the queries and mutations that exist today.
 
 | Proved | Only tested |
 |-|-|
@@ -32,23 +32,24 @@ These are proved of the queries and mutations that exist today. "Today" is whate
 | An editor is always sent their list. It has every page of theirs that doesn't show today's value of a fact that isn't retired, and asks for that value. No other page is listed to change now | "Coming up", the order, and drawing the list |
 | The list that's read for a mail misses none of those pages, and is empty for someone in no team | The mail's text, and when and to whom it goes |
 | Anyone who may read the register is sent every fact, with each value on display once, its standing and its number of pages. A fact's screen also gets each of those pages once | Drawing them, and which of an office's facts are on its first screen |
-| Adding a fact or entering a value saves the value that was sent, once it's been tidied, with its start. An office can always withdraw a value that hasn't started | Which new facts and values are refused |
+| Adding a fact or entering a value saves the value that was sent, once it's been tidied, with its start. An office can always withdraw a value that hasn't started | Which new facts and values are refused, and that a second value for today replaces the first |
 | A member who is in no team gets the same refusal from each of the register's queries and mutations, whatever is saved, and nothing for the first screen. src/privacy.stet lists them | That the list is complete, that visitors are refused, and that only staff see email addresses. How long a reply takes isn't checked at all |
 | Changing the time zone never turns the date back | |
 
 ## What's only checked as it runs
 A change that broke one of these would save nothing. Both are tested too.
-- No page is registered twice. Which addresses count as one page is only tested.
+- No page is given an address that another has. Which addresses count as one page is only tested, and two that an earlier release took for different pages both stay.
 - Only staff set someone else's name.
 
 ## What's tested
 `stet test --scripts` runs all the tests. It needs Chromium and Python 3.9 or later.
 - src/register.tests compares the register with a plain model, over random steps by three people in three teams, with two facts and three pages. They enter, withdraw, confirm, retire, hand over, remove, join and leave while days pass. After each step it compares whether that was refused, everyone's list, the values on display and each page's history.
-- The screens and the mail, including old screens, lost replies, people who act at once, restarts and a mail relay that's down. The tests of people who act at once try only about ten orders each.
+- Over random steps too: that an open screen keeps offering the value that the editor read, that an editor's mails are an hour apart through outages and restarts, and that an address is the same page however it's spelled.
+- The screens and the mail, including lost replies and people who act at once. The tests of people who act at once try only about ten orders each.
 - A script runs the built server with 200 facts and 3,000 pages.
 
 ## Stet's parts
-The screens use the starter's look, data_table, dialog, toasts, tabs, menus, tooltips, combobox, relative_time, avatar and icons. The pages to change are a plain list and not a data_table, since each row has to remember the value that it first offered, which paging or filtering would lose. diff_view is left out because a value is only a few words, and shortcuts because no screen has more than a few commands.
+The screens use the starter's look, data_table, dialog, toasts, tabs, menus, tooltips, combobox, relative_time, avatar and icons. The pages to change are a plain list and not a data_table, since paging or filtering could hide a row's warning that the official value has changed. diff_view is left out because a value is only a few words, and shortcuts because no screen has more than a few commands.
 
 ## Putting it online
 Stet's pages are experimental. After changing a saved type, run `stet accept` and commit saved/.
