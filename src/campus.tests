@@ -1,5 +1,5 @@
 // The small university that most scenes start from.
-import calls { Seen }
+import calls { Edit, Seen }
 import server/scenarios { TestClient }
 import ../share/dates { march }
 import ../share/values { Kind }
@@ -47,6 +47,17 @@ pub fn Actor.enter(self, fact_id: Str, value: Str, on_march: Int = 1) {
   @client.send(Server.versions.enter(seen, NewValue { value, starts: march(on_march) }))
 }
 
+// Withdraws the value that starts that day.
+pub fn Actor.withdraw(self, fact_id: Str, on_march: Int) {
+  history = @client.send(Server.versions.history(fact_id))
+  found = history.first_where(it => it.dated.starts == march(on_march) and it.phase is :upcoming)
+  @client.send(Server.versions.withdraw(fact_id, found?.id else ""))
+}
+
+pub fn Actor.set_retired(self, fact_id: Str, is_retired: Bool) {
+  @client.send(Server.facts.set_retired(Seen.of(@fact(fact_id)), is_retired))
+}
+
 // ## Pages
 
 pub fn Actor.add_page(self, title: Str) -> Text {
@@ -59,6 +70,16 @@ pub fn Actor.add_page_showing(self, title: Str, fact_id: Str, value: Str) -> Tex
   id = @add_page(title)
   @client.send(Server.appearances.add(id, fact_id, value))
   id
+}
+
+pub fn Actor.confirm(self, page_id: Str, fact_id: Str, value: Str) {
+  _ = @client.send(Server.appearances.confirm(page_id, fact_id, value))
+}
+
+pub fn Actor.hand_over(self, page_id: Str, team_id: Str) {
+  details = @client.send(Server.pages.one(page_id)).details
+  change = Edit.of(details, PageDetails { ..details, team_id })
+  _ = @client.send(Server.pages.update(page_id, change))
 }
 
 // ## A university with some of everything
@@ -88,6 +109,6 @@ pub fn busy_campus() -> Campus {
   ann.enter(fee, "£30")
   ann.enter(fee, "£35", on_march: 10)
   fay.enter(helpline, "0222")
-  ann.client.send(Server.facts.set_retired(Seen.of(ann.fact(open_day)), true))
+  ann.set_retired(open_day, true)
   Campus { ann, fay, ed, hal, fee, apply }
 }
