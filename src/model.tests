@@ -73,7 +73,7 @@ pub fn Model.apply(edit self, step: Step) -> Bool {
 
 fn Model.is_in(self, person: Int, team: Int) -> Bool { @memberships.has((person, team)) }
 
-fn ModelFact.apply(edit self, step: FactStep, today: Int) -> Bool {
+pub fn ModelFact.apply(edit self, step: FactStep, today: Int) -> Bool {
   match step {
     :enter(price, days_ahead) => {
       (value, day) = ("£{price}", today + days_ahead)
@@ -89,7 +89,7 @@ fn ModelFact.apply(edit self, step: FactStep, today: Int) -> Bool {
   true
 }
 
-fn ModelFact.start(edit self, value: Text) {
+pub fn ModelFact.start(edit self, value: Text) {
   @replaced.push(@official)
   @official = value
 }
