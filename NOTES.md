@@ -6,7 +6,6 @@
 - **Is a page that was changed early current?** The brief says that only today's value counts, so it isn't. It's marked "Too early", and is on its editors' list until the value starts.
 - **Who decides who is in an office?** For now, staff and admins do. They can add themselves, which everyone can then see under Teams.
 - **What about a team that has nobody left in it?** For now it keeps its pages and facts, and can be handed more. Its pages are then on nobody's list until staff put someone in it, though each office still sees what they show. The same goes if all its people are disabled, and Teams doesn't show that they are. Staff could be warned of both.
-- **Should editors be told when an office takes a value back?** For now they aren't mailed if it's withdrawn, or if the office returns to the value that their page is listed with. Someone who acts on the earlier mail, or reloads their list after changing the page, then has a wrong page that's registered as current. They could be mailed, or asked to confirm again.
 - **Should a page that joins a list in some other way be mailed?** For now it isn't when it's handed over, when its fact is brought back, or when the editor is new to the team. It's only on their screen.
 - **Does a page stay current when its address is changed?** For now it does, since it has usually just moved. Its editors could be asked to confirm it again.
 - **Should a wrong time zone be possible to undo?** For now, choosing one where it's already tomorrow starts tomorrow's values at once, and choosing the right one doesn't stop them. So an admin can bring an office's value into force up to a day early.
@@ -33,6 +32,8 @@ A *team* is an office or a department. Only offices keep facts, and any team can
 8. An office sees every value that's on display, with each page counted once.
 9. Only staff set up teams and say who is in them. Only an admin sets the time zone.
 10. No page is registered twice, and nothing is left without an owner.
+11. If a mail asked for a value on a page and it's taken back, the page's editors are told, through any outage or restart.
+12. Nobody is mailed more than once an hour, or about a page that isn't theirs at the time.
 
 ## Other rules that a user would notice
 - A value starts at midnight in the university's time zone, which is UTC until an admin sets it. Changing the zone never turns the date back.
@@ -47,5 +48,11 @@ A *team* is an office or a department. Only offices keep facts, and any team can
 - A fact is retired and never deleted. It then leaves everyone's lists and counts for no page, until it's brought back.
 - An office can hand a fact to another office, and a team can hand a page to another team, which isn't asked first. A team can't be removed while it has either.
 - Two addresses are the same page if they differ only in http or https, "www.", the case of the host, a usual port, a last slash, how a character is escaped or a place within the page. What follows "#/" or "#!" is a page of its own.
-- Editors are mailed their list, at most once an hour, when a value that affects their pages has been entered or has started. A mail that can't be sent is tried again each hour, unless the relay has refused it for good.
+- Editors are mailed their list when a value that affects their pages has been entered or has started. A mail that can't be sent is tried again each hour, unless the relay has refused it for good.
+- A value that a mail asked for on a page is *taken back* when it's withdrawn, or when the page becomes current with another value without anyone confirming it. The page's present editors are then mailed once, even if their list is empty. No page's standing changes.
+  - The mail begins with a paragraph for each such fact and value, which gives the value now in force. The list follows. Its subject is "Pages to check", unless something has to change now.
+  - A page is left out if it's been confirmed for that fact since, the value has come into force or is upcoming again, the fact is retired, or the page or the fact on it has been removed. A mail that's left with no news isn't sent.
+  - A mail that may have arrived counts as having asked, and one that certainly didn't doesn't.
+  - Once a value has started, it can't be taken back from a page that's since been confirmed as current, or that showed it and has moved on.
+  - The news waits while the fact is retired, or the team has nobody who gets mail. Someone who was asked, but was disabled or off the page when the others were told, is told when they're back.
 - Admins can demote or disable each other, and staff can disable members.

@@ -23,6 +23,9 @@ pub fn State.mail_recipient(self, id: Str) -> Viewer? {
   if @may_read(id, Role.member.rank()) { Viewer { id } } else { none }
 }
 
+// An invitation may have gone to a mistyped address, and a mail can hold a fee that's still secret.
+pub fn gets_mail(member: Member) -> Bool { not member.disabled and not member.invited }
+
 fn State.let_in(self, id: Str, rank: Int) -> Viewer {
   if not @may_read(id, rank) {
     fail calls.forbidden("You can use the register once you're in a team.")
@@ -54,6 +57,11 @@ pub fn State.is_in_team(self, user_id: Str, team_id: Str) -> Bool {
 
 pub fn State.check_in_team(self, viewer: Viewer, team_id: Str) {
   if not @is_in_team(viewer.id, team_id) { fail calls.forbidden("You aren't in that team.") }
+}
+
+// The ids of those who would be mailed about a team's pages.
+pub fn people_to_tell(team: Team, accounts: Members) -> List<Text> {
+  team.member_ids.filter(id => accounts.get(id) is some(member) and gets_mail(member))
 }
 
 // ## Facts
@@ -92,6 +100,11 @@ pub fn State.schedule(self, _viewer: Viewer, fact_id: Str, today: Date) -> Sched
   versions = @versions.all().under(fact_id).values()
   if versions.is_empty() { fail calls.not_found("There's no such fact.") }
   Schedule { versions, today }
+}
+
+// For keeping track of what editors have to be told, where there may be no viewer.
+fn State.schedule_of(self, fact_id: Str, today: Date) -> Schedule {
+  Schedule { versions: @versions.all().under(fact_id).values(), today }
 }
 
 // The schedule of each fact that isn't retired, by the fact's id.

@@ -8,6 +8,7 @@ import ./people { id_of }
 import ./teams
 import ./university { move_to }
 import ./versions { NewValue, withdraw_latest }
+import ../share/dates
 
 with scenarios
 

@@ -92,3 +92,15 @@ pub AppearanceIndexes is store.Indexes<(Text, Text), Appearance> {
 
 // When the server last looked for news to send to editors, and what day it was then.
 pub data MailRound { at: Moment = Moment.epoch(), day: Date = time.date(Moment.epoch()) }
+
+// The ids of a page and a fact, and a value that a mail asked for there.
+pub type AskKey = (Text, Text, Text)
+
+// `was_upcoming` and `in_force` say how the fact stood when the value was last asked for, or the
+// page was last confirmed. `in_force` is a position in the fact's schedule.
+pub data Ask {
+  was_upcoming: Bool = false,
+  in_force: Size = 0,
+  editor_ids: List<Text>,  // Those who have yet to be told, if it's taken back.
+  is_announced: Bool = false,  // Until it is, whoever edits the page has to be told too.
+}

@@ -18,6 +18,7 @@ pub State is saved_state.Stored {
       pages: _,
       versions: _,
       confirmations: _,
+      asks: _,
       appearances: _,
     } = after
 

@@ -79,6 +79,22 @@ pub fn Schedule.upcoming(self) -> List<Version> {
   @versions.filter(it => @is_upcoming(it)).sorted_by(it => it.starts)
 }
 
+pub fn Schedule.has_upcoming(self, value: Str) -> Bool {
+  @versions.any(it => it.value == value and @is_upcoming(it))
+}
+
+// The values that have come into force since the one at this position did, in that order.
+pub fn Schedule.successors(self, at: Size) -> List<Text> {
+  var later = List<Version>()
+  for i, version in @versions {
+    if @has_started(version) and (version.starts, i) > (@versions[at].starts, at) {
+      later.push(version)
+    }
+  }
+
+  later.sorted_by(it => it.starts).map(it => Text(it.value))
+}
+
 pub fn Schedule.phase(self, at: Size) -> Phase {
   if at == @position_in_force() { return :in_force }
   if @has_started(@versions[at]) { return :replaced }
@@ -91,7 +107,7 @@ pub fn Schedule.standing(self, shown: Str) -> Standing {
 
   if shown == @in_force().value { return :current }
   if @versions.any(it => it.value == shown and @has_started(it)) { return :outdated }
-  if @versions.any(it => it.value == shown and @is_upcoming(it)) { return :early }
+  if @has_upcoming(shown) { return :early }
   :unofficial
 }
 

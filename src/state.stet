@@ -1,6 +1,7 @@
 // What the server saves. rules.stet has the rules that every change follows, and access.stet says
 // who may see and do what.
 part access
+part asks
 part invariants
 part meaning
 part rules
@@ -8,7 +9,7 @@ part rules
 import calls
 import time { Date }
 import server/backend { User }
-import server/members
+import server/members { Member, Members }
 import server/saved_state { Tx }
 import server/store
 import ../share/values { Value }
@@ -16,7 +17,7 @@ import ./addresses
 import ./calendar { Calendar }
 import ./roles { Role }
 import ./rows {
-  Appearance, AppearanceIndexes, Confirmation, Fact, FactIndexes, MailRound, Note, Page,
+  Appearance, AppearanceIndexes, Ask, AskKey, Confirmation, Fact, FactIndexes, MailRound, Note, Page,
   PageIndexes, Team, TeamIndexes, UserName, Version,
 }
 import ./schedule { Schedule }
@@ -38,6 +39,7 @@ pub type State {
   // reading it takes a Viewer.
   versions: store.Table<(Text, Text), Version> = store.Table(),  // by fact, and then as entered
   confirmations: store.Table<(Text, Text), Confirmation> = store.Table(),  // by page, likewise
+  asks: store.Table<AskKey, Ask> = store.Table(),
 
   // By page, and then by fact.
   appearances: store.Table<(Text, Text), Appearance, store.InMemory, AppearanceIndexes> =
@@ -94,6 +96,7 @@ pub fn State.withdraw_version(edit self, fact_id: Str, id: Str) {
 
 // Saves that the caller has just seen `value` on a page.
 pub fn State.record(edit self, edit tx: Tx, page_id: Str, fact_id: Str, value: Value, spot: Note) {
+  @answer_asks(page_id, fact_id, value, @calendar.today(tx.now))
   latest = Confirmation { fact_id, value, editor_id: tx.user_id, at: tx.now }
   @confirmations.insert((page_id, tx.new_id()), latest)
   @appearances.put((page_id, fact_id), Appearance { spot, latest })
@@ -122,5 +125,6 @@ pub fn State.remove_appearance(edit self, page_id: Str, fact_id: Str) {
 pub fn State.remove_page(edit self, id: Str) {
   _ = @appearances.remove_range(:under(id))
   _ = @confirmations.remove_range(:under(id))
+  _ = @asks.remove_range(:under(id))
   @pages.remove(id)
 }

@@ -1,8 +1,12 @@
 // The mail that says that an office has taken a value back.
-import server/scenarios { checkpoint, kill, set_peer, start, wait }
+import calls { Seen }
+import server/scenarios { becomes_true, checkpoint, kill, set_peer, start, wait }
+import ../account { signed_in }
 import ../appearances { OnePage, one_page }
 import ../campus { in_department }
 import ../main { play }
+import ../pages
+import ../people
 import ../reminders { inbox, inbox_after }
 
 with scenarios
@@ -114,5 +118,210 @@ test "after an outage and a restart, it's the page's present editors who are tol
     expect inbox("hal", since) == [check_apply]
     wait(48h)
     expect inbox("hal", since) == [check_apply] and inbox("ed", since).is_empty()
+  })
+}
+
+test "each fact and value has its paragraph, ahead of what's coming up" {
+  play(() => {
+    OnePage { ann, ed, fee, apply } = one_page()
+    deposit = ann.add_fact("Deposit", "£50")
+    ed.client.send(Server.appearances.add(apply, deposit, "£50"))
+    _ = ed.add_page_showing("Costs", fee, "£25")
+    ann.enter(fee, "£300", on_march: 10)
+    ann.enter(deposit, "£500")
+    wait(2h)
+    _ = ed.add_page_showing("Visit", fee, "£25")  // No mail has asked for anything here.
+    ann.withdraw(fee, 10)
+    ann.enter(deposit, "£50")
+    ann.enter(deposit, "£55", on_march: 20)
+    expect inbox_after(48h, "ed") == [
+      """
+        Pages to check
+        Admissions no longer wants £500 for Deposit. Check that these pages show £50:
+        - Apply: https://uni.example/apply
+
+        Admissions no longer wants £300 for Fee. Check that these pages show £25:
+        - Apply: https://uni.example/apply
+        - Costs: https://uni.example/costs
+
+        On 20 March 2027, change Deposit to £55 on:
+        - Apply, which shows £50: https://uni.example/apply
+        """,
+    ]
+  })
+}
+
+// ## What counts as taken back
+
+test "a page that became current while the server was down counts, even if it no longer is" {
+  play(() => {
+    OnePage { ann, fee, .. } = asked_for_300(on_march: 1)
+    ann.enter(fee, "£25", on_march: 2)
+    ann.enter(fee, "£30", on_march: 3)
+    kill()
+    wait(48h)
+    since = checkpoint()
+    start([])
+    wait(3h)
+    expect inbox("ed", since) == [
+      """
+        Pages to change now
+        Admissions no longer wants £300 for Fee. Check that these pages show £30:
+        - Apply: https://uni.example/apply
+
+        Now, change Fee to £30 on:
+        - Apply, which shows £25: https://uni.example/apply
+        """,
+    ]
+  })
+}
+
+test "a confirmation before the taking back doesn't count as one since" {
+  play(() => {
+    on_march = each(1, 10)
+    OnePage { ann, ed, fee, apply } = asked_for_300(on_march: on_march)
+    ed.confirm(apply, fee, "£25")
+    if on_march == 1 { ann.enter(fee, "£25") } else { ann.withdraw(fee, 10) }
+    expect inbox_after(48h, "ed") == [check_apply]
+  })
+}
+
+test "an editor who keeps a day ahead isn't told that last year's value was taken back" {
+  play(() => {
+    OnePage { ann, ed, fee, apply } = asked_for_300(on_march: 2)
+    ed.confirm(apply, fee, "£300")
+    wait(24h)
+    ann.enter(fee, "£310", on_march: 3)
+    wait(2h)
+    ed.confirm(apply, fee, "£310")
+    expect inbox_after(48h, "ed").is_empty()
+  })
+}
+
+test "a value isn't taken back from someone whom the mail never reached" {
+  play(() => {
+    OnePage { ann, ed, fee, .. } = one_page()
+    _ = ed.colleague("lee")
+    set_peer("smtp", :down)
+    ann.enter(fee, "£300", on_march: 10)
+    wait(3h)
+    ann.withdraw(fee, 10)
+    since = checkpoint()
+    set_peer("smtp", :ok)
+    wait(48h)
+    expect inbox("ed", since).is_empty() and inbox("lee", since).is_empty()
+  })
+}
+
+test "a mail that's left with no news isn't sent, though the editor still has a list" {
+  play(() => {
+    OnePage { ann, ed, fee, apply } = asked_for_300()
+    _ = ed.add_page_showing("Costs", fee, "£20")
+    set_peer("smtp", :down)
+    ann.withdraw(fee, 10)
+    wait(2h)
+    match each("confirmed", "unlisted", "removed", "retired") {
+      "confirmed" => ed.confirm(apply, fee, "£25")
+      "unlisted" => ed.client.send(Server.appearances.remove(apply, fee, Seen.of("£25")))
+      "removed" => {
+        ed.client.send(Server.pages.remove(Seen.of(ed.client.send(Server.pages.one(apply)).page)))
+        expect scenarios.stored_rows("asks").is_empty()
+      }
+      else => ann.set_retired(fee, true)
+    }
+
+    set_peer("smtp", :ok)
+    expect inbox_after(48h, "ed").is_empty()
+  })
+}
+
+test "what was taken back from a retired fact is told once it's brought back" {
+  play(() => {
+    OnePage { ann, fee, .. } = asked_for_300()
+    ann.set_retired(fee, true)
+    ann.withdraw(fee, 10)
+    expect inbox_after(2h, "ed").is_empty()
+    ann.set_retired(fee, false)
+    expect inbox_after(48h, "ed") == [check_apply]
+  })
+}
+
+// ## Who is told
+
+test "each present editor is told once, and someone who joins afterwards isn't" {
+  play(() => {
+    OnePage { ann, ed, fee, .. } = asked_for_300()
+    ann.withdraw(fee, 10)
+    _ = ed.colleague("lee")
+    since = checkpoint()
+    wait(2h)
+    expect inbox("ed", since) == [check_apply] and inbox("lee", since) == [check_apply]
+    _ = ed.colleague("max")
+    expect inbox_after(48h, "max").is_empty()
+    expect inbox("ed", since).size == 1 and inbox("lee", since).size == 1
+  })
+}
+
+test "an editor who was disabled at the time is told once they're enabled" {
+  play(() => {
+    (OnePage { ann, ed, fee, .. }, admin) = (asked_for_300(), signed_in("admin"))
+    if each(false, true) { _ = ed.colleague("lee") }
+    admin.send(Server.people.set_disabled(ed.id, true))
+    ann.withdraw(fee, 10)
+    expect inbox_after(48h, "ed").is_empty()
+    admin.send(Server.people.set_disabled(ed.id, false))
+    expect inbox_after(48h, "ed") == [check_apply]
+  })
+}
+
+// ## Trouble with a mail
+
+test "an editor is told though the server never learned that its first mail had arrived" {
+  play(() => {
+    OnePage { ann, fee, .. } = one_page()
+    since = checkpoint()
+    ann.enter(fee, "£300", on_march: 10)
+    wait(59m)
+    set_peer("smtp", each(:stall, :drop))
+    expect becomes_true(2m, () => inbox("ed", since).size == 1)
+    if each(false, true) {
+      kill()
+      start([])
+    }
+
+    ann.withdraw(fee, 10)
+    set_peer("smtp", :ok)
+    expect inbox_after(48h, "ed") == [check_apply]
+  })
+}
+
+test "a mail that the relay refuses for good isn't tried again" {
+  play(() => {
+    OnePage { ann, fee, .. } = asked_for_300()
+    set_peer("smtp", :status(550))
+    ann.withdraw(fee, 10)
+    wait(2h)
+    set_peer("smtp", :ok)
+    expect inbox_after(48h, "ed").is_empty()
+  })
+}
+
+// Mail goes out on the hour, so the faults are kept for the seconds around that.
+fn pass_the_hour_with_faults() {
+  wait(Duration.from_ms(1h.ms() - Clock.now().ms() % 1h.ms()) - 1s)
+  simulate(() => wait(4s))
+}
+
+test "whatever fails around either mail, an editor who was asked is told" {
+  set_time_limit(5m)
+  play(() => {
+    OnePage { ann, fee, .. } = one_page()
+    since = checkpoint()
+    ann.enter(fee, "£300", on_march: 10)
+    pass_the_hour_with_faults()
+    ann.withdraw(fee, 10)
+    pass_the_hour_with_faults()
+    wait(4h)
+    if inbox("ed", since).last() is some(last) { expect last == check_apply }
   })
 }

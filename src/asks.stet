@@ -1,0 +1,99 @@
+// The values that mails have asked for, so that a page's editors can be told if one is taken back.
+// Whether it has been isn't saved, since that can change at midnight, with the server down.
+part of state
+
+// Someone who follows the mail would now put a wrong value on the page. The page has been listed as
+// `shown` since the ask was saved, because each confirmation removes or renews it.
+fn is_taken_back(ask: Ask, value: Str, shown: Str, schedule: Schedule) -> Bool {
+  if value == schedule.in_force().value or schedule.has_upcoming(value) { return false }
+  started = schedule.successors(ask.in_force)
+  if started.find_last_where(it => it == value) is some(at) { return started[at + 1..].has(shown) }
+
+  // An upcoming value that never started was withdrawn.
+  ask.was_upcoming or started.has(shown)
+}
+
+fn renewed(ask: Ask, value: Str, schedule: Schedule) -> Ask {
+  Ask { ..ask, was_upcoming: schedule.has_upcoming(value), in_force: schedule.position_in_force() }
+}
+
+// ## Asking
+
+// Saves that an editor is being mailed these, and returns those that they hadn't been asked for.
+pub fn State.note_asks(edit self, editor_id: Str, keys: [AskKey], today: Date) -> List<AskKey> {
+  var first_asks = List<AskKey>()
+  for key in keys {
+    var editor_ids = @asks.get(key)?.editor_ids else []
+    if not editor_ids.has(editor_id) {
+      editor_ids.push(editor_id)
+      first_asks.push(key)
+    }
+
+    @asks.put(key, renewed(Ask { editor_ids }, key.2, @schedule_of(key.1, today)))
+  }
+
+  first_asks
+}
+
+// For an editor who has been told, or whom the mail never reached.
+pub fn State.leave_out_of_ask(edit self, editor_id: Str, key: AskKey) {
+  var ask = @asks.get(key) else return
+  ask.editor_ids.retain(it => it != editor_id)
+  if ask.editor_ids.is_empty() { @asks.remove(key) } else { @asks.put(key, ask) }
+}
+
+// ## Confirming
+
+// Call this before the confirmation is saved. An ask outlasts it if its value is still to come, or
+// if the page is still wrong and an editor may yet follow the mail.
+fn State.answer_asks(edit self, page_id: Str, fact_id: Str, confirmed: Str, today: Date) {
+  for (key, ask) in @asks.all().under((page_id, fact_id)).to_list() {
+    (value, schedule) = (key.2, @schedule_of(fact_id, today))
+    is_unanswered = confirmed != schedule.in_force().value
+      and @appearances.get((page_id, fact_id)) is some(listed)
+      and listed.latest.value != value
+      and not is_taken_back(ask, value, listed.latest.value, schedule)
+
+    if schedule.has_upcoming(value) or is_unanswered {
+      @asks.put(key, renewed(ask, value, schedule))
+    } else {
+      @asks.remove(key)
+    }
+  }
+}
+
+// ## Telling
+
+// What's been taken back on an editor's pages, and they have yet to be told of.
+pub fn State.taken_back(self, editor: Viewer, today: Date) -> List<AskKey> {
+  @own_page_ids(editor)
+    .flat_map(page_id => @asks.all().under(page_id).keys())
+    .filter(key => @has_to_tell(editor.id, key, today))
+}
+
+fn State.has_to_tell(self, editor_id: Str, key: AskKey, today: Date) -> Bool {
+  (page_id, fact_id, value) = key
+  ask = @asks.get(key) else return false
+  listed = @appearances.get((page_id, fact_id)) else return false
+  (ask.editor_ids.has(editor_id) or not ask.is_announced)
+    and @facts.get(fact_id)?.is_retired == false
+    and is_taken_back(ask, value, listed.latest.value, @schedule_of(fact_id, today))
+}
+
+// The first to be told settles who else has to be, so that nobody hears of it on joining years later.
+pub fn State.note_told(edit self, editor_id: Str, keys: [AskKey], accounts: Members, today: Date) {
+  for key in keys {
+    // The office may have wanted the value again while the mail was on its way.
+    if not @has_to_tell(editor_id, key, today) { continue }
+    editor_ids = people_to_tell(@team(@page(key.0).team_id), accounts)
+    _ = @asks.update(key, ask => {
+      if not ask.is_announced {
+        ask.editor_ids.append(editor_ids.filter(id => not ask.editor_ids.has(id)))
+      }
+
+      ask.is_announced = true
+    })
+
+    @leave_out_of_ask(editor_id, key)
+  }
+}

@@ -1,0 +1,85 @@
+// What a mail to an editor says. reminders.stet decides when it's sent.
+import time { Date }
+import ../share/dates
+import ./facts { FactSummary }
+import ./pages { PageSummary }
+import ./roles { Role }
+import ./rows { AskKey }
+import ./state { State, Viewer }
+import ./todo { Task, Todo }
+
+// The pages on which a mail asked for `value`, which its office has since taken back.
+pub data Recall { fact: FactSummary, value: Text, pages: List<PageSummary> = [] }
+
+pub data Letter { recalls: List<Recall> = [], list: Todo = Todo {} }
+
+pub fn to_editor(db: State, editor_id: Str, now: Moment) -> Letter {
+  claim if succeeds {
+    todo.misses_no_page(result.list.due, db, editor_id, db.calendar.today(now))
+  }
+
+  claim if not db.is_reader(editor_id, Role.member.rank()) { succeeds and result == Letter {} }
+
+  editor = db.mail_recipient(editor_id) else return Letter {}
+  today = db.calendar.today(now)
+  Letter { recalls: recalls_for(db, editor, today), list: todo.for_editor(db, editor, today) }
+}
+
+fn recalls_for(db: State, editor: Viewer, today: Date) -> List<Recall> {
+  var recalls = Map<(Text, Text), Recall>()
+  for (page_id, fact_id, value) in db.taken_back(editor, today) {
+    fact = facts.summary(db, fact_id, db.schedule(editor, fact_id, today))
+    edit recall = recalls.get_or_insert((fact_id, value), Recall { fact, value })
+    recall.pages.push(pages.summary(db, page_id))
+  }
+
+  recalls.values().sorted_by(it => (it.fact.name[..], it.value[..]))
+}
+
+pub fn Letter.has_news(self, has_new_value: Bool) -> Bool {
+  not @recalls.is_empty() or (has_new_value and not @list.is_empty())
+}
+
+pub fn Letter.asks(self) -> List<AskKey> {
+  (@list.due + @list.upcoming).flat_map(task => {
+    task.appearances.map(it => (it.page.id, task.fact.id, task.target.value))
+  })
+}
+
+pub fn Letter.taken_back(self) -> List<AskKey> {
+  @recalls.flat_map(recall => recall.pages.map(it => (it.id, recall.fact.id, recall.value)))
+}
+
+pub fn Letter.subject(self) -> Text {
+  if not @list.due.is_empty() { return "Pages to change now" }
+  if @recalls.is_empty() { "Changes coming to your pages" } else { "Pages to check" }
+}
+
+pub fn Letter.text(self, site_url: Href) -> Text {
+  var text = ""
+  for recall in @recalls { text += recall_paragraph(recall) }
+  for task in @list.due { text += paragraph("Now", task) }
+  for task in @list.upcoming {
+    text += paragraph("On {dates.written(task.target.starts)}", task)
+  }
+
+  "{text}An office may still correct a value.\nCheck your list, and confirm, at {site_url}\n"
+}
+
+fn recall_paragraph(recall: Recall) -> Text {
+  Recall { fact, value, .. } = recall
+  var text = "{fact.office} no longer wants {value} for {fact.name}. "
+  text += "Check that these pages show {fact.in_force.value}:\n"
+  for page in recall.pages { text += "- {page.title}: {page.address}\n" }
+  "{text}\n"
+}
+
+fn paragraph(when: Str, task: Task) -> Text {
+  var text = "{when}, change {task.fact.name} to {task.target.value} on:\n"
+  for it in task.appearances {
+    text += "- {it.page.title}, which shows {it.shown}: {it.page.address}\n"
+  }
+
+  if not task.target.note.is_blank() { text += "{task.fact.office} says: {task.target.note}\n" }
+  "{text}\n"
+}
