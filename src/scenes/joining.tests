@@ -1,0 +1,87 @@
+// The mail that an editor gets when a page joins their list with no new value.
+import server/scenarios { anonymous, checkpoint, wait }
+import ../account { mailed_code, signed_in }
+import ../appearances { OnePage, one_page }
+import ../campus { in_department }
+import ../main { play }
+import ../people { id_of }
+import ../reminders { inbox, inbox_after }
+import ../reset
+import ../teams
+import ../todo
+
+with scenarios
+
+const change_apply = """
+  Pages to change now
+  Now, change Fee to £30 on:
+  - Apply, which shows £25: https://uni.example/apply
+  """
+
+// Ed has been mailed to change Apply from £25 to £30.
+fn asked_for_30() -> OnePage {
+  campus = one_page()
+  campus.ann.enter(campus.fee, "£30")
+  expect inbox_after(2h, "ed") == [change_apply]
+  campus
+}
+
+// Lets two hours pass, and gives who was mailed about Apply, once for each mail.
+fn mailed_next() -> List<Text> {
+  since = checkpoint()
+  wait(2h)
+  ["ed", "lee", "hal"].flat_map(name => {
+    expect inbox(name, since).all(it => it == change_apply)
+    inbox(name, since).map(_ => Text(name))
+  })
+}
+
+test "joining a team, bringing a fact back and handing over each mail those who gain the page" {
+  play(() => {
+    (hal, OnePage { ann, ed, fee, apply }) = (in_department("hal", "History"), asked_for_30())
+    _ = ed.colleague("lee")
+    expect mailed_next() == ["lee"]
+    ann.set_retired(fee, true)
+    expect mailed_next().is_empty()
+    ann.set_retired(fee, false)
+    expect mailed_next() == ["ed", "lee"]
+    ed.hand_over(apply, hal.team_id)
+    expect mailed_next() == ["hal"]
+    expect mailed_next().is_empty()
+  })
+}
+
+test "a current page that's handed over causes no mail, even if it's then confirmed as wrong" {
+  play(() => {
+    (hal, OnePage { ed, fee, apply, .. }) = (in_department("hal", "History"), one_page())
+    wait(2h)
+    ed.hand_over(apply, hal.team_id)
+    if each(true, false) { expect mailed_next().is_empty() }
+    hal.confirm(apply, fee, "£20")
+    expect hal.client.send(Server.todo.home())?.todo.due.size == 1
+    expect mailed_next().is_empty()
+  })
+}
+
+test "accepting an invitation counts as joining the team" {
+  play(() => {
+    (OnePage { ann, ed, fee, .. }, admin, since) = (one_page(), signed_in("admin"), checkpoint())
+    admin.send(Server.people.invite("Ivy", "ivy@example.com", :member))
+    admin.send(Server.teams.add_member(ed.team_id, id_of(admin, "ivy")))
+    code = mailed_code("ivy", since)
+    ann.enter(fee, "£30")
+    expect inbox_after(2h, "ivy").is_empty()
+    anonymous().send(Server.reset.set_password(code, "a-password"))
+    expect inbox_after(48h, "ivy") == [change_apply]
+  })
+}
+
+test "being enabled again counts as joining the team" {
+  play(() => {
+    (OnePage { ed, .. }, admin) = (asked_for_30(), signed_in("admin"))
+    admin.send(Server.people.set_disabled(ed.id, true))
+    expect mailed_next().is_empty()
+    admin.send(Server.people.set_disabled(ed.id, false))
+    expect mailed_next() == ["ed"]
+  })
+}
