@@ -41,6 +41,7 @@ pub data MailModel {
   disabled: Set<Int> = Set(),
   fresh_values: List<(Int, Int)> = [],  // The fact and the day of each since the last round.
   owed_their_list: Set<Int> = Set(),
+  gained: List<(Int, Int, Int)> = [],  // A person, and a page and a fact that joined their list.
   requests: List<Request> = [],
 }
 
@@ -48,6 +49,22 @@ pub data MailModel {
 
 // Returns false if the change is refused.
 pub fn MailModel.apply(edit self, change: Change) -> Bool {
+  before = @everyones_entries()
+  if not @make(change) { return false }
+
+  // Whatever else puts a page on someone's list has to be mailed, apart from an editor's own word.
+  if change is not :enter(_, _, _) | :confirm(_, _, _) {
+    @gained.append(@everyones_entries().filter(it => not before.has(it)))
+  }
+
+  true
+}
+
+fn MailModel.everyones_entries(self) -> List<(Int, Int, Int)> {
+  numbers.flat_map(person => @list(person).map(it => (Int(person), it.page, it.fact)))
+}
+
+fn MailModel.make(edit self, change: Change) -> Bool {
   match change {
     :enter(fact, price, days_ahead) => {
       if not @facts[fact].apply(:enter(price, days_ahead), @day) { return false }
@@ -102,6 +119,8 @@ fn MailModel.confirm(edit self, page: Int, fact: Int, value: Text) {
   }
 
   @requests = kept
+  listed = @everyones_entries()
+  @gained.retain(it => (it.1, it.2) != (page, fact) or listed.has(it))
   @shown[(page, fact)] = value
 }
 
@@ -153,6 +172,7 @@ fn MailModel.is_owed(self, person: Int, request: Request) -> Bool {
 
 fn MailModel.has_news_for(self, person: Int) -> Bool {
   @requests.any(it => @is_owed(person, it))
+    or @list(person).any(it => @gained.has((person, it.page, it.fact)))
     or (@owed_their_list.has(person) and not @list(person).is_empty())
 }
 
@@ -169,6 +189,8 @@ pub fn MailModel.strike(edit self, is_midnight: Bool, is_relay_up: Bool) -> List
   }
 
   @fresh_values.clear()
+  listed = @everyones_entries()
+  @gained.retain(it => listed.has(it))
   @drop_empty_mails()
   recipients = numbers.filter(person => @has_news_for(person))
   mails = recipients.map(person => (Int(person), @mail(person)))
@@ -224,7 +246,11 @@ fn MailModel.send(edit self, person: Int, arrives: Bool) {
     earlier = @requests.find_where(it => (it.page, it.fact, it.value) == (page, fact, value))
     var request = Request { page, fact, value, is_awaited: @is_coming(fact, value) }
     if earlier is some(at) { request.to_tell = @requests.remove(at).to_tell }
-    if arrives { _ = request.to_tell.add(person) }
+    if arrives {
+      _ = request.to_tell.add(person)
+      @gained.retain(it => it != (person, page, fact))
+    }
+
     if not request.to_tell.is_empty() { @requests.push(request) }
   }
 
