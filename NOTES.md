@@ -6,7 +6,6 @@
 - **Is a page that was changed early current?** The brief says that only today's value counts, so it isn't. It's marked "Too early", and is on its editors' list until the value starts.
 - **Who decides who is in an office?** For now, staff and admins do. They can add themselves, which everyone can then see under Teams.
 - **What about a team that has nobody left in it?** For now it keeps its pages and facts, and can be handed more. Its pages are then on nobody's list until staff put someone in it, though each office still sees what they show. The same goes if all its people are disabled, and Teams doesn't show that they are. Staff could be warned of both.
-- **Should a page that joins a list in some other way be mailed?** For now it isn't when it's handed over, when its fact is brought back, or when the editor is new to the team. It's only on their screen.
 - **Does a page stay current when its address is changed?** For now it does, since it has usually just moved. Its editors could be asked to confirm it again.
 - **Should a wrong time zone be possible to undo?** For now, choosing one where it's already tomorrow starts tomorrow's values at once, and choosing the right one doesn't stop them. So an admin can bring an office's value into force up to a day early.
 - **Will values be written in Persian or a similar script?** For now invisible characters are removed from a value, including the joiners that those scripts spell with. A phone number also needs one of the digits 0 to 9.
@@ -49,6 +48,7 @@ A *team* is an office or a department. Only offices keep facts, and any team can
 - An office can hand a fact to another office, and a team can hand a page to another team, which isn't asked first. A team can't be removed while it has either.
 - Two addresses are the same page if they differ only in http or https, "www.", the case of the host, a usual port, a last slash, how a character is escaped or a place within the page. What follows "#/" or "#!" is a page of its own.
 - Editors are mailed their list when a value that affects their pages has been entered or has started. A mail that can't be sent is tried again each hour, unless the relay has refused it for good.
+- An editor is also mailed their list when a page has joined it and is still on it, because they joined the team, the page was handed to it, or its fact was brought back. Accepting an invitation, or being enabled again, counts as joining. A page that joins because an editor listed or confirmed a value on it causes no mail.
 - A value that a mail asked for on a page is *taken back* when it's withdrawn, or when the page becomes current with another value without anyone confirming it. The page's present editors are then mailed once, even if their list is empty. No page's standing changes.
   - The mail begins with a paragraph for each such fact and value, which gives the value now in force. The list follows. Its subject is "Pages to check", unless something has to change now.
   - A page is left out if it's been confirmed for that fact since, the value has come into force or is upcoming again, the fact is retired, or the page or the fact on it has been removed. A mail that's left with no news isn't sent.

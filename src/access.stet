@@ -24,7 +24,9 @@ pub fn State.mail_recipient(self, id: Str) -> Viewer? {
 }
 
 // An invitation may have gone to a mistyped address, and a mail can hold a fee that's still secret.
-pub fn gets_mail(member: Member) -> Bool { not member.disabled and not member.invited }
+pub fn gets_mail(accounts: Members, id: Str) -> Bool {
+  accounts.get(id) is some(member) and not member.disabled and not member.invited
+}
 
 fn State.let_in(self, id: Str, rank: Int) -> Viewer {
   if not @may_read(id, rank) {
@@ -57,11 +59,6 @@ pub fn State.is_in_team(self, user_id: Str, team_id: Str) -> Bool {
 
 pub fn State.check_in_team(self, viewer: Viewer, team_id: Str) {
   if not @is_in_team(viewer.id, team_id) { fail calls.forbidden("You aren't in that team.") }
-}
-
-// The ids of those who would be mailed about a team's pages.
-pub fn people_to_tell(team: Team, accounts: Members) -> List<Text> {
-  team.member_ids.filter(id => accounts.get(id) is some(member) and gets_mail(member))
 }
 
 // ## Facts
@@ -140,6 +137,11 @@ pub fn State.all_pages(self, _viewer: Viewer) -> Map<Text, Page> { @pages.all().
 
 pub fn State.page(self, id: Str) -> Page {
   @pages.get(id) else fail calls.not_found("That page isn't in the register.")
+}
+
+fn State.editor_ids(self, page_id: Str) -> List<Text> {
+  page = @pages.get(page_id) else return []
+  @teams.get(page.team_id)?.member_ids else []
 }
 
 pub fn State.page_to_change(self, viewer: Viewer, id: Str) -> Page {

@@ -80,12 +80,13 @@ fn State.has_to_tell(self, editor_id: Str, key: AskKey, today: Date) -> Bool {
     and is_taken_back(ask, value, listed.latest.value, @schedule_of(fact_id, today))
 }
 
-// The first to be told settles who else has to be, so that nobody hears of it on joining years later.
+// The first to be told settles who else has to be, so that nobody hears of it on joining years
+// later.
 pub fn State.note_told(edit self, editor_id: Str, keys: [AskKey], accounts: Members, today: Date) {
   for key in keys {
     // The office may have wanted the value again while the mail was on its way.
     if not @has_to_tell(editor_id, key, today) { continue }
-    editor_ids = people_to_tell(@team(@page(key.0).team_id), accounts)
+    editor_ids = @editor_ids(key.0).filter(id => gets_mail(accounts, id))
     _ = @asks.update(key, ask => {
       if not ask.is_announced {
         ask.editor_ids.append(editor_ids.filter(id => not ask.editor_ids.has(id)))

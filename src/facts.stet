@@ -139,6 +139,9 @@ export mutation set_retired(
 ) {
   fact = to_decide_on(db, tx, seen)
   db.facts.put(seen.value.id, Fact { ..fact, is_retired })
+  if fact.is_retired and not is_retired {
+    db.note_brought_back(seen.value.id, db.calendar.today(tx.now))
+  }
 }
 
 // Returns the fact if it's the caller's to change, and no colleague has changed it behind them.

@@ -4,14 +4,19 @@ import ../share/dates
 import ./facts { FactSummary }
 import ./pages { PageSummary }
 import ./roles { Role }
-import ./rows { AskKey }
+import ./rows { ArrivalKey, AskKey }
 import ./state { State, Viewer }
 import ./todo { Task, Todo }
 
 // The pages on which a mail asked for `value`, which its office has since taken back.
 pub data Recall { fact: FactSummary, value: Text, pages: List<PageSummary> = [] }
 
-pub data Letter { recalls: List<Recall> = [], list: Todo = Todo {} }
+// `arrivals` are the parts of the list that have joined it with no new value.
+pub data Letter {
+  recalls: List<Recall> = [],
+  list: Todo = Todo {},
+  arrivals: List<ArrivalKey> = [],
+}
 
 pub fn to_editor(db: State, editor_id: Str, now: Moment) -> Letter {
   claim if succeeds {
@@ -22,7 +27,10 @@ pub fn to_editor(db: State, editor_id: Str, now: Moment) -> Letter {
 
   editor = db.mail_recipient(editor_id) else return Letter {}
   today = db.calendar.today(now)
-  Letter { recalls: recalls_for(db, editor, today), list: todo.for_editor(db, editor, today) }
+  list = todo.for_editor(db, editor, today)
+  entries = asks_in(list).map(((page_id, fact_id, _)) => (page_id, fact_id, Text(editor_id)))
+  arrivals = entries.filter(key => db.arrivals.has(key))
+  Letter { recalls: recalls_for(db, editor, today), list, arrivals }
 }
 
 fn recalls_for(db: State, editor: Viewer, today: Date) -> List<Recall> {
@@ -37,11 +45,11 @@ fn recalls_for(db: State, editor: Viewer, today: Date) -> List<Recall> {
 }
 
 pub fn Letter.has_news(self, has_new_value: Bool) -> Bool {
-  not @recalls.is_empty() or (has_new_value and not @list.is_empty())
+  not @recalls.is_empty() or not @arrivals.is_empty() or (has_new_value and not @list.is_empty())
 }
 
-pub fn Letter.asks(self) -> List<AskKey> {
-  (@list.due + @list.upcoming).flat_map(task => {
+pub fn asks_in(list: Todo) -> List<AskKey> {
+  (list.due + list.upcoming).flat_map(task => {
     task.appearances.map(it => (it.page.id, task.fact.id, task.target.value))
   })
 }

@@ -7,7 +7,7 @@ pub type Pair = Int where 0 <= it <= 1
 
 pub type Change =
   | enter(fact: FactNumber, price: Small, days_ahead: Small)
-  | withdraw(fact: FactNumber)                              // The value that would start next.
+  | withdraw(fact: FactNumber)                           // The value that would start next.
   | confirm(page: Pair, fact: FactNumber, price: Small)  // This lists the fact, if it isn't listed.
   | other(RareChange)
 
@@ -18,7 +18,8 @@ pub type RareChange =
   | set_member(person: Small, team: Pair, is_member: Bool)
   | set_disabled(person: Small, is_disabled: Bool)
 
-// A value that a mail asked for on a page. `to_tell` has those who were asked and haven't been told.
+// A value that a mail asked for on a page. `to_tell` has those who were asked and haven't been
+// told.
 data Request {
   page: Int,
   fact: Int,
@@ -179,7 +180,11 @@ fn MailModel.has_news_for(self, person: Int) -> Bool {
 // ## The hours
 
 // Returns each mail that's sent on the hour, with whom it's to.
-pub fn MailModel.strike(edit self, is_midnight: Bool, is_relay_up: Bool) -> List<(Int, List<Text>)> {
+pub fn MailModel.strike(
+  edit self,
+  is_midnight: Bool,
+  is_relay_up: Bool,
+) -> List<(Int, List<Text>)> {
   @drop_empty_mails()
   if is_midnight { @turn_day() }
   for person in numbers {

@@ -47,6 +47,7 @@ export mutation update(
   saved = db.page_to_change(db.author(tx), id)
   page = checked(db, id, change.over(details_of(saved)))
   db.pages.put(id, page)
+  db.note_handed_over(id, saved.team_id, db.calendar.today(tx.now))
   details_of(page)
 }
 

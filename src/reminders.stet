@@ -1,5 +1,6 @@
-// Mails editors their list when a value that affects them is entered, starts or is taken back.
-// This looks once an hour, so an office that enters thirty fees causes one mail and not thirty.
+// Mails editors their list when a value that affects them is entered, starts or is taken back, or
+// when a page joins it. This looks once an hour, so an office that enters thirty fees causes one
+// mail and not thirty.
 import error { Verdict }
 import json { Json }
 import smtp
@@ -37,6 +38,7 @@ pub fn queue_hourly() { jobs.every(database, "queue reminders", 1h, queue) }
 
 fn queue(edit db: State, edit tx: Tx) {
   today = db.calendar.today(tx.now)
+  db.forget_departed(:all, today)
   for id in db.names.all().keys() {
     letter = letter_to(db, tx, id) else continue
     has_new_value = has_new_value_for(db, id, letter.list, today) catch e {
@@ -55,7 +57,7 @@ fn queue(edit db: State, edit tx: Tx) {
 
 // This is none for someone who gets no mail.
 fn letter_to(db: State, tx: Tx, editor_id: Str) -> Letter? {
-  if not state.gets_mail(try tx.members.get(editor_id)) { return none }
+  if not state.gets_mail(tx.members, editor_id) { return none }
   letters.to_editor(db, editor_id, tx.now) catch e { fail error.other("{e}") }
 }
 
@@ -96,7 +98,7 @@ fn begin(edit db: State, tx: Tx, reminder: Reminder) -> Attempt? {
   wait = take_turn(edit db, editor_id, tx.now)
   if wait > 0s { fail jobs.again_in(wait) }
 
-  first_asks = db.note_asks(editor_id, letter.asks(), db.calendar.today(tx.now))
+  first_asks = db.note_asks(editor_id, letters.asks_in(letter.list), db.calendar.today(tx.now))
   Attempt { editor_id, address: (try tx.members.get(editor_id)).name, letter, first_asks }
 }
 
@@ -137,8 +139,7 @@ fn finish(edit db: State, tx: Tx, attempt: Attempt, verdict: Verdict<Text>) {
 
   // Otherwise each round would queue a mail that's been refused for good.
   if verdict is :done(_) | :give_up(_, _) {
-    db.note_told(editor_id, letter.taken_back(), tx.members, db.calendar.today(tx.now)) catch e {
-      fail error.other("{e}")
-    }
+    db.note_told(editor_id, letter.taken_back(), tx.members, db.calendar.today(tx.now))
+    for key in letter.arrivals { db.arrivals.remove(key) }
   }
 }

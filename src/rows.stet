@@ -101,6 +101,9 @@ pub type AskKey = (Text, Text, Text)
 pub data Ask {
   was_upcoming: Bool = false,
   in_force: Size = 0,
-  editor_ids: List<Text>,  // Those who have yet to be told, if it's taken back.
+  editor_ids: List<Text>,      // Those who have yet to be told, if it's taken back.
   is_announced: Bool = false,  // Until it is, whoever edits the page has to be told too.
 }
+
+// The ids of a page and a fact, and of an editor whose list they've joined.
+pub type ArrivalKey = (Text, Text, Text)

@@ -12,6 +12,7 @@ pub State is saved_state.Stored {
       calendar,
       last_mail_round: _,
       last_mailed: _,
+      arrivals: _,
       names,
       teams,
       facts: _,

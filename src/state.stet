@@ -1,6 +1,7 @@
 // What the server saves. rules.stet has the rules that every change follows, and access.stet says
 // who may see and do what.
 part access
+part arrivals
 part asks
 part invariants
 part meaning
@@ -9,7 +10,7 @@ part rules
 import calls
 import time { Date }
 import server/backend { User }
-import server/members { Member, Members }
+import server/members { Members }
 import server/saved_state { Tx }
 import server/store
 import ../share/values { Value }
@@ -17,8 +18,8 @@ import ./addresses
 import ./calendar { Calendar }
 import ./roles { Role }
 import ./rows {
-  Appearance, AppearanceIndexes, Ask, AskKey, Confirmation, Fact, FactIndexes, MailRound, Note, Page,
-  PageIndexes, Team, TeamIndexes, UserName, Version,
+  Appearance, AppearanceIndexes, ArrivalKey, Ask, AskKey, Confirmation, Fact, FactIndexes,
+  MailRound, Note, Page, PageIndexes, Team, TeamIndexes, UserName, Version,
 }
 import ./schedule { Schedule }
 
@@ -28,6 +29,8 @@ pub type State {
 
   // By user id. When a mail of their list was last tried, whether or not it got through.
   pub last_mailed: store.Table<Text, Moment> = store.Table(),
+
+  pub arrivals: store.Table<ArrivalKey, ()> = store.Table(),
 
   // By user id. Show these to others, and not email addresses.
   pub names: store.Table<Text, UserName> = store.Table(),
@@ -96,7 +99,9 @@ pub fn State.withdraw_version(edit self, fact_id: Str, id: Str) {
 
 // Saves that the caller has just seen `value` on a page.
 pub fn State.record(edit self, edit tx: Tx, page_id: Str, fact_id: Str, value: Value, spot: Note) {
-  @answer_asks(page_id, fact_id, value, @calendar.today(tx.now))
+  today = @calendar.today(tx.now)
+  @answer_asks(page_id, fact_id, value, today)
+  @forget_departed(:under((page_id, fact_id)), today)
   latest = Confirmation { fact_id, value, editor_id: tx.user_id, at: tx.now }
   @confirmations.insert((page_id, tx.new_id()), latest)
   @appearances.put((page_id, fact_id), Appearance { spot, latest })

@@ -1,7 +1,7 @@
 // The university's offices and departments, and who is in each.
 import calls { Edit, Seen }
 import unicode
-import server/backend { Staff, Tx, User }
+import server/backend { Now, Staff, Tx, User }
 import ./account
 import ./rows { Name, Team, TeamKind }
 import ./state { State }
@@ -64,11 +64,13 @@ export mutation remove(_: Staff, edit db: State, seen: Seen<ListedTeam>) {
   db.teams.remove(id)
 }
 
-export mutation add_member(_: Staff, edit db: State, id: Text, person_id: Text) {
+export mutation add_member(_: Staff, edit db: State, now: Now, id: Text, person_id: Text) {
   var team = db.team(id)
   if not db.names.has(person_id) { fail calls.not_found("That person has no account.") }
-  if not team.member_ids.has(person_id) { team.member_ids.push(person_id) }
+  if team.member_ids.has(person_id) { return }
+  team.member_ids.push(person_id)
   db.teams.put(id, team)
+  db.note_joined(person_id, id, db.calendar.today(now))
 }
 
 export mutation remove_member(_: Staff, edit db: State, id: Text, person_id: Text) {
