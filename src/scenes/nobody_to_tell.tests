@@ -56,3 +56,38 @@ test "a team is marked while its people are disabled or only invited, and staff 
     expect inbox_after(48h, "ivy").map(it => it.contains("- Apply")) == [true]
   })
 }
+
+type Status = absent | active | disabled | enabled_again | invited | invited_and_disabled | removed
+
+fn add_person(name: Str, team_id: Str, status: Status) {
+  if status is :absent { return }
+  admin = signed_in("admin")
+  if status is :invited | :invited_and_disabled {
+    admin.send(Server.people.invite(name, "{name}@example.com", :member))
+  } else {
+    _ = people.invited(name)
+  }
+
+  id = id_of(admin, name)
+  admin.send(Server.teams.add_member(team_id, id))
+  if status is :disabled | :enabled_again | :invited_and_disabled {
+    admin.send(Server.people.set_disabled(id, true))
+  }
+
+  if status is :enabled_again { admin.send(Server.people.set_disabled(id, false)) }
+  if status is :removed { admin.send(Server.teams.remove_member(team_id, id)) }
+}
+
+test "a team is marked exactly when a new value for its page is mailed to nobody" {
+  set_time_limit(2m)
+  play(() => {
+    campus = one_page()
+    signed_in("admin").send(Server.teams.remove_member(campus.ed.team_id, campus.ed.id))
+    for name in ["lee", "max"] { add_person(name, campus.ed.team_id, each(Status.all)) }
+    since = checkpoint()
+    campus.ann.enter(campus.fee, "31,415")
+    wait(2h)
+    is_mailed = since.outgoing_calls("MAIL").any(it => it.contains("31,415"))
+    expect marked(campus) == if is_mailed { List<Text>() } else { physics_and_apply }
+  })
+}
