@@ -5,7 +5,6 @@
 - **May an office backdate a value?** For now it may not. A value that should have started last week starts today, so the record of what was in force stays true.
 - **Is a page that was changed early current?** The brief says that only today's value counts, so it isn't. It's marked "Too early", and is on its editors' list until the value starts.
 - **Who decides who is in an office?** For now, staff and admins do. They can add themselves, which everyone can then see under Teams.
-- **What about a team that has nobody left in it?** For now it keeps its pages and facts, and can be handed more. Its pages are then on nobody's list until staff put someone in it, though each office still sees what they show. The same goes if all its people are disabled, and Teams doesn't show that they are. Staff could be warned of both.
 - **Does a page stay current when its address is changed?** For now it does, since it has usually just moved. Its editors could be asked to confirm it again.
 - **Should a wrong time zone be possible to undo?** For now, choosing one where it's already tomorrow starts tomorrow's values at once, and choosing the right one doesn't stop them. So an admin can bring an office's value into force up to a day early.
 - **Will values be written in Persian or a similar script?** For now invisible characters are removed from a value, including the joiners that those scripts spell with. A phone number also needs one of the digits 0 to 9.
@@ -33,6 +32,7 @@ A *team* is an office or a department. Only offices keep facts, and any team can
 10. No page is registered twice, and nothing is left without an owner.
 11. If a mail asked for a value on a page and it's taken back, the page's editors are told, through any outage or restart.
 12. Nobody is mailed more than once an hour, or about a page that isn't theirs at the time.
+13. A team is marked "Nobody to tell" exactly when none of its people would be mailed.
 
 ## Other rules that a user would notice
 - A value starts at midnight in the university's time zone, which is UTC until an admin sets it. Changing the zone never turns the date back.
@@ -55,4 +55,5 @@ A *team* is an office or a department. Only offices keep facts, and any team can
   - A mail that may have arrived counts as having asked, and one that certainly didn't doesn't.
   - Once a value has started, it can't be taken back from a page that's since been confirmed as current, or that showed it and has moved on.
   - The news waits while the fact is retired, or the team has nobody who gets mail. Someone who was asked, but was disabled or off the page when the others were told, is told when they're back.
+- A team has *nobody to tell* when each of its people, if any, is disabled or hasn't accepted their invitation. Everyone who may read the register sees that beside it under Teams, and beside its pages on a fact's screen and a page's. Under Teams, staff also see who is disabled or only invited. Such a team keeps its pages and facts, and can be handed more.
 - Admins can demote or disable each other, and staff can disable members.

@@ -32,7 +32,8 @@ main > form.card { max-width: 32rem }
 
 /* Teams */
 .teams > li { flex-wrap: wrap }
-.teams h3 { flex: 0 0 16rem; margin: 0 }
+.teams .team-name { flex: 0 0 16rem; row-gap: .125rem }
+.teams h3 { margin: 0 }
 .teams .members { flex: 1 1 14rem }
 
 /* Tables */

@@ -24,6 +24,7 @@ test "each route keeps users apart" with scenarios {
     :shared("/_calls/account/join"),
     :shared("/_calls/reset/*"),
     :shared("/_calls/teams/list"),
+    :shared("/_calls/teams/with_nobody_to_tell"),
     :shared("/_calls/facts/one"),
     :shared("/_calls/overview/*"),
     :shared("/_calls/appearances/on_page"),
@@ -115,6 +116,7 @@ test "no query shows the register to someone who is in no team, or has left thei
     for outsider in [joined("mal"), ed.client] {
       replies = [
         outsider.post_call(Server.teams.list()),
+        outsider.post_call(Server.teams.with_nobody_to_tell()),
         outsider.post_call(Server.facts.one(fee)),
         outsider.post_call(Server.versions.history(fee)),
         outsider.post_call(Server.pages.one(apply)),
@@ -158,7 +160,7 @@ fn set_up_users(name: Str) -> Customer {
     staff: [copy admin, copy clerk],  // They may see every user's data.
     staff_only: [
       "/_calls/people/*",
-      "/_calls/teams/* except /_calls/teams/list /_calls/teams/mine",
+      "/_calls/teams/* except /_calls/teams/list /_calls/teams/mine /_calls/teams/with_nobody_to_tell",
       admin_settings,
     ],
     refused: [

@@ -5,11 +5,11 @@ import ./addresses
 import ./rows { Address, Name, Page }
 import ./state { State }
 
-pub data PageSummary { key id: Text, title: Text, address: Text, team: Text }
+pub data PageSummary { key id: Text, title: Text, address: Text, team: Text, team_id: Text }
 
 pub fn summary(db: State, id: Str) -> PageSummary {
-  page = db.page(id)
-  PageSummary { id, title: page.title, address: page.address, team: db.team(page.team_id).name }
+  Page { title, address, team_id } = db.page(id)
+  PageSummary { id, title, address, team: db.team(team_id).name, team_id }
 }
 
 // What its editors can edit. Choosing another team hands the page over.

@@ -2,6 +2,7 @@
 // nothing of what's saved. Nothing calls this code. Add a case for each new export.
 import calls { CallError, Edit, Seen }
 import server/backend { Now, Tx, User }
+import server/members { Members }
 import ./appearances
 import ./facts { FactDetails, FactSummary, NewFact }
 import ./overview
@@ -17,6 +18,7 @@ const refusal = calls.forbidden("You can use the register once you're in a team.
 pub type Query =
   | all_teams
   | own_teams
+  | teams_with_nobody_to_tell
   | all_facts
   | fact(id: Text)
   | fact_history(id: Text)
@@ -26,12 +28,13 @@ pub type Query =
   | on_page(id: Text)
   | page_history(id: Text, cursor: Text)
 
-pub fn ask(user: User, db: State, now: Now, asked: Query) {
+pub fn ask(user: User, db: State, accounts: Members, now: Now, asked: Query) {
   claim if not db.is_reader(user.id, user.role) { fails CallError(e) and e == refusal }
 
   match asked {
     :all_teams => _ = teams.list(user, db)
     :own_teams => _ = teams.mine(user, db)
+    :teams_with_nobody_to_tell => _ = teams.unreachable(user, db, accounts)
     :all_facts => _ = overview.all_facts(user, db, now)
     :fact(id) => _ = facts.one(user, db, now, id)
     :fact_history(id) => _ = versions.history(user, db, now, id)

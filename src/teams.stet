@@ -2,9 +2,10 @@
 import calls { Edit, Seen }
 import unicode
 import server/backend { Now, Staff, Tx, User }
+import server/members { Members }
 import ./account
 import ./rows { Name, Team, TeamKind }
-import ./state { State }
+import ./state { database, State }
 
 pub data Colleague { key id: Text, name: Text }
 pub data ListedTeam { key id: Text, name: Name, kind: TeamKind, members: List<Colleague> }
@@ -22,6 +23,17 @@ export query list(user: User, db: State) -> List<ListedTeam> {
 
 export query mine(user: User, db: State) -> List<ListedTeam> {
   db.teams_of(db.viewer(user)).map((id, team) => listed(db, id, team))
+}
+
+// Gives the teams' ids. Only a query that doesn't take `db` can read people's accounts.
+export query with_nobody_to_tell(user: User) -> List<Text> {
+  unreachable(user, database.state(), database.members())
+}
+
+pub fn unreachable(user: User, db: State, accounts: Members) -> List<Text> {
+  db.all_teams(db.viewer(user))
+    .filter((_, team) => not team.member_ids.any(id => state.gets_mail(accounts, id)))
+    .keys()
 }
 
 pub fn names_for(db: State, person_id: Str) -> List<Text> {

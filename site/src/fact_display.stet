@@ -6,6 +6,7 @@ import ../../src/appearances { ListedAppearance }
 import ../../src/overview { Display }
 import ./page_links { PageCell }
 import ./standings { ShareBar, StandingBadge }
+import ./team_marks { NobodyToTell }
 
 pub view ValuesOnDisplay(display: Display) {
   <section class="on-display">
@@ -55,7 +56,8 @@ fn Row.new(listed: ListedAppearance) -> Row {
   }
 }
 
-pub view AppearanceTable(listed: List<ListedAppearance>) {
+// `unreachable` has the ids of the teams that have nobody to tell.
+pub view AppearanceTable(listed: List<ListedAppearance>, unreachable: List<Text>) {
   live by_id = Map.of(listed, it => (it.page.id, it))
   live rows = listed.sorted_by(it => (it.standing is :current, it.page.team[..])).map(it => Row(it))
   live columns = [
@@ -73,7 +75,10 @@ pub view AppearanceTable(listed: List<ListedAppearance>) {
         found = @by_id.get(row.id) else return
         match field {
           "title" => <PageCell id={row.id} title={row.title} address={row.address}/>
-          "team" => "{row.team}"
+          "team" => <span class="row">
+            {row.team}
+            if unreachable.has(found.page.team_id) { <NobodyToTell/> }
+          </span>
           "shown" => <span class="row">{row.shown} <StandingBadge standing={found.standing}/></span>
           else => <div class="two-lines">
             <RelativeTime at={row.confirmed_at} is_past={true}/>

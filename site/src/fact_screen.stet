@@ -3,6 +3,7 @@ import time { Date }
 import ../../share/dates
 import ../../src/facts { FactSummary }
 import ../../src/overview
+import ../../src/teams
 import ../../src/university
 import ../../src/versions
 import ./fact_actions { FactActions }
@@ -15,6 +16,7 @@ view FactScreen(id: Text) at "/facts/{id}" in Shell {
   live opened = await Server.facts.one(id)
   live display = await Server.overview.of_fact(id)
   live history = await Server.versions.history(id)
+  live unreachable = await Server.teams.with_nobody_to_tell()
   live today = await Server.university.today()
   live fact = @opened.fact
 
@@ -43,7 +45,9 @@ view FactScreen(id: Text) at "/facts/{id}" in Shell {
     <ValuesOnDisplay display={@display}/>
     <Timeline fact_id={id} history={@history} may_change={@opened.may_change}/>
   </div>
-  if not @display.appearances.is_empty() { <AppearanceTable listed={@display.appearances}/> }
+  if not @display.appearances.is_empty() {
+    <AppearanceTable listed={@display.appearances} unreachable={@unreachable}/>
+  }
 }
 
 view OfficialValues(fact: FactSummary, today: Date) {

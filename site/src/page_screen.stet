@@ -8,6 +8,7 @@ import ../../share/dates
 import ../../src/appearances
 import ../../src/facts { FactSummary }
 import ../../src/pages { OpenPage }
+import ../../src/teams
 import ./appearance_forms { AddFactDialog }
 import ./appearance_row { AppearanceRow }
 import ./layout { Shell }
@@ -15,11 +16,13 @@ import ./offers { Offers }
 import ./page_forms { EditPageDialog }
 import ./page_history { PageHistory }
 import ./page_links { SiteLink }
+import ./team_marks { NobodyToTell }
 
 view PageScreen(id: Text, edit before: Text = "") at "/pages/{id}" in Shell {
   live opened = await Server.pages.one(id)
   live on_page = await Server.appearances.on_page(id)
   live history = await Server.appearances.history(id, @before)
+  live unreachable = await Server.teams.with_nobody_to_tell()
   var offers = Offers()
   var is_adding = false
 
@@ -27,7 +30,11 @@ view PageScreen(id: Text, edit before: Text = "") at "/pages/{id}" in Shell {
   <header>
     <hgroup>
       <h1>{@opened.page.title}</h1>
-      <p>"Kept by {@opened.page.team} · " <SiteLink address={@opened.page.address}/></p>
+      <p>
+        "Kept by {@opened.page.team} "
+        if @unreachable.has(@opened.page.team_id) { <NobodyToTell/> " " }
+        "· " <SiteLink address={@opened.page.address}/>
+      </p>
     </hgroup>
     if @opened.may_change {
       <div class="row">

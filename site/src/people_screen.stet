@@ -8,6 +8,7 @@ import ../../src/people { Person }
 import ../../src/roles { Role }
 import ./forms { Field, FormButtons, FormDialog }
 import ./layout { Shell }
+import ./team_marks { AccountBadges }
 
 view PeopleScreen() at "/people" in Shell {
   live everyone = await Server.people.list()
@@ -64,8 +65,7 @@ view PeopleTable(everyone: List<Person>, is_admin: Bool) {
         "teams" => "{row.teams}"
         "role" => <span class="row">
           {row.role}
-          if person.is_invited { <span class="badge">"Invited"</span> }
-          if person.is_disabled { <span class="badge danger">"Disabled"</span> }
+          <AccountBadges person={person}/>
         </span>
         else => if person.may_change { <PersonMenu person={person} is_admin={is_admin}/> }
       }

@@ -4,6 +4,7 @@ import text_search
 import widgets/combobox { MultiSelect, Option }
 import ../../src/teams { ListedTeam }
 import ./forms { Field, FormButtons, FormDialog }
+import ./team_marks { AccountBadges }
 import ../../src/people
 
 pub view NewTeamDialog(on.close) {
@@ -73,5 +74,12 @@ pub view MemberPicker(team: ListedTeam) {
     options={@options}
     on.search={@search = value}
     on.change={save(team.members.map(it => it.id), value.map(it => it.value))}
-  />
+  >
+    view chip(chosen) {
+      {chosen.label}
+      if @everyone?.first_where(it => it.id == chosen.value) is some(person) {
+        " " <AccountBadges person={person}/>
+      }
+    }
+  </MultiSelect>
 }

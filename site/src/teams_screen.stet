@@ -6,10 +6,12 @@ import widgets/menus
 import ../../src/teams { ListedTeam }
 import ./layout { Shell }
 import ./team_forms { MemberPicker, NewTeamDialog, RenameTeamDialog }
+import ./team_marks { NobodyToTell }
 import ../../src/account
 
 view TeamsScreen() at "/teams" in Shell {
   live all_teams = await Server.teams.list()
+  live unreachable = await Server.teams.with_nobody_to_tell()
   live is_staff = await Server.account.is_staff()
   var is_adding = false
 
@@ -28,6 +30,7 @@ view TeamsScreen() at "/teams" in Shell {
     <TeamList
       noun="offices"
       listed={@all_teams.filter(it => it.kind is :office)}
+      unreachable={@unreachable}
       is_staff={@is_staff}
     />
   </section>
@@ -36,18 +39,22 @@ view TeamsScreen() at "/teams" in Shell {
     <TeamList
       noun="departments"
       listed={@all_teams.filter(it => it.kind is :department)}
+      unreachable={@unreachable}
       is_staff={@is_staff}
     />
   </section>
   if @is_adding { <NewTeamDialog on.close={@is_adding = false}/> }
 }
 
-view TeamList(noun: Str, listed: List<ListedTeam>, is_staff: Bool) {
+view TeamList(noun: Str, listed: List<ListedTeam>, unreachable: List<Text>, is_staff: Bool) {
   if listed.is_empty() { <p class="empty">"There are no {noun} yet."</p> }
   <ul class="list teams">
     for team in listed {
       <li>
-        <h3>{team.name}</h3>
+        <div class="row team-name">
+          <h3>{team.name}</h3>
+          if unreachable.has(team.id) { <NobodyToTell/> }
+        </div>
         if is_staff {
           <div class="members"><MemberPicker team={team}/></div>
           <TeamMenu team={team}/>

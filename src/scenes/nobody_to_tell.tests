@@ -43,7 +43,7 @@ test "a team is marked while its people are disabled or only invited, and staff 
     wait(2h)
     expect marked(campus) == physics_and_apply
     staffs_tab = admin.open_tab("/teams")
-    expect staffs_tab.texts(css(".chip")) == ["ann", "hal", "ed Disabled", "Ivy Invited"]
+    expect staffs_tab.texts(css(".chip")) == ["ann ×", "hal ×", "ed Disabled ×", "Ivy Invited ×"]
     staffs_tab.close()
 
     tab = campus.ann.client.open_tab("/teams")
