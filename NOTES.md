@@ -1,13 +1,7 @@
 # Notes
 
 ## Open questions for the owner
-- **Are "£9,250" and "£9250" the same value?** For now they aren't, and nor are "020 7946" and "0207946". Values are compared as they're written, apart from extra spaces and invisible characters, since a wrong guess would call a page current when it isn't. Editors pick from the official values, and only type one that's none of those.
-- **May an office backdate a value?** For now it may not. A value that should have started last week starts today, so the record of what was in force stays true.
-- **Is a page that was changed early current?** The brief says that only today's value counts, so it isn't. It's marked "Too early", and is on its editors' list until the value starts.
-- **Who decides who is in an office?** For now, staff and admins do. They can add themselves, which everyone can then see under Teams.
-- **Does a page stay current when its address is changed?** For now it does, since it has usually just moved. Its editors could be asked to confirm it again.
-- **Should a wrong time zone be possible to undo?** For now, choosing one where it's already tomorrow starts tomorrow's values at once, and choosing the right one doesn't stop them. So an admin can bring an office's value into force up to a day early.
-- **Will values be written in Persian or a similar script?** For now invisible characters are removed from a value, including the joiners that those scripts spell with. A phone number also needs one of the digits 0 to 9.
+There are none.
 
 ## Rules that must always hold
 A *team* is an office or a department. Only offices keep facts, and any team can keep pages. A page's *editors* are the people in its team.
@@ -35,7 +29,12 @@ A *team* is an office or a department. Only offices keep facts, and any team can
 13. A team is marked "Nobody to tell" exactly when none of its people would be mailed.
 
 ## Other rules that a user would notice
-- A value starts at midnight in the university's time zone, which is UTC until an admin sets it. Changing the zone never turns the date back.
+- A value starts at midnight in the university's time zone, which is UTC until an admin sets it. Changing the zone never turns the date back, so one where it's already tomorrow starts tomorrow's values for good. Settings says so before a zone is saved.
+- Values are compared as they're written, apart from extra spaces and invisible characters, so "£9,250" isn't "£9250". Editors pick from the official values, and only type one that's none of those.
+- No value is backdated, so one that should have started last week starts today.
+- A page that's changed early isn't current. It's marked "Too early", and is on its editors' list until the value starts.
+- A page stays current when its address changes.
+- Staff decide who is in an office. They can add themselves, which everyone can then see under Teams.
 - A fact's first value is in force as soon as it's added. Its kind can't be changed.
 - A second value for today corrects the first. A second one for a later day is refused until the first is withdrawn, and so is a value that would change nothing.
 - A date is always written as in "15 January 2027". One that needs more words, such as a time of day, is a fact of the kind Other.

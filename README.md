@@ -10,6 +10,12 @@ Sign in at http://127.0.0.1:8081. Choose the time zone under Settings, and then 
 
 [NOTES.md](NOTES.md) has the rules, and who may do what. In the code, start with src/rows.stet, src/rules.stet and src/schedule.stet. The screens are in site/src/, and most of their tests in src/scenes/.
 
+## Limits
+- When a value is taken back, the page's editors are mailed, but the page stays current, on the editor's last word. If someone changed it and ignores that mail, the register doesn't know.
+- What was mailed before the release that added that mail isn't remembered.
+- A mail that the relay refuses for good isn't tried again, and its team isn't marked "Nobody to tell". One that may or may not have arrived is sent again an hour later, so it can come twice.
+- Invisible characters are removed from a value, including the joiners that Persian and similar scripts spell with. A phone number needs one of the digits 0 to 9.
+
 ## What's proved
 `stet prove` takes Stet's store and sign-in on trust, and says nothing of a call that panics or runs out of time. src/meaning.stet defines the words that the claims use. "Today" is whatever date the server's clock and calendar give, and that the day turns at midnight in the university's zone is only tested.
 

@@ -1,5 +1,5 @@
 import calls { ExportCall }
-import test_tabs { role }
+import test_tabs { css, role }
 import server/scenarios { becomes_true, wait }
 import ../share/dates { march }
 import ./account { signed_in }
@@ -37,6 +37,20 @@ test "moving west doesn't turn the date back" {
     expect admin.send(Server.university.today()) == march(1)
     wait(1h)
     expect admin.send(Server.university.today()) == march(2)
+  })
+}
+
+test "Settings warns that moving east starts tomorrow's values for good, as it does"
+    with test_tabs {
+  play(() => {
+    (OnePage { ann, fee, .. }, admin) = (one_page(), signed_in("admin"))
+    ann.enter(fee, "£30", on_march: 2)
+    wait(3h)  // It's now 2 March in Auckland.
+    warning = "Saving a zone where it's already tomorrow starts tomorrow's values for good."
+    expect admin.open_tab("/settings").has_text(css("form"), warning)
+    _ = admin.send(move_to("Pacific/Auckland"))
+    _ = admin.send(Server.university.set_time_zone(Edit<Text?>.of("Pacific/Auckland", "UTC")))
+    expect ann.fact(fee).in_force.value == "£30"
   })
 }
 

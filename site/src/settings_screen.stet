@@ -42,6 +42,9 @@ view SettingsScreen() at "/settings" in Shell {
       </label>
     </div>
     <p class="muted">"A new value comes into force at midnight in this zone."</p>
+    <p class="alert warning">
+      "Saving a zone where it's already tomorrow starts tomorrow's values for good. Changing the zone again won't turn the date back."
+    </p>
     <footer><button class="primary">"Save"</button></footer>
   </form>
 }
