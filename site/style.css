@@ -35,6 +35,7 @@ main > form.card { max-width: 32rem }
 .teams .team-name { flex: 0 0 16rem; row-gap: .125rem }
 .teams h3 { margin: 0 }
 .teams .members { flex: 1 1 14rem }
+.teams .chip .badge:not(.danger) { background: var(--background) }
 
 /* Tables */
 td .row { flex-wrap: wrap; row-gap: .125rem }
