@@ -66,9 +66,16 @@ fn State.answer_asks(edit self, page_id: Str, fact_id: Str, confirmed: Str, toda
 
 // What's been taken back on an editor's pages, and they have yet to be told of.
 pub fn State.taken_back(self, editor: Viewer, today: Date) -> List<AskKey> {
-  @own_page_ids(editor)
-    .flat_map(page_id => @asks.all().under(page_id).keys())
-    .filter(key => @has_to_tell(editor.id, key, today))
+  claim every key in result { @edits(editor.id, key.0) }
+
+  var found = List<AskKey>()
+  for page_id in @own_page_ids(editor) {
+    invariant every key in found { @edits(editor.id, key.0) }
+
+    found.append(@asks.keys_in(:under(page_id)).filter(key => @has_to_tell(editor.id, key, today)))
+  }
+
+  found
 }
 
 fn State.has_to_tell(self, editor_id: Str, key: AskKey, today: Date) -> Bool {

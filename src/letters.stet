@@ -18,10 +18,22 @@ pub data Letter {
   arrivals: List<ArrivalKey> = [],
 }
 
+spec fn Letter.is_only_about_pages_of(self, db: State, editor_id: Text) -> Bool {
+  (every it in @recalls { it.is_for(db, editor_id) })
+    and (every it in @list.due { it.is_for(db, editor_id) })
+    and (every it in @list.upcoming { it.is_for(db, editor_id) })
+}
+
+spec fn Recall.is_for(self, db: State, editor_id: Text) -> Bool {
+  every page in @pages { db.edits(editor_id, page.id) }
+}
+
 pub fn to_editor(db: State, editor_id: Str, now: Moment) -> Letter {
   claim if succeeds {
     todo.misses_no_page(result.list.due, db, editor_id, db.calendar.today(now))
   }
+
+  claim if succeeds { result.is_only_about_pages_of(db, editor_id) }
 
   claim if not db.is_reader(editor_id, Role.member.rank()) { succeeds and result == Letter {} }
 
@@ -34,8 +46,14 @@ pub fn to_editor(db: State, editor_id: Str, now: Moment) -> Letter {
 }
 
 fn recalls_for(db: State, editor: Viewer, today: Date) -> List<Recall> {
+  claim if succeeds {
+    every it in result { it.is_for(db, editor.id) }
+  }
+
   var recalls = Map<(Text, Text), Recall>()
   for (page_id, fact_id, value) in db.taken_back(editor, today) {
+    invariant every _, it in recalls { it.is_for(db, editor.id) }
+
     fact = facts.summary(db, fact_id, db.schedule(editor, fact_id, today))
     edit recall = recalls.get_or_insert((fact_id, value), Recall { fact, value })
     recall.pages.push(pages.summary(db, page_id))

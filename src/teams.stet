@@ -31,9 +31,22 @@ export query with_nobody_to_tell(user: User) -> List<Text> {
 }
 
 pub fn unreachable(user: User, db: State, accounts: Members) -> List<Text> {
-  db.all_teams(db.viewer(user))
-    .filter((_, team) => not team.member_ids.any(id => state.gets_mail(accounts, id)))
-    .keys()
+  claim succeeds == db.is_reader(user.id, user.role)
+  claim if succeeds {
+    every id: Text {
+      result.has(id) == (db.teams.row(id) is some(team) and has_nobody_to_tell(team, accounts))
+    }
+  }
+
+  db.all_teams(db.viewer(user)).filter((_, team) => has_nobody_to_tell(team, accounts)).keys()
+}
+
+fn has_nobody_to_tell(team: Team, accounts: Members) -> Bool {
+  claim result == every id in team.member_ids {
+    if accounts.get(id) is some(member) { member.disabled or member.invited }
+  }
+
+  not team.member_ids.any(id => state.gets_mail(accounts, id))
 }
 
 pub fn names_for(db: State, person_id: Str) -> List<Text> {

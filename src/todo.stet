@@ -34,6 +34,10 @@ spec fn Task.has_page(self, page_id: Text) -> Bool {
   any it in @appearances { it.page.id == page_id }
 }
 
+pub spec fn Task.is_for(self, db: State, editor_id: Text) -> Bool {
+  every it in @appearances { db.edits(editor_id, it.page.id) }
+}
+
 // Nobody is asked to change a page that's right or that isn't theirs, or to a value that's wrong.
 spec fn Task.is_needed(self, db: State, editor_id: Text, today: Date) -> Bool {
   db.has_in_force(@fact.id, @target.value, today)
@@ -66,11 +70,16 @@ pub fn for_editor(db: State, editor: Viewer, today: Date) -> Todo {
     every task in result.current { task.is_done(db, editor.id, today) }
   }
 
+  claim if succeeds {
+    every task in result.upcoming { task.is_for(db, editor.id) }
+  }
+
   var todo = Todo {}
   own = db.own_appearances(editor)
   for fact_id, showing in own {
     invariant every task in todo.due { task.is_needed(db, editor.id, today) }
     invariant every task in todo.current { task.is_done(db, editor.id, today) }
+    invariant every task in todo.upcoming { task.is_for(db, editor.id) }
     invariant every id: Text { _rest.has(id) or covers(todo.due, db, editor.id, id, today) }
 
     if db.fact(fact_id).is_retired { continue }
@@ -96,8 +105,16 @@ fn task_for_today(fact: FactSummary, take listed: List<ListedAppearance>) -> Tas
 
 // A page is only listed under the first upcoming value that it doesn't already show.
 fn upcoming_tasks(fact: FactSummary, listed: [ListedAppearance]) -> List<Task> {
+  claim every task in result {
+    every it in task.appearances { listed.has(it) }
+  }
+
   var tasks = List<Task>()
   for target in fact.upcoming {
+    invariant every task in tasks {
+      every it in task.appearances { listed.has(it) }
+    }
+
     to_change =
       listed.filter(it => fact.upcoming.first_where(next => next.value != it.shown) == target)
     if not to_change.is_empty() { tasks.push(Task { fact, target, appearances: to_change }) }
