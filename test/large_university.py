@@ -95,8 +95,22 @@ def check(fact):
     assert [len(task["appearances"]) for task in due] == [PAGES * 2 // 3]
 
 
+def check_joining(fact):
+    """Each of these notes that two thirds of the pages have joined a list."""
+    team = call("teams/list")[0]
+    person = {"id": team["id"], "person_id": team["members"][0]["id"]}
+    call("teams/remove_member", **person)
+    assert timed("teams/with_nobody_to_tell") == [team["id"]]
+    timed("teams/add_member", **person)
+    assert call("teams/with_nobody_to_tell") == []
+    for is_retired in [True, False]:
+        seen = call("facts/one", id=fact)["fact"]
+        timed("facts/set_retired", seen=seen, is_retired=is_retired)
+
+
 with tempfile.TemporaryDirectory() as folder:
     with server(folder):
         common_fact = fill()
     with server(folder):
         check(common_fact)
+        check_joining(common_fact)
