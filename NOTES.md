@@ -1,7 +1,7 @@
 # Notes
 
 ## Open questions for the owner
-There are none.
+- **Should a mail that the relay refuses for good count as having told someone?** For now it does, since such a mail has never been tried again. But a relay can also say that of a full mailbox, and that editor then never hears that a value was taken back. It could be tried every hour instead, for as long as the page is unconfirmed.
 
 ## Rules that must always hold
 A *team* is an office or a department. Only offices keep facts, and any team can keep pages. A page's *editors* are the people in its team.
@@ -53,6 +53,6 @@ A *team* is an office or a department. Only offices keep facts, and any team can
   - A page is left out if it's been confirmed for that fact since, the value has come into force or is upcoming again, the fact is retired, or the page or the fact on it has been removed. A mail that's left with no news isn't sent.
   - A mail that may have arrived counts as having asked, and one that certainly didn't doesn't.
   - Once a value has started, it can't be taken back from a page that's since been confirmed as current, or that showed it and has moved on.
-  - The news waits while the fact is retired, or the team has nobody who gets mail. Someone who was asked, but was disabled or off the page when the others were told, is told when they're back.
+  - The news waits while the fact is retired, or the team has nobody who gets mail. Someone who was asked, but was disabled or no longer an editor of the page when the others were told, is told if they come back.
 - A team has *nobody to tell* when each of its people, if any, is disabled or hasn't accepted their invitation. Everyone who may read the register sees that beside it under Teams, and beside its pages on a fact's screen and a page's. Under Teams, staff also see who is disabled or only invited. Such a team keeps its pages and facts, and can be handed more.
 - Admins can demote or disable each other, and staff can disable members.

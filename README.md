@@ -1,6 +1,6 @@
 # Where That Fact Appears
 
-A register for a university's web editors. Offices keep the official value of each fee, date and phone number. Editors list the pages that repeat them, and confirm what each page shows. When an office enters a new value, the editors get a list of pages to change, on screen and by mail, and the office sees every value that's still on display. The app goes by what editors confirm, and never fetches a page.
+A register for a university's web editors. Offices keep the official value of each fee, date and phone number. Editors list the pages that repeat them, and confirm what each page shows. When an office enters a new value, the editors get a list of pages to change, on screen and by mail, and the office sees every value that's still on display. Editors are also mailed when a value is taken back or a page joins their list, and a team that mail wouldn't reach is marked "Nobody to tell". The app goes by what editors confirm, and never fetches a page.
 
 ## Starting it
 
@@ -8,11 +8,11 @@ A register for a university's web editors. Offices keep the official value of ea
 
 Sign in at http://127.0.0.1:8081. Choose the time zone under Settings, and then add an office and a department under Teams. To try it alone, put yourself in both. Anyone can create an account, but sees nothing until staff put them in a team. `stet run` prints mail instead of sending it, and needs Node 22.15 or later.
 
-[NOTES.md](NOTES.md) has the rules, and who may do what. In the code, start with src/rows.stet, src/rules.stet and src/schedule.stet. The screens are in site/src/, and most of their tests in src/scenes/.
+[NOTES.md](NOTES.md) has the rules, and who may do what. In the code, start with src/rows.stet, src/rules.stet and src/schedule.stet, and for the mail with src/reminders.stet. The screens are in site/src/, and most of their tests in src/scenes/.
 
 ## Limits
 - When a value is taken back, the page's editors are mailed, but the page stays current, on the editor's last word. If someone changed it and ignores that mail, the register doesn't know.
-- What was mailed before the release that added that mail isn't remembered.
+- A value that only an earlier release mailed isn't remembered, so nobody is told if it's taken back.
 - A mail that the relay refuses for good isn't tried again, and its team isn't marked "Nobody to tell". One that may or may not have arrived is sent again an hour later, so it can come twice.
 - Invisible characters are removed from a value, including the joiners that Persian and similar scripts spell with. A phone number needs one of the digits 0 to 9.
 
@@ -36,7 +36,8 @@ These are proved of the queries and mutations that exist today.
 | Confirming, or first listing a fact on a page, saves the value that was sent, once it's been tidied. It adds just that entry to the history, and leaves every other fact on every page as it was | The tidying, that the button sends the value that the editor read, and reading the history back |
 | An editor's confirmation of a listed fact is accepted whatever is in force, if it's a value of the fact's kind. So is first listing a fact that isn't retired | Which texts are values of each kind |
 | An editor is always sent their list. It has every page of theirs that doesn't show today's value of a fact that isn't retired, and asks for that value. No other page is listed to change now | "Coming up", the order, and drawing the list |
-| The list that's read for a mail misses none of those pages, and is empty for someone in no team | The mail's text, and when and to whom it goes |
+| The list that's read for a mail misses none of those pages. Every page that's read for it, including one where a value was taken back, is that editor's at the time. There are none for someone in no team | Which values count as taken back, which pages have joined a list, the mail's text, and when and to whom it goes |
+| The teams that are sent as having nobody to tell are just those with no account that's both enabled and accepted | That those are the accounts that get mail, and drawing the mark |
 | Anyone who may read the register is sent every fact, with each value on display once, its standing and its number of pages. A fact's screen also gets each of those pages once | Drawing them, and which of an office's facts are on its first screen |
 | Adding a fact or entering a value saves the value that was sent, once it's been tidied, with its start. An office can always withdraw a value that hasn't started | Which new facts and values are refused, and that a second value for today replaces the first |
 | A member who is in no team gets the same refusal from each of the register's queries and mutations, whatever is saved, and nothing for the first screen. src/privacy.stet lists them | That the list is complete, that visitors are refused, and that only staff see email addresses. How long a reply takes isn't checked at all |
@@ -50,9 +51,10 @@ A change that broke one of these would save nothing. Both are tested too.
 ## What's tested
 `stet test --scripts` runs all the tests. It needs Chromium and Python 3.9 or later.
 - src/register.tests compares the register with a plain model, over random steps by three people in three teams, with two facts and three pages. They enter, withdraw, confirm, retire, hand over, remove, join and leave while days pass. After each step it compares whether that was refused, everyone's list, the values on display and each page's history.
+- src/scenes/mail.tests compares every mail that the server sends with another plain model, over random changes by day and night, outages and restarts. It has three editors, two facts and two pages. Invitations, removed pages, and mails that are refused or cut short have only their own cases.
 - Over random steps too: that an open screen keeps offering the value that the editor read, that an editor's mails are an hour apart through outages and restarts, and that an address is the same page however it's spelled.
 - The screens and the mail, including lost replies and people who act at once. The tests of people who act at once try only about ten orders each.
-- A script runs the built server with 200 facts and 3,000 pages.
+- A script runs the built server with 200 facts and 3,000 pages. It doesn't wait for the hourly mail.
 
 ## Stet's parts
 The screens use the starter's look, data_table, dialog, toasts, tabs, menus, tooltips, combobox, relative_time, avatar and icons. The pages to change are a plain list and not a data_table, since paging or filtering could hide a row's warning that the official value has changed. diff_view is left out because a value is only a few words, and shortcuts because no screen has more than a few commands.
