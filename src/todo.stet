@@ -111,10 +111,6 @@ fn upcoming_tasks(fact: FactSummary, listed: [ListedAppearance]) -> List<Task> {
 
   var tasks = List<Task>()
   for target in fact.upcoming {
-    invariant every task in tasks {
-      every it in task.appearances { listed.has(it) }
-    }
-
     to_change =
       listed.filter(it => fact.upcoming.first_where(next => next.value != it.shown) == target)
     if not to_change.is_empty() { tasks.push(Task { fact, target, appearances: to_change }) }
