@@ -1,7 +1,7 @@
 # Notes
 
 ## Open questions for the owner
-- **Should a mail that the relay refuses for good count as having told someone?** For now it does, since such a mail has never been tried again. But a relay can also say that of a full mailbox, and that editor then never hears that a value was taken back. It could be tried every hour instead, for as long as the page is unconfirmed.
+There are none.
 
 ## Rules that must always hold
 A *team* is an office or a department. Only offices keep facts, and any team can keep pages. A page's *editors* are the people in its team.
@@ -9,7 +9,7 @@ A *team* is an office or a department. Only offices keep facts, and any team can
 | Who | May see | May do |
 |-|-|-|
 | A visitor, or a member who is in no team | Nothing in the register | Join, sign in and change their password |
-| Anyone in a team | The whole register | Register their team's pages, and confirm what those show |
+| Anyone in a team | The whole register, which they can also download | Register their team's pages, and confirm what those show, by hand or from a spreadsheet |
 | Anyone in an office | The same | Also add their office's facts, and enter their values |
 | Staff | The same, and email addresses | Invite people, set up teams and say who is in them |
 | An admin | The same as staff | Also give roles, and set the university's time zone |
@@ -27,6 +27,9 @@ A *team* is an office or a department. Only offices keep facts, and any team can
 11. If a mail asked for a value on a page and it's taken back, the page's editors are told, through any outage or restart.
 12. Nobody is mailed more than once an hour, or about a page that isn't theirs at the time.
 13. A team is marked "Nobody to tell" exactly when none of its people would be mailed.
+14. An import saves exactly what its preview showed, once, or nothing at all.
+15. An import does only what that editor could do by hand, and confirms only what's written under Shows.
+16. A download has each tracked fact on each of its pages exactly once, and only the register's readers get one.
 
 ## Other rules that a user would notice
 - A value starts at midnight in the university's time zone, which is UTC until an admin sets it. Changing the zone never turns the date back, so one where it's already tomorrow starts tomorrow's values for good. Settings says so before a zone is saved.
@@ -41,12 +44,14 @@ A *team* is an office or a department. Only offices keep facts, and any team can
 - A page is listed as current only if every fact on it is. One with no facts is neither current nor out of date.
 - "Coming up" lists a page under the first upcoming value that it doesn't already show.
 - If the official value changes while a screen is open, the button to confirm keeps the value that it first offered, until the editor switches it. If the office goes back to what a page was listed with, the page stays on that open list until they answer, since they may have changed it already.
+- On the list to change, a fact's card then has one button that switches all of that card's rows. Each row can still be switched alone.
+- The form for a new value names those that are waiting to start, with their dates.
 - A screen that's reloaded or opened again offers the value in force then.
 - If two editors confirm different values, the one that arrives last counts, and both are in the history.
 - A fact is retired and never deleted. It then leaves everyone's lists and counts for no page, until it's brought back.
 - An office can hand a fact to another office, and a team can hand a page to another team, which isn't asked first. A team can't be removed while it has either.
 - Two addresses are the same page if they differ only in http or https, "www.", the case of the host, a usual port, a last slash, how a character is escaped or a place within the page. What follows "#/" or "#!" is a page of its own.
-- Editors are mailed their list when a value that affects their pages has been entered or has started. A mail that can't be sent is tried again each hour, unless the relay has refused it for good.
+- Editors are mailed their list when a value that affects their pages has been entered or has started. A mail that can't be sent is tried again each hour, unless the relay has refused it for good. That one counts as having told them.
 - An editor is also mailed their list when a page has joined it and is still on it, because they joined the team, the page was handed to it, or its fact was brought back. Accepting an invitation, or being enabled again, counts as joining. A page that joins because an editor listed or confirmed a value on it causes no mail.
 - A value that a mail asked for on a page is *taken back* when it's withdrawn, or when the page becomes current with another value without anyone confirming it. The page's present editors are then mailed once, even if their list is empty. No page's standing changes.
   - The mail begins with a paragraph for each such fact and value, which gives the value now in force. The list follows. Its subject is "Pages to check", unless something has to change now.
@@ -56,3 +61,19 @@ A *team* is an office or a department. Only offices keep facts, and any team can
   - The news waits while the fact is retired, or the team has nobody who gets mail. Someone who was asked, but was disabled or no longer an editor of the page when the others were told, is told if they come back.
 - A team has *nobody to tell* when each of its people, if any, is disabled or hasn't accepted their invitation. Everyone who may read the register sees that beside it under Teams, and beside its pages on a fact's screen and a page's. Under Teams, staff also see who is disabled or only invited. Such a team keeps its pages and facts, and can be handed more.
 - Admins can demote or disable each other, and staff can disable members.
+- A download has the open tab's pages, whatever the search and filters. Staff who are in no team get the whole university.
+  - Its columns are Address, Title, Team, Office, Fact, Where, Listed as, Confirmed on, In force, Standing and Shows, which is empty. "Confirmed on" is the date in the university's zone.
+  - It has a row for each fact on a page that isn't retired, and one for a page with no such fact. They're ordered by team, title and fact, whatever their case.
+  - A cell that a spreadsheet might run or convert begins with a ', which importing drops.
+- An import is pasted cells, or a UTF-8 CSV file with commas or semicolons. Its first row names the columns, in any order. Address, Fact and Shows are required, Title, Team, Office and Where are optional, and others are ignored.
+  - Names of columns, teams, offices and facts match whatever their case and outer spaces. Every cell loses its outer spaces.
+  - A row whose Shows has nothing visible is skipped, whatever else it holds. An empty line between rows counts as one.
+  - An unregistered address registers a page, with the Title and Team of its first unskipped row. Team may be blank if the editor has only one. Any other row's Title and Team are ignored.
+  - Fact names a fact that isn't retired. Office is needed only if several have that name, but has to be right if it's given.
+  - Shows is listed or confirmed in the editor's name, and counts everywhere as if done by hand. A blank Where keeps the old note. Nothing is removed, and no fact is made or changed.
+  - A sheet is refused whole if it can't be read, lacks a required column, repeats a known one, or is too large.
+- An import's preview saves nothing. It gives each unskipped row its number in the spreadsheet and a label, which is "New page", "New on page" or "Confirmation". Rows with problems come first, and Save is offered only with none of those and something to save.
+  - A problem is another team's page, an unknown or ambiguous fact, a second row for one page and fact, or anything that the forms would refuse.
+  - So is a row with text beyond the last column, since an unquoted "£9,250" would be read as "£9". So is each later row of a new page whose Title or Team is a problem.
+  - Where an earlier release let one page in twice, a row has to give the exact address of one of them.
+- If a row would now be refused, get another label, or reach another page, team or fact, Save saves nothing, says why and previews again. Nothing else stops it, such as a new official value, a page's new title or a colleague's confirmation. Afterwards it counts the pages registered, the values recorded, and those of them that aren't current.
