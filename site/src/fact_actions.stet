@@ -5,7 +5,8 @@ import time { Date }
 import widgets/dialog
 import widgets/menus
 import widgets/toasts
-import ../../src/facts { OpenFact }
+import ../../share/dates
+import ../../src/facts { DatedValue, OpenFact }
 import ../../src/versions
 import ./fact_forms { EditFactDialog }
 import ./forms { Field, FormButtons, FormDialog, ValueField }
@@ -58,6 +59,7 @@ pub view FactActions(opened: OpenFact, today: Date) {
         }
       >
         <p class="muted">"Today it's {@fact.in_force.value}."</p>
+        if not @fact.upcoming.is_empty() { <WaitingValues upcoming={@fact.upcoming}/> }
         <ValueField label="New value" kind={@fact.kind}/>
         <Field label="Starting on" name="starts" type="date" value="{today}" required/>
         <label>"Message for editors (optional)" <textarea name="note"></textarea></label>
@@ -65,4 +67,14 @@ pub view FactActions(opened: OpenFact, today: Date) {
       </form>
     </FormDialog>
   }
+}
+
+// A new value leaves these as they are, so they'll still replace one that starts sooner.
+view WaitingValues(upcoming: List<DatedValue>) {
+  <div class="note waiting">
+    "Already waiting to start:"
+    for next in upcoming key "{next.starts}" {
+      <div><b>{next.value}</b> " on {dates.written(next.starts)}"</div>
+    }
+  </div>
 }

@@ -79,6 +79,22 @@ test "an office enters a value, corrects a date that has passed, and withdraws t
   })
 }
 
+test "the form for a new value names those that are waiting to start, soonest first" {
+  play(() => {
+    OnePage { ann, fee, .. } = one_page()
+    tab = ann.client.open_tab("/facts/{fee}")
+    tab.click("Enter a new value")
+    expect tab.count(css(".waiting")) == 0
+    for (value, day) in [("£40", 20), ("£35", 15), ("£30", 10)] {
+      ann.enter(fee, value, on_march: day)
+    }
+
+    ann.withdraw(fee, 15)
+    wait(5s)
+    expect tab.texts(css("dialog .waiting div")) == ["£30 on 10 March 2027", "£40 on 20 March 2027"]
+  })
+}
+
 test "someone who is typing a value is told of their colleague's, before theirs replaces it" {
   play(() => {
     OnePage { ann, fee, .. } = one_page()
