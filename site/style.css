@@ -84,6 +84,9 @@ td .row { flex-wrap: wrap; row-gap: .125rem }
 .appearance > .moved-on { flex: 1 1 100%; display: flex; flex-wrap: wrap; align-items: center; justify-content: space-between; gap: .5rem }
 
 /* Pages to change */
+@media (max-width: 48rem) {
+  .counts { display: grid; grid-template-columns: repeat(3, auto); column-gap: .75rem }
+}
 .task { display: grid; gap: .75rem; grid-template-columns: minmax(0, 1fr) }
 .task > header { display: flex; flex-wrap: wrap; align-items: center; justify-content: space-between; gap: .5rem 1rem }
 .task > * { margin-block: 0 }

@@ -33,7 +33,7 @@ view Lists(home: Home, today: Date, edit offers: Offers) {
     <h1>"Pages to change"</h1>
     <p>"{home.team_names.join(", ")} · {dates.written(today)}"</p>
   </hgroup>
-  <dl class="stats">
+  <dl class="stats counts">
     <div><dt>"To change now"</dt><dd>"{count_pages(@due)}"</dd></div>
     <div><dt>"Coming up"</dt><dd>"{count_pages(@upcoming)}"</dd></div>
     <div><dt>"Your pages"</dt><dd>"{home.page_count}"</dd></div>

@@ -27,3 +27,16 @@ test "each screen fits a phone" with scenarios, test_tabs {
     }
   })
 }
+
+test "the first screen's three counts share one row on a phone" with scenarios, test_tabs {
+  set_time_limit(2m)
+  play(() => {
+    tab = busy_campus().ed.client.open_tab("/")
+    for width in [320, 390] {
+      tab.resize(width, 780)
+      tops = [1, 2, 3].map(n => tab.bounding_box(css(".stats > :nth-child({n}) dd")).y)
+      expect tops == [tops[0], tops[0], tops[0]]
+      expect not tab.overflows_horizontally(css("html"))
+    }
+  })
+}
