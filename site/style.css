@@ -93,6 +93,7 @@ td .row { flex-wrap: wrap; row-gap: .125rem }
 .task h3 { font-size: 1.0625rem }
 .task > .list { border-block-start: 1px solid var(--border) }
 .task > .list > li:last-child { padding-block-end: 0 }
+.switch-all { justify-self: end; max-width: 100%; height: auto; white-space: normal; overflow-wrap: anywhere }
 .target { flex-wrap: nowrap }
 .target > .muted { flex: none }
 .target strong { padding: .1rem .5rem; border-radius: var(--radius); background: var(--selected); color: var(--primary-text); font: 600 1.25rem/1.4 var(--font-heading); overflow-wrap: anywhere }

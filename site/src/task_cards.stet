@@ -9,8 +9,19 @@ import ./offers { Offers }
 import ./page_links { SiteLink }
 
 pub view DueCard(task: Task, today: Date, edit offers: Offers) {
+  live in_force = task.fact.in_force.value
+
   <article class="card task">
     <TaskHeader task={task} today={today}/>
+    if task.appearances.any(row => @offers.value(task.fact, row) != @in_force) {
+      <button
+        class="switch-all"
+        aria-label="Switch all to {@in_force}: {task.fact.name}"
+        on.click={for row in task.appearances { @offers.switch(task.fact, row) }}
+      >
+        "Switch all to {@in_force}"
+      </button>
+    }
     <ul class="list">
       for appearance in task.appearances key appearance.page.id {
         <AppearanceRow

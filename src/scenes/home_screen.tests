@@ -113,6 +113,33 @@ test "a page stays on the list if it was changed to a value that has since been 
   })
 }
 
+test "one button switches all of a card's rows, and no other fact's, and confirms nothing" {
+  play(() => {
+    campus = busy_campus()
+    tab = campus.ed.client.open_tab("/")
+    expect tab.count(css(".switch-all")) == 0
+    campus.ann.enter(campus.fee, "£31")
+    helpline = campus.ed.client.send(Server.appearances.on_page(campus.apply))[2].fact.id
+    campus.fay.enter(helpline, "0333")
+    wait(5s)
+    expect tab.texts(css(".switch-all")) == ["Switch all to £31", "Switch all to 0333"]
+
+    tab.click("Switch all to £31: Fee")
+    offered: List<Text> = [
+      "It now shows £31", "It now shows £31", "It now shows £31", "It now shows 0222",
+    ]
+    expect tab.texts(css(".controls > button:not(.icon)")) == offered
+    expect tab.texts(css(".switch-all")) == ["Switch all to 0333"]
+    expect history_of(campus.ed, campus.apply).size == 3
+
+    // The rows keep that value in turn.
+    campus.ann.enter(campus.fee, "£32")
+    wait(5s)
+    expect tab.texts(css(".controls > button:not(.icon)")) == offered
+    expect tab.texts(css(".switch-all")) == ["Switch all to £32", "Switch all to 0333"]
+  })
+}
+
 test "a page that left the list for a moment still offers the value that the editor read" {
   play(() => {
     OnePage { ann, ed, fee, .. } = one_page()
