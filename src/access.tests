@@ -6,6 +6,7 @@ import ../share/dates { march }
 import ./account { joined, signed_in }
 import ./appearances { OnePage, one_page }
 import ./campus { Actor, in_office }
+import ./download
 import ./facts { FactSummary, NewFact }
 import ./main { play }
 import ./overview
@@ -25,6 +26,7 @@ test "each route keeps users apart" with scenarios {
     :shared("/_calls/reset/*"),
     :shared("/_calls/teams/list"),
     :shared("/_calls/teams/with_nobody_to_tell"),
+    :shared("/_calls/download/sheet"),
     :shared("/_calls/facts/one"),
     :shared("/_calls/overview/*"),
     :shared("/_calls/appearances/on_page"),
@@ -125,6 +127,7 @@ test "no query shows the register to someone who is in no team, or has left thei
         outsider.post_call(Server.overview.of_fact(fee)),
         outsider.post_call(Server.overview.all_facts()),
         outsider.post_call(Server.overview.all_pages()),
+        outsider.post_call(Server.download.sheet(false)),
       ]
       expect replies.all(it => it.contains("You can use the register once you're in a team."))
       expect outsider.send(Server.todo.home()) is none

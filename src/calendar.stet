@@ -6,9 +6,14 @@ import tzdata
 pub data Calendar { zone: Text = "UTC", earliest: Date = time.date(Moment.epoch()) }
 
 pub fn Calendar.today(self, now: Moment) -> Date {
-  zone = tzdata.load(@zone) else panic("a zone is looked up before it's saved")
-  local = zone.to_local(now).date
+  local = @day_of(now)
   if local < @earliest { @earliest } else { local }
+}
+
+// For a moment in the past, which may be before the zone was last changed.
+pub fn Calendar.day_of(self, moment: Moment) -> Date {
+  zone = tzdata.load(@zone) else panic("a zone is looked up before it's saved")
+  zone.to_local(moment).date
 }
 
 // Returns none if there's no such zone.

@@ -1,6 +1,6 @@
 // The small university that most scenes start from.
 import calls { Edit, Seen }
-import server/scenarios { TestClient }
+import server/scenarios { TestClient, wait }
 import ../share/dates { march }
 import ../share/values { Kind }
 import ./account { signed_in }
@@ -111,4 +111,31 @@ pub fn busy_campus() -> Campus {
   fay.enter(helpline, "0222")
   ann.set_retired(open_day, true)
   Campus { ann, fay, ed, hal, fee, apply }
+}
+
+// ## A university that's about to be audited
+
+pub data AuditedCampus {
+  ann: Actor,
+  fay: Actor,
+  ed: Actor,
+  hal: Actor,
+  fee: Text,
+  deadline: Text,
+  helpline: Text,
+  apply: Text,
+}
+
+// Ed's page Apply lists the fee of £25, and Hal's page Courses lists it as £20.
+pub fn audited_campus() -> AuditedCampus {
+  (ann, fay) = (in_office("ann", "Admissions"), in_office("fay", "Finance"))
+  (ed, hal) = (in_department("ed", "Physics"), in_department("hal", "History"))
+  fee = ann.add_fact("Fee", "£25")
+  deadline = ann.add_fact("Deadline", "2027-06-30", :date)
+  helpline = fay.add_fact("Helpline", "0111", :phone)
+  apply = ed.add_page("Apply")
+  ed.client.send(Server.appearances.add(apply, fee, "£25", "In the footer"))
+  _ = hal.add_page_showing("Courses", fee, "£20")
+  wait(2h)
+  AuditedCampus { ann, fay, ed, hal, fee, deadline, helpline, apply }
 }

@@ -4,6 +4,7 @@ import calls { CallError, Edit, Seen }
 import server/backend { Now, Tx, User }
 import server/members { Members }
 import ./appearances
+import ./download
 import ./facts { FactDetails, FactSummary, NewFact }
 import ./overview
 import ./pages { PageDetails, PageSummary }
@@ -27,6 +28,7 @@ pub type Query =
   | page(id: Text)
   | on_page(id: Text)
   | page_history(id: Text, cursor: Text)
+  | download(only_mine: Bool)
 
 pub fn ask(user: User, db: State, accounts: Members, now: Now, asked: Query) {
   claim if not db.is_reader(user.id, user.role) { fails CallError(e) and e == refusal }
@@ -43,6 +45,7 @@ pub fn ask(user: User, db: State, accounts: Members, now: Now, asked: Query) {
     :page(id) => _ = pages.one(user, db, id)
     :on_page(id) => _ = appearances.on_page(user, db, now, id)
     :page_history(id, cursor) => _ = appearances.history(user, db, id, cursor)
+    :download(only_mine) => _ = download.sheet(user, db, now, only_mine)
   }
 }
 

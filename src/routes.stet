@@ -4,6 +4,7 @@ import server/http
 import ./account
 import ./account_mail
 import ./appearances
+import ./download
 import ./facts
 import ./overview
 import ./pages
@@ -26,6 +27,7 @@ pub fn config() -> http.Config {
 pub fn add(edit router: backend.Router) {
   account.add_routes(edit router)
   appearances.add_routes(edit router)
+  download.add_routes(edit router)
   facts.add_routes(edit router)
   overview.add_routes(edit router)
   pages.add_routes(edit router)

@@ -1,7 +1,9 @@
 // Every registered page, and whether it's current.
 import fields
 import extra/data_table { DataTable, FilterOption, column }
+import icons { Icon }
 import widgets/tabs
+import ../../src/download
 import ../../src/overview { ListedPage }
 import ../../src/teams
 import ./layout { Shell }
@@ -24,9 +26,14 @@ view PagesScreen(edit show: Scope = :mine) at "/pages" in Shell {
       <h1>"Pages"</h1>
       <p>"The web pages that repeat an official fact."</p>
     </hgroup>
-    if not @my_teams.is_empty() {
-      <button class="primary" on.click={@is_adding = true}>"Register a page"</button>
-    }
+    <div class="row">
+      <button on.click={await save_csv(@show is :mine and not @my_teams.is_empty())}>
+        <Icon name={icons.download}/>"Download CSV"
+      </button>
+      if not @my_teams.is_empty() {
+        <button class="primary" on.click={@is_adding = true}>"Register a page"</button>
+      }
+    </div>
   </header>
   if @my_teams.is_empty() {
     <PageTable listed={@listed}/>
@@ -47,6 +54,12 @@ view PagesScreen(edit show: Scope = :mine) at "/pages" in Shell {
   if @is_adding {
     <NewPageDialog my_teams={@my_teams} on.close={@is_adding = false}/>
   }
+}
+
+fn save_csv(only_mine: Bool) {
+  text = await Server.download.sheet(only_mine)
+  name = if only_mine { "my-pages.csv" } else { "university-pages.csv" }
+  Files.download(Files.from_bytes(name, "text/csv", text.bytes))
 }
 
 type Status = to_change | no_facts | current

@@ -1,7 +1,9 @@
 // Listing, registering and removing pages, through the page.
 import test_tabs { css }
 import server/scenarios
-import ../campus { busy_campus, in_department }
+import ../account { signed_in }
+import ../campus { audited_campus, busy_campus, in_department }
+import ../download { ticket_rows, unmarked }
 import ../main { play }
 
 with scenarios, test_tabs
@@ -53,5 +55,29 @@ test "a page that's removed no longer counts for its facts" {
     expect tab.texts(css("tbody a")) == ["Welcome", "Visit", "Costs"]
     tab.visit("/facts/{campus.fee}")
     expect tab.is_visible("1 of 4")
+  })
+}
+
+test "the download has the open tab's pages, whatever the search" {
+  play(() => {
+    tab = audited_campus().ed.client.open_tab("/pages")
+    tab.click("Download CSV")
+    tab.click("The whole university")
+    tab.type("Search", "Courses")
+    expect tab.texts(css("tbody a")) == ["Courses"]
+    tab.click("Download CSV")
+    expect tab.downloads().map(it => it.name) == ["my-pages.csv", "university-pages.csv"]
+    expect tab.downloads().map(it => unmarked(it.text()))
+      == [[ticket_rows[0], ticket_rows[2]], ticket_rows]
+    expect tab.downloads()[0].body.starts_with("\u{feff}")
+  })
+}
+
+test "an admin who is in no team, and so has no tabs, downloads the whole university" {
+  play(() => {
+    _ = audited_campus()
+    tab = signed_in("admin").open_tab("/pages")
+    tab.click("Download CSV")
+    expect tab.downloads().map(it => unmarked(it.text())) == [ticket_rows]
   })
 }

@@ -1,0 +1,81 @@
+import server/scenarios { TestClient, anonymous, wait }
+import ./account { joined, signed_in }
+import ./campus { audited_campus, busy_campus }
+import ./main { play }
+import ./university { move_to }
+
+with scenarios
+
+fn rows_for(client: TestClient, only_mine: Bool) -> List<List<Text>> {
+  csv.rows(client.send(Server.download.sheet(only_mine)), ',')
+}
+
+// Gives each row without its protecting marks, and with commas between its cells.
+pub fn unmarked(file: Str) -> List<Text> {
+  csv.rows(file, ',').map(row => row.map(it => csv.unescape_formula(it)).join(","))
+}
+
+pub const ticket_rows: List<Text> = [
+  "Address,Title,Team,Office,Fact,Where,Listed as,Confirmed on,In force,Standing,Shows",
+  "https://uni.example/courses,Courses,History,Admissions,Fee,,£20,1 March 2027,£25,Not official,",
+  "https://uni.example/apply,Apply,Physics,Admissions,Fee,In the footer,£25,1 March 2027,£25,Current,",
+]
+
+test "a download has the whole university's pages, or just the editor's" {
+  play(() => {
+    ed = audited_campus().ed.client
+    expect unmarked(ed.send(Server.download.sheet(false))) == ticket_rows
+    expect unmarked(ed.send(Server.download.sheet(true))) == [ticket_rows[0], ticket_rows[2]]
+    expect ed.send(Server.download.sheet(true)).starts_with("\u{feff}Address,")
+  })
+}
+
+test "a download is in order, and leaves out a retired fact but not its page" {
+  play(() => {
+    campus = busy_campus()
+    _ = campus.ed.add_page("bursaries")
+    rows = unmarked(campus.fay.client.send(Server.download.sheet(false)))
+    expect rows[1..].map(it => Text(it.cut(',').1 else "")) == [
+      "Courses,History,Admissions,Deadline,,30 June 2027,1 March 2027,30 June 2027,Current,",
+      "Courses,History,Admissions,Fee,,£25,1 March 2027,£30,Out of date,",
+      "Funding,History,Admissions,Fee,,£52,1 March 2027,£30,Not official,",
+      "Apply,Physics,Admissions,Deadline,,30 June 2027,1 March 2027,30 June 2027,Current,",
+      "Apply,Physics,Admissions,Fee,,£25,1 March 2027,£30,Out of date,",
+      "Apply,Physics,Finance,Helpline,In the footer,0111,1 March 2027,0222,Out of date,",
+      "bursaries,Physics,,,,,,,,",
+      "Costs,Physics,Admissions,Fee,,£30,1 March 2027,£30,Current,",
+      "Visit,Physics,,,,,,,,",
+      "Welcome,Physics,Admissions,Fee,,£35,1 March 2027,£30,Too early,",
+    ]
+  })
+}
+
+test "no cell is left for a spreadsheet to convert or run" {
+  play(() => {
+    campus = audited_campus()
+    campus.ed.client.send(Server.appearances.add(campus.apply, campus.helpline, "0111", "=1+1"))
+    for title in ["Visit", "007", "05 May", " @sum"] { _ = campus.ed.add_page(title) }
+    rows = rows_for(campus.ed.client, true)
+    expect rows.map(it => it[1]) == ["Title", "'007", "'05 May", "'@sum", "Apply", "Apply", "Visit"]
+    expect rows[5][4..] == ["Helpline", "'=1+1", "'0111", "1 March 2027", "'0111", "Current", ""]
+    expect rows[6].join(",") == "https://uni.example/visit,Visit,Physics,,,,,,,,"
+  })
+}
+
+test "a confirmation is dated in the university's zone, even if that was set later" {
+  play(() => {
+    ed = audited_campus().ed.client
+    wait(72h)
+    _ = signed_in("admin").send(move_to("Pacific/Honolulu"))
+    expect rows_for(ed, true)[1][7] == "28 February 2027"
+  })
+}
+
+test "staff who are in no team get a download, but a visitor or a member in no team doesn't" {
+  play(() => {
+    _ = audited_campus()
+    expect unmarked(signed_in("admin").send(Server.download.sheet(false))) == ticket_rows
+    expect anonymous().post_call(Server.download.sheet(false)).status() == 401
+    expect joined("mal").post_call(Server.download.sheet(false)).status() == 403
+  })
+}
