@@ -1,0 +1,132 @@
+// Reads an audit from pasted cells or a CSV file. This knows nothing of the register.
+import calls
+import csv { Reader, Separator }
+import unicode
+import ../share/sheet_size
+import ../share/values
+
+const most_rows = 1_000
+
+table Column | heading: Str | is_required: Bool {
+  address    | "Address"    | true
+  fact       | "Fact"       | true
+  shows      | "Shows"      | true
+  title      | "Title"      | false
+  team       | "Team"       | false
+  office     | "Office"     | false
+  spot       | "Where"      | false
+}
+
+// `number` is the one that a spreadsheet shows beside the row. The cells have lost their outer
+// spaces and protecting marks, and one that's missing is empty.
+pub data Row {
+  number: Int,
+  address: Text,
+  fact: Text,
+  shows: Text,
+  title: Text = "",
+  team: Text = "",
+  office: Text = "",
+  spot: Text = "",
+  overflows: Bool = false,  // It has text beyond the last column.
+}
+
+// `rows` has only those with something under Shows.
+pub data Sheet { rows: List<Row>, skipped: Int }
+
+pub fn read(text: Str) -> Sheet {
+  sheet_size.check(text.size)
+  separator = separator_of(text)
+  strict = repaired(text, separator)
+  var reader = csv.reader(strict, separator)
+  if not advance(edit reader) { fail calls.invalid("That sheet is empty.") }
+  (header, header_number) = (read_header(reader.row), Int(reader.row_number))
+
+  var rows = List<Row>(), last_number = header_number
+  while advance(edit reader) {
+    last_number = reader.row_number
+    if values.is_invisible(header.cell(reader.row, :shows)) { continue }
+    if rows.size == most_rows {
+      fail calls.invalid("That sheet has over 1,000 rows with something under Shows. Split it.")
+    }
+
+    rows.push(header.read_row(last_number, reader.row))
+  }
+
+  Sheet { skipped: last_number - header_number - rows.size, rows }
+}
+
+// ## Cells
+
+// Pasted cells have tabs between them.
+const separators: List<Separator> = [',', ';', '\t']
+
+// Only the first row decides, since the others may well have commas and semicolons in their cells.
+fn separator_of(text: Str) -> Separator {
+  separators.max_by(it => known_columns(text, it)) else panic("there are separators")
+}
+
+fn known_columns(text: Str, separator: Separator) -> Int {
+  strict = repaired(text, separator)
+  var reader = csv.reader(strict, separator)
+  _ = reader.next() catch _ { return 0 }
+  reader.row.count(it => column_named(it) is not none)
+}
+
+// A spreadsheet doesn't escape the quotes in a cell that's copied, such as `"Apply" button`.
+fn repaired(text: Str, separator: Separator) -> Text {
+  csv.repair(text, separator, csv.Leniency { quotes: :allow_stray })
+}
+
+fn advance(edit reader: Reader) -> Bool {
+  reader.next() catch e {
+    fail calls.invalid("That sheet can't be read. On line {e.line}, {e.kind.message()}.")
+  }
+}
+
+// ## Columns
+
+data Header { positions: Map<Column, Size>, width: Size }
+
+fn column_named(name: Str) -> Column? {
+  key = unicode.name_key(name)
+  Column.all.first_where(it => it.heading.lower_ascii() == key)
+}
+
+fn read_header(names: [Text]) -> Header {
+  var positions = Map<Column, Size>()
+  for at, name in names {
+    column = column_named(name) else continue
+    if positions.has(column) {
+      fail calls.invalid("That sheet has more than one {column.heading} column.")
+    }
+
+    positions[column] = at
+  }
+
+  if Column.all.first_where(it => it.is_required and not positions.has(it)) is some(missing) {
+    needed = "Its first row has to name Address, Fact and Shows."
+    fail calls.invalid("That sheet has no {missing.heading} column. {needed}")
+  }
+
+  Header { positions, width: names.size }
+}
+
+fn Header.cell(self, cells: [Text], column: Column) -> Text {
+  at = @positions.get(column) else return ""
+  unicode.trim(csv.unescape_formula(cells.get(at) else ""))
+}
+
+fn Header.read_row(self, number: Int, cells: [Text]) -> Row {
+  Row {
+    number,
+    address: @cell(cells, :address),
+    fact: @cell(cells, :fact),
+    shows: @cell(cells, :shows),
+    title: @cell(cells, :title),
+    team: @cell(cells, :team),
+    office: @cell(cells, :office),
+    spot: @cell(cells, :spot),
+    overflows: cells.size > @width and cells[@width..].any(it => not it.is_blank()),
+  }
+}

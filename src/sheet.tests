@@ -1,0 +1,108 @@
+pub const first_audit = """
+  Address,Title,fact,Shows,Where,Checked by
+  uni.example/costs,Costs,fee,"£9,250",Top table,Sam
+  http://www.uni.example/costs/,,Deadline,2027-06-30,,
+  uni.example/apply,Another title,Fee,£25,,
+  uni.example/visit,Visit,Fee,,,
+  """
+
+// The same cells, with no quotes.
+pub fn first_audit_with(separator: Str, line_ending: Str) -> Text {
+  csv.rows(first_audit, ',').map(row => row.join(separator) + line_ending).join("")
+}
+
+fn refusal(text: Str) -> Text {
+  _ = read(text) catch e { return e.message }
+  "accepted"
+}
+
+test "the same cells are read alike from commas, semicolons or a paste" {
+  rows: List<Row> = [
+    Row {
+      number: 2,
+      address: "uni.example/costs",
+      title: "Costs",
+      fact: "fee",
+      shows: "£9,250",
+      spot: "Top table",
+    },
+    Row {
+      number: 3,
+      address: "http://www.uni.example/costs/",
+      fact: "Deadline",
+      shows: "2027-06-30",
+    },
+    Row {
+      number: 4,
+      address: "uni.example/apply",
+      title: "Another title",
+      fact: "Fee",
+      shows: "£25",
+    },
+  ]
+
+  expect read(first_audit) == Sheet { rows, skipped: 1 }
+  expect read("\u{feff}" + first_audit_with(";", "\r\n")) == read(first_audit)
+  expect read(first_audit_with("\t", each("\n", "\r\n", "\r"))) == read(first_audit)
+}
+
+test "columns come in any order, case and spacing, and unknown ones may repeat" {
+  expect read(
+    " SHOWS ;x, y, z, w;office;\u{a0}Fact;x, y, z, w;;;team;address\n1;;2;3;;;;4; 5 "
+  ).rows == [Row { number: 2, shows: "1", office: "2", fact: "3", team: "4", address: "5" }]
+}
+
+test "a row has the number that a spreadsheet gives it, and each that's passed over is counted" {
+  sheet =
+    read("Address,Fact,Shows\na,\"two\nlines\",1\n\n,,\nb\nc,d, \u{a0}\u{200b},e,f\ng,h,2\n\n")
+  expect sheet.rows.map(it => it.number) == [2, 7] and sheet.skipped == 4
+}
+
+test "a comma that wasn't quoted is noticed" {
+  rows = read("Address,Fact,Shows\na,Fee,£9,250\na,Fee,£9,, \n").rows
+  expect rows.map(it => it.overflows) == [true, false]
+}
+
+test "a pasted cell may have quotes in it" {
+  row = read("Address\tFact\tShows\tWhere\na\tSize\t12\" wide\t\"Apply\" button").rows[0]
+  expect (row.shows, row.spot) == (`12" wide`, `"Apply" button`)
+}
+
+test "whatever a download wrote in a cell is read back" (cells: [Text; 2], is_code: Bool) {
+  format: csv.ColumnFormat = if is_code { :codes } else { :words }
+  var writer = csv.Writer.for_people(',', [format, format, format])
+  writer.write_row(["Address", "Fact", "Shows"])
+  writer.write_row([cells[0], cells[1], "0111"])
+  (address, fact) = (unicode.trim(cells[0]), unicode.trim(cells[1]))
+  expect read(writer.take_text()).rows == [Row { number: 2, address, fact, shows: "0111" }]
+}
+
+test "only a protecting mark is dropped" {
+  rows = read("Address,Fact,Shows\n,,'0111\n,,'=1+1\n,,'tis\n,,''0111").rows
+  expect rows.map(it => it.shows) == ["0111", "=1+1", "'tis", "'0111"]
+}
+
+test "a sheet that can't be read, or has the wrong columns, is refused whole" {
+  expect refusal(each("", "\u{feff}\r\n")) == "That sheet is empty."
+  expect refusal(each("Address,Fact,Listed as\na,b,c", "Address;Fact", "Address\tFact"))
+    == "That sheet has no Shows column. Its first row has to name Address, Fact and Shows."
+  expect refusal("Address,Fact,Shows, fact") == "That sheet has more than one Fact column."
+  expect refusal("Where;Address;Fact;Shows;WHERE") == "That sheet has more than one Where column."
+  expect refusal("Address,Fact,Shows\na,b,c\nd,e,\"f\ng,h,i\n".replace(",", each(",", ";", "\t")))
+    == "That sheet can't be read. On line 3, a quote isn't closed."
+
+  // The second quote mustn't close the first, and hide a row.
+  expect refusal("Address,Fact,Shows\na,b,\"c\nd,e,\"f\"\n")
+    .starts_with("That sheet can't be read.")
+}
+
+test "a sheet may have 1,000 rows that aren't skipped, and 2 MB" {
+  full = "Address,Fact,Shows\n" + "a,b,c\na,b,\n".repeat(1_000)
+  expect read(full).rows.size == 1_000 and read(full).skipped == 1_000
+  expect refusal("{full}a,b,c")
+    == "That sheet has over 1,000 rows with something under Shows. Split it."
+
+  largest = full + "x".repeat(2_000_000 - full.size)
+  expect refusal(largest) == "accepted"
+  expect refusal("{largest}x").starts_with("That sheet is over 2 MB.")
+}
