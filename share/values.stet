@@ -21,10 +21,8 @@ pub fn Kind.parse(self, typed: Str) -> Value? {
   }
 }
 
-pub fn is_invisible(typed: Str) -> Bool { tidy(typed).is_empty() }
-
 // Removes the differences that a reader can't see, which come with text that's pasted from a page.
-fn tidy(typed: Str) -> Text {
+pub fn tidy(typed: Str) -> Text {
   var visible = ""
   for c in typed.chars {
     if unicode.is_default_ignorable(c) { continue }

@@ -61,6 +61,11 @@ pub fn State.check_in_team(self, viewer: Viewer, team_id: Str) {
   if not @is_in_team(viewer.id, team_id) { fail calls.forbidden("You aren't in that team.") }
 }
 
+// Staff may read the register without being in a team, but can't import into it.
+pub fn State.check_in_any_team(self, viewer: Viewer) {
+  if @teams_of(viewer).is_empty() { fail calls.forbidden("You have to be in a team to do that.") }
+}
+
 // ## Facts
 
 pub fn State.fact_ids(self, _viewer: Viewer) -> List<Text> {

@@ -8,6 +8,7 @@ import ./appearances { OnePage, one_page }
 import ./campus { Actor, in_office }
 import ./download
 import ./facts { FactSummary, NewFact }
+import ./imports
 import ./main { play }
 import ./overview
 import ./pages
@@ -128,6 +129,7 @@ test "no query shows the register to someone who is in no team, or has left thei
         outsider.post_call(Server.overview.all_facts()),
         outsider.post_call(Server.overview.all_pages()),
         outsider.post_call(Server.download.sheet(false)),
+        outsider.post_call(Server.imports.preview("Address,Fact,Shows")),
       ]
       expect replies.all(it => it.contains("You can use the register once you're in a team."))
       expect outsider.send(Server.todo.home()) is none
@@ -156,6 +158,8 @@ fn set_up_users(name: Str) -> Customer {
   user.enter(fee, "£30", on_march: 20)
   _ = user.add_fact("Deadline of {name}", "2027-06-30", :date)
   _ = user.add_page_showing("Page of {name}", fee, "£20")
+  audit = "Address,Title,Fact,Shows\nuni.example/{name},Audit of {name},Fee of {name},£25"
+  _ = user.client.send(Server.imports.preview(audit))
   spare = user.client.send(Server.pages.one(user.add_page("Spare of {name}"))).page
   user.client.send(Server.pages.remove(Seen.of(spare)))
   Customer {

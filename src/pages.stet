@@ -53,9 +53,7 @@ export mutation update(
 
 fn checked(db: State, id: Str, details: PageDetails) -> Page {
   _ = db.team(details.team_id)
-  address = Address.of(addresses.parse(details.address) else "")
-    else fail calls.invalid("Enter the page's web address.", field: "address")
-
+  address = read_address(details.address)
   registered = db.pages.all_with_key(it => it.address, addresses.key(address)).keys()
   if not registered.has(id) and registered.first() is some(other_id) {
     other = db.page(other_id)
@@ -64,6 +62,11 @@ fn checked(db: State, id: Str, details: PageDetails) -> Page {
   }
 
   Page { team_id: details.team_id, title: details.title, address }
+}
+
+pub fn read_address(typed: Str) -> Address {
+  Address.of(addresses.parse(typed) else "")
+    else fail calls.invalid("Enter the page's web address.", field: "address")
 }
 
 export mutation remove(edit db: State, edit tx: Tx, seen: Seen<PageSummary>) {

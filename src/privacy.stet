@@ -6,6 +6,7 @@ import server/members { Members }
 import ./appearances
 import ./download
 import ./facts { FactDetails, FactSummary, NewFact }
+import ./imports
 import ./overview
 import ./pages { PageDetails, PageSummary }
 import ./rows { Note }
@@ -29,6 +30,7 @@ pub type Query =
   | on_page(id: Text)
   | page_history(id: Text, cursor: Text)
   | download(only_mine: Bool)
+  | preview(text: Text)
 
 pub fn ask(user: User, db: State, accounts: Members, now: Now, asked: Query) {
   claim if not db.is_reader(user.id, user.role) { fails CallError(e) and e == refusal }
@@ -46,6 +48,7 @@ pub fn ask(user: User, db: State, accounts: Members, now: Now, asked: Query) {
     :on_page(id) => _ = appearances.on_page(user, db, now, id)
     :page_history(id, cursor) => _ = appearances.history(user, db, id, cursor)
     :download(only_mine) => _ = download.sheet(user, db, now, only_mine)
+    :preview(text) => _ = imports.preview(user, db, now, text)
   }
 }
 

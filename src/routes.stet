@@ -1,11 +1,13 @@
 // The server's routes.
 import server/backend
 import server/http
+import ../share/sheet_size
 import ./account
 import ./account_mail
 import ./appearances
 import ./download
 import ./facts
+import ./imports
 import ./overview
 import ./pages
 import ./people
@@ -23,12 +25,16 @@ pub fn config() -> http.Config {
   }
 }
 
+// JSON may take six bytes for each of a sheet's.
+const largest_import = 7 * sheet_size.most_bytes
+
 // A file's add_routes serves its queries and mutations.
 pub fn add(edit router: backend.Router) {
   account.add_routes(edit router)
   appearances.add_routes(edit router)
   download.add_routes(edit router)
   facts.add_routes(edit router)
+  router.with(http.Options { max_body: largest_import }, group => imports.add_routes(edit group))
   overview.add_routes(edit router)
   pages.add_routes(edit router)
   people.add_routes(edit router)

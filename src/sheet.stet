@@ -45,7 +45,7 @@ pub fn read(text: Str) -> Sheet {
   var rows = List<Row>(), last_number = header_number
   while advance(edit reader) {
     last_number = reader.row_number
-    if values.is_invisible(header.cell(reader.row, :shows)) { continue }
+    if values.tidy(header.cell(reader.row, :shows)).is_empty() { continue }
     if rows.size == most_rows {
       fail calls.invalid("That sheet has over 1,000 rows with something under Shows. Split it.")
     }
