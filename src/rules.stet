@@ -127,14 +127,21 @@ fn page_rules(before: State, after: State, edit tx: Tx) {
 
   shown_by_editors = appearances.all_changes(
     before.appearances,
-    (key, _, _) => before.is_editor(tx.user_id, key.0),
+    (key, _, _) => may_speak_for(before, after, tx.user_id, key.0),
   )
     and confirmations.all_changes(
       before.confirmations,
-      (key, _, _) => before.is_editor(tx.user_id, key.0),
+      (key, _, _) => may_speak_for(before, after, tx.user_id, key.0),
     )
   kept_shown = tx.keeps_rule("only a page's editors can say what it shows", shown_by_editors)
   proved require kept_shown
+}
+
+// An import registers a page and lists its facts in one change. For any other page, the team that
+// had it decides.
+fn may_speak_for(before: State, after: State, user_id: Str, page_id: Str) -> Bool {
+  (before.pages.get(page_id) else after.pages.get(page_id)) is some(page)
+    and before.is_in_team(user_id, page.team_id)
 }
 
 fn State.is_editor(self, user_id: Str, page_id: Str) -> Bool {

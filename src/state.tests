@@ -166,6 +166,23 @@ test "only a page's editors can say what it shows" {
   expect is_allowed(user, db => db.appearances.remove(("apply", "fee"))) == (user == "ed")
 }
 
+test "a page can be registered with its facts in one change, but only by its editors" {
+  user = each("ed", "hal", "admin", "")
+  is_accepted = is_allowed(user, db => {
+    db.pages.put("new", Page { ..how_to_apply, address: "https://uni.example/b" })
+    db.appearances.put(("new", "fee"), Appearance { latest: confirmation(user) })
+    db.confirmations.put(("new", "first"), confirmation(user))
+  })
+
+  expect is_accepted == (user == "ed")
+}
+
+test "nobody can take a page in order to say what it shows" {
+  var after = sample_state()
+  after.pages.put("apply", Page { ..how_to_apply, team_id: "history" })
+  expect not may_speak_for(sample_state(), after, "hal", each("apply", "missing"))
+}
+
 test "a confirmation says who made it, and when" {
   forged = each(confirmation("hal"), confirmation("ed", at: now + 1h))
   expect not is_allowed("ed", db => confirm(edit db, "new", forged))
