@@ -105,6 +105,9 @@ fn try_other_writes(outsider: TestClient, insider: Actor, fact: FactSummary) {
   new_fact = NewFact { name: "Deposit", kind: :fee, office_id: insider.team_id, value: "£30" }
   guess = NewValue { value: "£30", starts: march(20) }
   team = insider.client.send(Server.teams.list())[0]
+  audit = "Address,Title,Fact,Shows\nuni.example/audit,Audit,{fact.name},£30"
+  _ = outsider.post_call(Server.imports.preview(audit))
+  _ = outsider.post_call(Server.imports.save(audit, insider.entries(audit)))
   _ = outsider.post_call(Server.facts.add(new_fact))
   _ = outsider.post_call(Server.versions.enter(Seen.of(fact), guess))
   _ = outsider.post_call(Server.facts.set_retired(Seen.of(fact), true))
@@ -159,7 +162,7 @@ fn set_up_users(name: Str) -> Customer {
   _ = user.add_fact("Deadline of {name}", "2027-06-30", :date)
   _ = user.add_page_showing("Page of {name}", fee, "£20")
   audit = "Address,Title,Fact,Shows\nuni.example/{name},Audit of {name},Fee of {name},£25"
-  _ = user.client.send(Server.imports.preview(audit))
+  _ = user.import_sheet(audit)
   spare = user.client.send(Server.pages.one(user.add_page("Spare of {name}"))).page
   user.client.send(Server.pages.remove(Seen.of(spare)))
   Customer {

@@ -6,6 +6,8 @@ import ../share/values { Kind }
 import ./account { signed_in }
 import ./appearances
 import ./facts { FactSummary, NewFact }
+import ./import_plan { Entry }
+import ./imports { Outcome }
 import ./pages { PageDetails }
 import ./people { invited }
 import ./rows { TeamKind }
@@ -76,10 +78,24 @@ pub fn Actor.confirm(self, page_id: Str, fact_id: Str, value: Str) {
   _ = @client.send(Server.appearances.confirm(page_id, fact_id, value))
 }
 
-pub fn Actor.hand_over(self, page_id: Str, team_id: Str) {
+pub fn Actor.edit_page(self, page_id: Str, edited: fn(PageDetails) -> PageDetails) {
   details = @client.send(Server.pages.one(page_id)).details
-  change = Edit.of(details, PageDetails { ..details, team_id })
-  _ = @client.send(Server.pages.update(page_id, change))
+  _ = @client.send(Server.pages.update(page_id, Edit.of(details, edited(details))))
+}
+
+pub fn Actor.hand_over(self, page_id: Str, team_id: Str) {
+  @edit_page(page_id, it => PageDetails { ..it, team_id })
+}
+
+// ## Sheets
+
+// What a save has to bring back from the preview.
+pub fn Actor.entries(self, text: Str) -> List<Entry> {
+  @client.send(Server.imports.preview(text)).rows.filter_map(it => it.entry())
+}
+
+pub fn Actor.import_sheet(self, text: Str) -> Outcome {
+  @client.send(Server.imports.save(text, @entries(text)))
 }
 
 // ## A university with some of everything

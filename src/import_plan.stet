@@ -13,6 +13,13 @@ import ./state { State, Viewer }
 
 pub type Place = registered(id: Text, team_id: Text) | unregistered(PageDetails)
 
+pub fn Place.team_id(self) -> Text {
+  match self {
+    :registered(_, team_id) => team_id
+    :unregistered(details) => details.team_id
+  }
+}
+
 // What saving one row does. It leaves out whatever may change after the preview without stopping
 // the save, such as a name or the official value. An empty `spot` keeps the old one.
 pub data Entry { number: Int, label: Label, place: Place, fact_id: Text, value: Value, spot: Note }
@@ -21,6 +28,10 @@ pub type Verdict = accepted(entry: Entry, standing: Standing) | refused(reason: 
 
 // `cells` has the register's own words in place of the sheet's, as far as those could be found.
 pub data PlannedRow { cells: Row, verdict: Verdict }
+
+pub fn PlannedRow.entry(self) -> Entry? {
+  if @verdict is :accepted(entry, _) { entry } else { none }
+}
 
 pub fn plan(db: State, editor: Viewer, today: Date, rows: [Row]) -> List<PlannedRow> {
   var planner = Planner(db, editor, today)

@@ -6,6 +6,7 @@ import server/members { Members }
 import ./appearances
 import ./download
 import ./facts { FactDetails, FactSummary, NewFact }
+import ./import_plan { Entry }
 import ./imports
 import ./overview
 import ./pages { PageDetails, PageSummary }
@@ -72,6 +73,7 @@ pub type Mutation =
   | confirm(page: Text, fact: Text, value: Text)
   | set_spot(page: Text, fact: Text, change: Edit<Note>)
   | unlist_fact(page: Text, fact: Text, shown: Seen<Text>)
+  | save_import(text: Text, previewed: List<Entry>)
 
 pub fn attempt(edit db: State, edit tx: Tx, tried: Mutation) {
   claim if not (old db).is_reader(old tx.user_id, old tx.role) {
@@ -92,5 +94,6 @@ pub fn attempt(edit db: State, edit tx: Tx, tried: Mutation) {
     :confirm(page, fact, value) => _ = appearances.confirm(edit db, edit tx, page, fact, value)
     :set_spot(page, fact, change) => _ = appearances.set_spot(edit db, edit tx, page, fact, change)
     :unlist_fact(page, fact, shown) => appearances.remove(edit db, edit tx, page, fact, shown)
+    :save_import(text, previewed) => _ = imports.save(edit db, edit tx, text, previewed)
   }
 }

@@ -25,8 +25,8 @@ pub fn config() -> http.Config {
   }
 }
 
-// JSON may take six bytes for each of a sheet's.
-const largest_import = 7 * sheet_size.most_bytes
+// JSON may take six bytes for each of a sheet's, and a save also brings back the preview.
+const largest_import = 12 * sheet_size.most_bytes
 
 // A file's add_routes serves its queries and mutations.
 pub fn add(edit router: backend.Router) {

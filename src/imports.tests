@@ -1,0 +1,260 @@
+import calls { Edit, Seen }
+import csv
+import tasks
+import server/scenarios { anonymous, checkpoint, wait }
+import ./account { joined, signed_in }
+import ./appearances { history_of }
+import ./campus { Actor, AuditedCampus, audited_campus }
+import ./download { unmarked }
+import ./facts { FactDetails }
+import ./import_plan { faulty_audit }
+import ./main { play }
+import ./reminders { inbox, inbox_after }
+import ./sheet { first_audit, first_audit_with }
+import ./teams
+import ./todo
+
+with scenarios
+
+// Gives the address, title, team, fact, note, value and standing of each line of a download.
+pub fn register_of(actor: Actor) -> List<Text> {
+  rows = csv.rows(actor.client.send(Server.download.sheet(false)), ',')
+  rows[1..].map(row => [0, 1, 2, 4, 5, 6, 9].map(at => csv.unescape_formula(row[at])).join("|"))
+}
+
+pub const after_first_audit: List<Text> = [
+  "https://uni.example/courses|Courses|History|Fee||£20|Not official",
+  "https://uni.example/apply|Apply|Physics|Fee|In the footer|£25|Current",
+  "https://uni.example/costs|Costs|Physics|Deadline||30 June 2027|Current",
+  "https://uni.example/costs|Costs|Physics|Fee|Top table|£9,250|Not official",
+]
+
+const apply_shows_25 = "Address,Fact,Shows\nuni.example/apply,Fee,£25"
+
+fn outcome(pages_registered: Int, values_recorded: Int, to_change_now: Int) -> Outcome {
+  Outcome { pages_registered, values_recorded, to_change_now }
+}
+
+test "an import registers, lists and confirms in the editor's name, and mails nobody" {
+  audit =
+    each(first_audit, first_audit_with("\t", "\n"), "\u{feff}" + first_audit_with(";", "\r\n"))
+  play(() => {
+    (AuditedCampus { ed, apply, .. }, since) = (audited_campus(), checkpoint())
+    expect ed.import_sheet(audit) == outcome(1, 3, 1)
+    expect register_of(ed) == after_first_audit
+    expect history_of(ed, apply) == ["ed £25", "ed £25"]
+    due = ed.client.send(Server.todo.home())?.todo.due else []
+    expect due.flat_map(task => task.appearances.map(it => "{task.fact.name} on {it.page.title}"))
+      == ["Fee on Costs"]
+    wait(48h)
+    expect ["ann", "fay", "ed", "hal"].all(name => inbox(name, since).is_empty())
+  })
+}
+
+test "a Where replaces the old note" {
+  play(() => {
+    ed = audited_campus().ed
+    _ = ed.import_sheet("Address,Fact,Shows,Where\nuni.example/apply,Fee,£25,Sidebar")
+    expect register_of(ed)[1] == "https://uni.example/apply|Apply|Physics|Fee|Sidebar|£25|Current"
+  })
+}
+
+test "a sheet with a problem isn't saved, even in part, if it's sent without the screen" {
+  play(() => {
+    ed = audited_campus().ed
+    before = register_of(ed)
+    for entries in [ed.entries(faulty_audit), []] {
+      expect ed.client.send(Server.imports.save(faulty_audit, entries)) fails e
+        and e.message.contains("Row 3: This page is History's")
+    }
+
+    expect register_of(ed) == before
+  })
+}
+
+test "only what's in both the sheet and the preview can be saved" {
+  play(() => {
+    ed = audited_campus().ed
+    (before, entries) = (register_of(ed), ed.entries(first_audit))
+    altered = entries[..2] + [Entry { ..entries[2], value: "£1" }]
+    for forged in [altered, entries[..2], entries + [entries[2]], entries.reversed()] {
+      expect ed.client.send(Server.imports.save(first_audit, forged)) fails e
+        and e.code == "preview_again"
+    }
+
+    expect ed.client.send(Server.imports.save("Address,Fact,Shows", entries)) fails e
+      and e.message == "There's nothing to save."
+    expect register_of(ed) == before
+  })
+}
+
+test "nobody can save another editor's preview" {
+  play(() => {
+    AuditedCampus { ed, hal, .. } = audited_campus()
+    statuses = [hal.client, signed_in("admin"), joined("mal"), anonymous()].map(it => {
+      it.post_call(Server.imports.save(first_audit, ed.entries(first_audit))).status()
+    })
+
+    expect statuses == [400, 403, 403, 401]
+  })
+}
+
+// ## A download that comes back
+
+// Fills in Shows for the rows whose `column` has this text.
+fn filled_in(file: Str, column: Size, text: Str, shows: fn([Text]) -> Text) -> Text {
+  var writer = csv.Writer.for_programs(',')
+  for row in csv.rows(file, ',') {
+    writer.write_row(if row[column] == text { row[..10] + [shows(row)] } else { row })
+  }
+
+  writer.take_text()
+}
+
+test "a download confirms only what's been written under Shows" {
+  play(() => {
+    AuditedCampus { ed, apply, .. } = audited_campus()
+    file = ed.client.send(Server.download.sheet(false))
+    expect ed.client.send(Server.imports.preview(file)) == Preview { rows: [], skipped: 2 }
+    expect ed.import_sheet(filled_in(file, 1, "Apply", _ => "£20")) == outcome(0, 1, 1)
+    expect history_of(ed, apply) == ["ed £20", "ed £25"]
+  })
+}
+
+test "a cell that's copied into Shows loses its mark, and so does its note" {
+  play(() => {
+    AuditedCampus { ed, apply, helpline, .. } = audited_campus()
+    ed.client.send(Server.appearances.add(apply, helpline, "0111", "=1+1"))
+    _ = ed.add_page("Visit")
+    (before, file) = (register_of(ed), ed.client.send(Server.download.sheet(true)))
+    expect ed.import_sheet(filled_in(file, 4, "Helpline", row => row[6])) == outcome(0, 1, 0)
+    expect history_of(ed, apply) == ["ed 0111", "ed 0111", "ed £25"]
+    expect register_of(ed) == before
+    expect before[2] == "https://uni.example/apply|Apply|Physics|Helpline|=1+1|0111|Current"
+  })
+}
+
+// ## Changes since the preview
+
+test "a new official value doesn't stop a save, which records what was previewed" {
+  play(() => {
+    AuditedCampus { ann, ed, fee, .. } = audited_campus()
+    entries = ed.entries(apply_shows_25)
+    ann.enter(fee, "£30")
+    expect ed.client.send(Server.imports.save(apply_shows_25, entries)) == outcome(0, 1, 1)
+    expect register_of(ed)[1].ends_with("|£25|Out of date")
+  })
+}
+
+test "nor does a new title, or a colleague's confirmation and note" {
+  play(() => {
+    AuditedCampus { ed, fee, apply, .. } = audited_campus()
+    (entries, eve) = (ed.entries(apply_shows_25), ed.colleague("eve"))
+    eve.edit_page(apply, it => PageDetails { ..it, title: "Join" })
+    eve.confirm(apply, fee, "£20")
+    _ = eve.client.send(Server.appearances.set_spot(apply, fee, Edit.of("In the footer", "Top")))
+    expect ed.client.send(Server.imports.save(apply_shows_25, entries)) == outcome(0, 1, 0)
+    expect register_of(ed)[1] == "https://uni.example/apply|Join|Physics|Fee|Top|£25|Current"
+  })
+}
+
+test "an import answers a value that was taken back, so no second mail is sent" {
+  play(() => {
+    AuditedCampus { ann, ed, fee, .. } = audited_campus()
+    ann.enter(fee, "£300", on_march: 10)
+    expect inbox_after(2h, "ed").size == 1
+    ann.withdraw(fee, 10)
+    _ = ed.import_sheet(apply_shows_25)
+    expect inbox_after(48h, "ed").is_empty()
+  })
+}
+
+pub table Meanwhile    | reason: Str {
+  costs_registered     | "Row 2: This page is History's, so only they can say what it shows. Row 3:"
+  apply_handed_over    | "Row 4: This page is History's, so only they can say what it shows."
+  fee_taken_off        | "Row 4 was “Confirmation”, and is now “New on page”."
+  deadline_retired     | "Row 3: Its office has retired that fact."
+  deadline_replaced    | "Row 3 now reaches another fact with that name."
+  apply_replaced       | "Row 4 now reaches another page at that address."
+  all_moved_to_history | "Row 2 now reaches another team, History. Row 3 now"
+}
+
+// Each of these stops `first_audit` from being saved.
+pub fn Meanwhile.happen(self, campus: AuditedCampus) {
+  AuditedCampus { ann, ed, hal, fee, deadline, apply, .. } = campus
+  match self {
+    :costs_registered => _ = hal.add_page("Costs")
+    :apply_handed_over => ed.hand_over(apply, hal.team_id)
+    :fee_taken_off => ed.client.send(Server.appearances.remove(apply, fee, Seen.of(Text("£25"))))
+    :deadline_retired => ann.set_retired(deadline, true)
+    :deadline_replaced => {
+      details = ann.client.send(Server.facts.one(deadline)).details
+      renamed = Edit.of(details, FactDetails { ..details, name: "Old deadline" })
+      _ = ann.client.send(Server.facts.update(deadline, renamed))
+      _ = ann.add_fact("Deadline", "2027-06-30", :date)
+    }
+    :apply_replaced => {
+      ed.edit_page(apply, it => PageDetails { ..it, address: "uni.example/old" })
+      _ = ed.add_page_showing("Apply", fee, "£25")
+    }
+    :all_moved_to_history => {
+      ed.hand_over(apply, hal.team_id)
+      signed_in("admin").send(Server.teams.add_member(hal.team_id, ed.id))
+      signed_in("admin").send(Server.teams.remove_member(ed.team_id, ed.id))
+    }
+  }
+}
+
+test "nothing is saved if a row would be refused, get another label, or reach something else" {
+  change = each(Meanwhile.all)
+  play(() => {
+    campus = audited_campus()
+    entries = campus.ed.entries(first_audit)
+    change.happen(campus)
+    before = register_of(campus.ed)
+    expect campus.ed.client.send(Server.imports.save(first_audit, entries)) fails e
+      and e.message.starts_with("Nothing was saved. {change.reason}")
+    expect register_of(campus.ed) == before
+  })
+}
+
+test "a long list of changes is cut short" {
+  rows = [2, 3, 4, 5, 6, 7, 8].map(number => PlannedRow {
+    cells: sheet.Row { number, address: "", fact: "", shows: "" },
+    verdict: :refused("No."),
+  })
+
+  expect check_unchanged(rows, []) fails e
+    and e.message.ends_with("Row 5: No. Row 6: No. 2 other rows have changed too.")
+}
+
+// ## Crashes and races
+
+test "an import is saved whole and once, even if the server crashes or its disk fails" {
+  set_time_limit(3m)
+  play(() => {
+    AuditedCampus { ed, apply, .. } = audited_campus()
+    (before, entries) = (register_of(ed), ed.entries(first_audit))
+    same_call = ed.client.with_header("idempotency-key", "first")
+    _ = simulate(() => same_call.post_call(Server.imports.save(first_audit, entries)))
+    expect [before, after_first_audit].has(register_of(ed))
+    expect same_call.send(Server.imports.save(first_audit, entries)) == outcome(1, 3, 1)
+    expect register_of(ed) == after_first_audit and history_of(ed, apply).size == 2
+  })
+}
+
+test "of two colleagues who save the same new page at once, just one does" {
+  set_time_limit(2m)
+  play(() => {
+    AuditedCampus { ed, apply, .. } = audited_campus()
+    (editors, entries) = ([copy ed, ed.colleague("eve")], ed.entries(first_audit))
+    simulate(only: [], () => {
+      statuses = tasks.map_index(
+        2,
+        i => editors[i].client.post_call(Server.imports.save(first_audit, entries)).status(),
+      )
+      expect statuses.sorted() == [200, 400]
+      expect register_of(ed) == after_first_audit and history_of(ed, apply).size == 2
+    })
+  })
+}
