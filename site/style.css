@@ -103,3 +103,10 @@ td .row { flex-wrap: wrap; row-gap: .125rem }
 .page-chips a:hover { background: var(--accent) }
 .steps { max-width: 46rem }
 .steps > li, .lagging li { align-items: center }
+
+/* Importing */
+.sheet-source { min-width: 0; margin-block-end: 1.5rem; padding: 0; border: 0 }
+.sheet-source > ul { margin-block: 0 }
+.sheet-source textarea { min-height: 6rem; max-height: 12rem; white-space: pre; overflow: auto }
+.import-preview h2 { overflow-wrap: anywhere }
+.import-preview .spot { font-style: italic }

@@ -5,6 +5,7 @@ import ./account_screen
 import ./fact_screen
 import ./facts_screen
 import ./home_screen
+import ./import_screen
 import ./page_screen
 import ./pages_screen
 import ./people_screen

@@ -17,4 +17,4 @@ pub view SiteLink(address: Str) {
   </a>
 }
 
-fn without_scheme(address: Str) -> Str { address.cut_text("://").1 else address }
+pub fn without_scheme(address: Str) -> Str { address.cut_text("://").1 else address }

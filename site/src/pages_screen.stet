@@ -1,7 +1,7 @@
 // Every registered page, and whether it's current.
 import fields
-import extra/data_table { DataTable, FilterOption, column }
 import icons { Icon }
+import extra/data_table { DataTable, FilterOption, column }
 import widgets/tabs
 import ../../src/download
 import ../../src/overview { ListedPage }
@@ -31,6 +31,7 @@ view PagesScreen(edit show: Scope = :mine) at "/pages" in Shell {
         <Icon name={icons.download}/>"Download CSV"
       </button>
       if not @my_teams.is_empty() {
+        <a class="button" href="/pages/import"><Icon name={icons.upload}/>"Import an audit"</a>
         <button class="primary" on.click={@is_adding = true}>"Register a page"</button>
       }
     </div>

@@ -3,8 +3,10 @@ import test_tabs { css }
 import server/scenarios
 import ../account { signed_in }
 import ../campus { busy_campus }
+import ../import_plan { faulty_audit }
 import ../main { play }
 import ../people
+import ./import_screen { preview_pasted }
 
 test "each screen fits a phone" with scenarios, test_tabs {
   set_time_limit(2m)
@@ -25,6 +27,10 @@ test "each screen fits a phone" with scenarios, test_tabs {
       tab.visit(address)
       expect not tab.overflows_horizontally(css("html"))
     }
+
+    tab.visit("/pages/import")
+    preview_pasted(tab, "{faulty_audit}\nuni.example/{"a".repeat(200)},Long,Fee,£25")
+    expect tab.count(css("tbody tr")) == 7 and not tab.overflows_horizontally(css("html"))
   })
 }
 

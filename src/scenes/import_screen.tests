@@ -1,0 +1,193 @@
+// Importing an audit, through the page.
+import test_tabs { BrowserTab, css, role }
+import server/scenarios { becomes_true, wait }
+import ../account { signed_in }
+import ../appearances { history_of }
+import ../campus { Actor, AuditedCampus, audited_campus }
+import ../import_plan { faulty_audit }
+import ../imports { Meanwhile, after_first_audit, register_of }
+import ../main { play }
+import ../sheet { first_audit, first_audit_with }
+
+with scenarios, test_tabs
+
+const cells_field = "Cells from your spreadsheet"
+const saved_first_audit = "Saved: 1 page registered, 3 values recorded, 1 to change now."
+
+fn open_import(editor: Actor) -> BrowserTab {
+  tab = editor.client.open_tab("/pages")
+  tab.click("Import an audit")
+  tab
+}
+
+pub fn preview_pasted(tab: BrowserTab, text: Str) {
+  tab.type(cells_field, text)
+  tab.click("Preview")
+}
+
+fn preview_file(tab: BrowserTab, bytes: [u8]) {
+  tab.add_file("audit.csv", "text/csv", bytes)
+  tab.type(css("input[type=file]"), "audit.csv")
+  wait(1s)
+}
+
+fn summary(tab: BrowserTab) -> Text { tab.texts(css(".import-preview hgroup p")).join("") }
+fn alert(tab: BrowserTab) -> Text { tab.texts(css("main .alert")).join("") }
+fn offers_save(tab: BrowserTab) -> Bool { tab.is_visible(role(:button, "Save")) }
+
+test "an editor previews a file or pasted cells, and saves them" {
+  (is_pasted, text) = each(
+    (false, Text(first_audit)),
+    (false, "\u{feff}" + first_audit_with(";", "\r\n")),
+    (true, first_audit_with("\t", "\n")),
+  )
+
+  play(() => {
+    ed = audited_campus().ed
+    (tab, before) = (open_import(ed), register_of(ed))
+    if is_pasted { preview_pasted(tab, text) } else { preview_file(tab, text) }
+    expect tab.texts(css("tbody tr")) == [
+      "2 Costs uni.example/costs Physics Fee Admissions £9,250 Not official Top table New page",
+      "3 Costs uni.example/costs Physics Deadline Admissions 30 June 2027 Current New on page",
+      "4 Apply uni.example/apply Physics Fee Admissions £25 Current Confirmation",
+    ]
+    expect summary(tab) == "3 rows are ready. Nothing is saved yet. 1 row is skipped."
+    expect register_of(ed) == before
+
+    tab.click("Save")
+    expect alert(tab) == saved_first_audit and not offers_save(tab)
+    expect register_of(ed) == after_first_audit
+    tab.click("See what to change")
+    expect tab.texts(css(".task .name")) == ["Fee", "Costs"]
+  })
+}
+
+test "problems come first, and Save is offered once the sheet has been corrected" {
+  play(() => {
+    tab = open_import(audited_campus().ed)
+    preview_file(tab, faulty_audit)
+    expect tab.texts(css("tbody tr")) == [
+      "3 Courses uni.example/courses History Fee £25 This page is History's, so only they can say what it shows.",
+      "4 Apply uni.example/apply Physics Fees £25 There's no fact with that name.",
+      "5 Apply uni.example/apply Physics Deadline Admissions 03/04/2027 That isn't a date like 15 January 2027 or 2027-01-15.",
+      "6 Costs uni.example/costs Physics Fee Admissions £25 Row 2 already has this page and fact.",
+      "7 uni.example/new Fee £25 A new page needs a Title, of up to 120 characters.",
+      "2 Costs uni.example/costs Physics Fee Admissions £25 Current New page",
+    ]
+    expect summary(tab)
+      == "5 rows have problems. Correct the sheet, and try again. 0 rows are skipped."
+    expect not offers_save(tab)
+    preview_file(tab, first_audit)
+    expect offers_save(tab)
+  })
+}
+
+test "an untouched download has nothing to save" {
+  play(() => {
+    tab = audited_campus().ed.client.open_tab("/pages?show=university")
+    tab.click("Download CSV")
+    tab.click("Import an audit")
+    preview_file(tab, tab.downloads()[0].body)
+    expect summary(tab) == "There's nothing to save. 2 rows are skipped."
+    expect not offers_save(tab)
+  })
+}
+
+test "a preview goes as soon as the cells are edited" {
+  play(() => {
+    tab = open_import(audited_campus().ed)
+    preview_pasted(tab, first_audit)
+    expect offers_save(tab)
+    tab.type(cells_field, first_audit.replace("£25", "£20"))
+    expect not offers_save(tab) and summary(tab) == ""
+  })
+}
+
+test "a sheet that's refused whole says why, and takes the last one's preview away" {
+  set_time_limit(2m)
+  play(() => {
+    tab = open_import(audited_campus().ed)
+    header = "Address,Fact,Shows\n"
+    cases: List<(List<u8>, Text)> = [
+      (concat([header, "a,b,c\n".repeat(1_001)]), "That sheet has over 1,000 rows"),
+      (concat(["Address,Fact\n"]), "That sheet has no Shows column."),
+      (concat(["Address,Fact,Shows,Fact\n"]), "That sheet has more than one Fact column."),
+      (concat([header, "a,b,\"c\n"]), "That sheet can't be read. On line 2, a quote isn't closed."),
+      (
+        concat([header, "a,b,", [u8(0xa3)], "25"]),
+        "That file can't be read. Save it as “CSV UTF-8”",
+      ),
+      (concat([header, "x".repeat(2_000_000)]), "That sheet is over 2 MB."),
+    ]
+
+    for (bytes, reason) in cases {
+      preview_file(tab, first_audit)
+      expect offers_save(tab) and alert(tab) == ""
+      preview_file(tab, bytes)
+      expect alert(tab).starts_with(reason) and not offers_save(tab)
+    }
+  })
+}
+
+test "if the register has changed, the editor is told why, and sees a new preview" {
+  change = each(Meanwhile.all)
+  play(() => {
+    campus = audited_campus()
+    tab = open_import(campus.ed)
+    preview_pasted(tab, first_audit)
+    previewed = tab.texts(css("tbody tr"))
+    change.happen(campus)
+    wait(5s)
+    expect tab.texts(css("tbody tr")) == previewed
+
+    before = register_of(campus.ed)
+    tab.click("Save")
+    expect alert(tab).starts_with("Nothing was saved. {change.reason}")
+    expect register_of(campus.ed) == before and tab.count(css("tbody tr")) == 3
+    if change is :costs_registered | :apply_handed_over | :deadline_retired {
+      expect summary(tab).contains("Correct the sheet") and not offers_save(tab)
+    } else {
+      wait(1s)
+      tab.click("Save")
+      expect alert(tab) == saved_first_audit
+    }
+  })
+}
+
+test "an import is saved once, whatever the network does" {
+  // Nothing in the register would stop the second of these from being saved again.
+  text = each(first_audit, "Address,Fact,Shows\nuni.example/apply,Fee,£25")
+  play(() => {
+    AuditedCampus { ed, apply, .. } = audited_campus()
+    tab = open_import(ed)
+    preview_pasted(tab, text)
+    tab.set_network(each(:lost_request(1), :lost_reply(1), :late_request(5s), :repeat(5s)))
+    tab.double_click("Save")
+    wait(45s)
+    expect alert(tab).starts_with("Saved: ") and history_of(ed, apply) == ["ed £25", "ed £25"]
+  })
+}
+
+test "an editor who presses Save again after a long outage saves once" {
+  play(() => {
+    AuditedCampus { ed, apply, .. } = audited_campus()
+    tab = open_import(ed)
+    preview_pasted(tab, "Address,Fact,Shows\nuni.example/apply,Fee,£25")
+    tab.set_network(each(:offline, :lost_reply(1_000)))
+    tab.click("Save")
+    wait(2m)
+    tab.set_network(:ok)
+    wait(1m)
+    if offers_save(tab) { tab.click("Save") }
+    expect alert(tab).starts_with("Saved: ") and history_of(ed, apply) == ["ed £25", "ed £25"]
+  })
+}
+
+test "an admin who is in no team isn't offered an import" {
+  play(() => {
+    tab = signed_in("admin").open_tab("/pages")
+    expect tab.is_visible("Download CSV") and not tab.is_visible("Import an audit")
+    tab.visit("/pages/import")
+    expect tab.is_visible("You aren't in a team, so you have no pages to import.")
+  })
+}
