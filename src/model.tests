@@ -22,9 +22,14 @@ pub type PageStep =
   | hand_over(team: Small)
   | start_again  // It's removed, and then registered again.
 
+// A row with no price has nothing under Shows.
+pub data SheetRow { page: Small, fact: FactNumber, price: Small? }
+
 pub type Step =
   | on_fact(person: Small, fact: FactNumber, step: FactStep)
   | on_page(person: Small, page: Small, step: PageStep)
+  | audit(person: Small, rows: [SheetRow; 3])
+  | audit_afresh(person: Small, page: Small, prices: [Small; 2])  // A sheet registers it again.
   | join(person: Small, team: Small)
   | leave(person: Small, team: Small)
   | next_day
@@ -54,9 +59,11 @@ pub fn Model.apply(edit self, step: Step) -> Bool {
   match step {
     :on_fact(person, fact, change) =>
       return @is_in(person, @facts[fact].office) and @facts[fact].apply(change, @day)
-    :on_page(person, page, change) => {
-      if change is :list(fact, _) and @facts[fact].is_retired { return false }
-      return @is_in(person, @pages[page].team) and @pages[page].apply(change, person)
+    :on_page(person, page, change) => return @apply_to_page(person, page, change)
+    :audit(person, rows) => return @audit(person, rows)
+    :audit_afresh(person, page, prices) => {
+      if @facts.any(it => it.is_retired) { return false }
+      return @apply_to_page(person, page, :start_again) and @audit(person, rows_for(page, prices))
     }
     :join(person, team) => _ = @memberships.add((person, team))
     :leave(person, team) => _ = @memberships.swap_remove((person, team))
@@ -69,6 +76,31 @@ pub fn Model.apply(edit self, step: Step) -> Bool {
   }
 
   true
+}
+
+fn Model.apply_to_page(edit self, person: Int, page: Int, step: PageStep) -> Bool {
+  if step is :list(fact, _) and @facts[fact].is_retired { return false }
+  @is_in(person, @pages[page].team) and @pages[page].apply(step, person)
+}
+
+pub fn rows_for(page: Small, prices: [Small]) -> List<SheetRow> {
+  fact_numbers.map(fact => SheetRow { page, fact, price: prices[fact] })
+}
+
+// Each row is done by hand on a copy, which is kept only if they all were.
+fn Model.audit(edit self, person: Int, rows: [SheetRow]) -> Bool {
+  var tried = copy self, done = Set<(Int, Int)>()
+  for row in rows {
+    SheetRow { page, fact, .. } = row
+    price = row.price else continue
+    if @facts[fact].is_retired or not done.add((page, fact)) { return false }
+    is_listed = @pages[page].shown.has(fact)
+    step: PageStep = if is_listed { :confirm(fact, price) } else { :list(fact, price) }
+    if not tried.apply_to_page(person, page, step) { return false }
+  }
+
+  self = tried
+  not done.is_empty()
 }
 
 fn Model.is_in(self, person: Int, team: Int) -> Bool { @memberships.has((person, team)) }
@@ -171,4 +203,20 @@ pub fn Model.standings(self, page: Int) -> List<Text> {
   shown = @pages[page].shown
   tracked = shown.keys().filter(fact => not @facts[fact].is_retired)
   tracked.map(fact => @facts[fact].standing(shown[fact])).sorted()
+}
+
+// Of one person's pages, or else of all of them.
+pub fn Model.download(self, person: Int?) -> List<Text> {
+  var lines = List<Text>()
+  for number, page in @pages {
+    if person is some(it) and not @is_in(it, page.team) { continue }
+    start = "Team {page.team},Page {number}"
+    tracked = page.shown.keys().filter(fact => not @facts[fact].is_retired)
+    if tracked.is_empty() { lines.push("{start},,,") }
+    for fact in tracked {
+      lines.push("{start},Fact {fact},{page.shown[fact]},{@facts[fact].official}")
+    }
+  }
+
+  lines.sorted()
 }

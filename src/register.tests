@@ -1,13 +1,18 @@
 // Compares the register with the plain one in model.tests, over random steps by several people.
 // This calls the exports themselves, and runs the rules on each change, but needs no server.
 import calls { Edit, Seen }
+import csv
 import time
 import server/backend { Now, Tx }
 import server/saved_state
 import ../share/dates { march }
 import ./appearances
+import ./download
 import ./facts { FactDetails, NewFact }
-import ./model { FactStep, Model, PageStep, Step, department, fact_numbers, numbers }
+import ./imports
+import ./model {
+  FactStep, Model, PageStep, SheetRow, Small, Step, department, fact_numbers, numbers,
+}
 import ./overview
 import ./pages { PageDetails }
 import ./roles { Role }
@@ -52,7 +57,10 @@ fn Real.apply(edit self, step: Step) -> Bool {
   @now += 1s
   before = copy @db
   var tx = match step {
-    :on_fact(person, _, _) | :on_page(person, _, _) => saved_state.fake_tx("{person}", @now)
+    :on_fact(person, _, _)
+      | :on_page(person, _, _)
+      | :audit(person, _)
+      | :audit_afresh(person, _, _) => saved_state.fake_tx("{person}", @now)
     else => saved_state.fake_tx("staff", @now, Role.staff.rank())
   }
 
@@ -70,6 +78,8 @@ fn Real.call(edit self, edit tx: Tx, step: Step) {
   match step {
     :on_fact(_, fact, change) => @change_fact(edit tx, fact, change)
     :on_page(_, page, change) => @change_page(edit tx, page, change)
+    :audit(_, rows) => @audit(edit tx, rows)
+    :audit_afresh(_, page, prices) => @audit_afresh(edit tx, page, prices)
     :join(person, team) => @set_member("{team}", "{person}", true)
     :leave(person, team) => @set_member("{team}", "{person}", false)
     :next_day => @now += 24h
@@ -129,6 +139,26 @@ fn Real.change_page(edit self, edit tx: Tx, number: Int, step: PageStep) {
   }
 }
 
+// `team` is only for a page that isn't registered.
+fn Real.audit(edit self, edit tx: Tx, sheet_rows: [SheetRow], team: Str = "") {
+  var text = "Address,Title,Team,Fact,Shows\n"
+  for row in sheet_rows {
+    shows = if row.price is some(price) { "£{price}" } else { "" }
+    text += "uni.example/{row.page},Page {row.page},{team},Fact {row.fact},{shows}\n"
+  }
+
+  preview = imports.preview(backend.fake_user(tx.user_id), @db, @now, text)
+  _ = imports.save(edit @db, edit tx, text, preview.rows.filter_map(it => it.entry()))
+}
+
+fn Real.audit_afresh(edit self, edit tx: Tx, number: Small, prices: [Small]) {
+  page = pages.one(founder(), @db, @page_ids[number]).page
+  pages.remove(edit @db, edit tx, Seen.of(page))
+  @audit(edit tx, model.rows_for(number, prices), page.team)
+  listed = overview.all_pages(founder(), @db, @now)
+  @page_ids[number] = listed.first_where(it => it.page.title == page.title)?.page.id else ""
+}
+
 // ## What people see
 
 fn lines(when: Str, tasks: [Task]) -> List<Text> {
@@ -169,6 +199,19 @@ fn check_pages(real: Real, plain: Model) {
   }
 }
 
+fn check_downloads(real: Real, plain: Model) {
+  expect real.downloaded("founder", false) == plain.download(none)
+  for person in numbers.filter(it => plain.may_read(it)) {
+    expect real.downloaded("{person}", true) == plain.download(person)
+  }
+}
+
+fn Real.downloaded(self, user_id: Str, only_mine: Bool) -> List<Text> {
+  file = download.sheet(backend.fake_user(user_id), @db, @now, only_mine)
+  csv.rows(file, ',')[1..]
+    .map(row => [2, 1, 4, 6, 8].map(at => csv.unescape_formula(row[at])).join(","))
+}
+
 fn Real.whole_history(self, page_id: Str) -> List<Text> {
   var entries = List<Text>(), cursor = ""
   loop {
@@ -199,6 +242,7 @@ fn compare(steps: [Step]) {
     check_first_screens(real, plain)
     check_facts(real, plain)
     check_pages(real, plain)
+    check_downloads(real, plain)
   }
 }
 
