@@ -1,7 +1,9 @@
 #!/usr/bin/env python3
 """Fills the built server with a large register, restarts it, and checks what the screens get."""
 import contextlib
+import csv
 import http.client
+import io
 import json
 import os
 import subprocess
@@ -15,7 +17,7 @@ ADMIN = {"email": "admin@example.com", "password": "a-long-password"}
 cookies = {}
 
 
-def call(export, **arguments):
+def call(export, status=200, **arguments):
     headers = {
         "Content-Type": "application/json",
         "Cookie": "; ".join(cookies.values()),
@@ -26,7 +28,7 @@ def call(export, **arguments):
         connection.request("POST", f"/_calls/{export}", json.dumps(arguments), headers)
         reply = connection.getresponse()
         body = reply.read()
-    assert reply.status == 200, f"{export} got {reply.status}: {body}"
+    assert reply.status == status, f"{export} got {reply.status}: {body[:500]}"
     for cookie in reply.headers.get_all("Set-Cookie", []):
         cookies[cookie.split("=")[0]] = cookie.split(";")[0]
     return json.loads(body)
@@ -108,9 +110,55 @@ def check_joining(fact):
         timed("facts/set_retired", seen=seen, is_retired=is_retired)
 
 
+def download():
+    text = timed("download/sheet", only_mine=False).removeprefix("\ufeff")
+    return list(csv.reader(io.StringIO(text)))
+
+
+def as_text(rows):
+    file = io.StringIO()
+    csv.writer(file).writerows(rows)
+    return file.getvalue()
+
+
+def import_sheet(text):
+    """Gives the pages registered, the values recorded, and how many of those have to change."""
+    rows = timed("imports/preview", text=text)["rows"]
+    entries = [row["verdict"]["accepted"][0] for row in rows]
+    return tuple(timed("imports/save", text=text, previewed=entries).values())
+
+
+def check_sheets():
+    rows = download()
+    assert len({(row[0], row[4]) for row in rows[1:]}) == len(rows) - 1 == PAGES * 2
+    filled_in = rows[:1] + [row[:10] + [row[8]] for row in rows[1:1001]] + rows[1001:1500]
+    assert import_sheet(as_text(filled_in)) == (0, 1000, 0)
+
+    header = ["Address", "Title", "Fact", "Shows", "Where"]
+    new = [[f"uni.example/new/{n // 4}", "New", f"Fee {n % 4}", f"£{n % 2}"] for n in range(1000)]
+    assert import_sheet(as_text([header] + new)) == (250, 1000, 500)
+    assert len(download()) == len(rows) + 1000
+    refusal = call("imports/preview", 400, text=as_text([header] + new + new[:1]))
+    assert "over 1,000 rows" in refusal["message"]
+
+
+def check_largest_sheets():
+    """Each is 2 MB, and is mostly a character that JSON writes in six bytes, or empty cells."""
+    longest = ["\x01" * 120, "Fee 0", "\x01" * 200, "\x01" * 500]
+    rows = [[f"uni.example/long/{n}/".ljust(1100, "a")] + longest for n in range(1000)]
+    text = as_text([["Address", "Title", "Fact", "Shows", "Where"]] + rows)
+    assert import_sheet(text.ljust(2_000_000, "\x01")) == (1000, 1000, 1000)
+    for filling in ["\x01", ",", "\n,"]:
+        text = ("Address,Fact,Shows," + filling * 2_000_000)[:2_000_000]
+        assert timed("imports/preview", text=text)["rows"] == []
+        assert "over 2 MB" in call("imports/preview", 400, text=text + ",")["message"]
+
+
 with tempfile.TemporaryDirectory() as folder:
     with server(folder):
         common_fact = fill()
     with server(folder):
         check(common_fact)
         check_joining(common_fact)
+        check_sheets()
+        check_largest_sheets()
