@@ -79,7 +79,7 @@ pub fn all_listed(
 
 pub data FactOnPage { fact: FactSummary, appearance: ListedAppearance }
 
-spec fn FactOnPage.is_true_to(self, db: State, page_id: Text, today: Date) -> Bool {
+pub spec fn FactOnPage.is_true_to(self, db: State, page_id: Text, today: Date) -> Bool {
   opaque
 
   db.has_in_force(@fact.id, @fact.in_force.value, today)

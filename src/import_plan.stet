@@ -5,13 +5,15 @@ import unicode
 import ../share/import_labels { Label }
 import ../share/values { Kind, Value }
 import ./addresses
-import ./pages { PageDetails }
+import ./pages
 import ./rows { Address, Name, Note }
 import ./schedule { Schedule, Standing }
 import ./sheet { Row }
 import ./state { State, Viewer }
 
-pub type Place = registered(id: Text, team_id: Text) | unregistered(PageDetails)
+pub data NewPage { title: Name, address: Address, team_id: Text }
+
+pub type Place = registered(id: Text, team_id: Text) | unregistered(NewPage)
 
 pub fn Place.team_id(self) -> Text {
   match self {
@@ -33,10 +35,41 @@ pub fn PlannedRow.entry(self) -> Entry? {
   if @verdict is :accepted(entry, _) { entry } else { none }
 }
 
+// It has the row's own Shows and Where, for a fact that isn't retired, on a page of the editor's.
+pub spec fn Entry.is_allowed(self, db: State, editor_id: Text, row: Row) -> Bool {
+  (@number, @spot) == (row.number, row.spot)
+    and db.is_tracked(@fact_id)
+    and db.facts.row(@fact_id)?.kind.parse(row.shows) == @value
+    and match @place {
+      :registered(id, _) => db.edits(editor_id, id)
+      :unregistered(page) => db.is_member(editor_id, page.team_id)
+    }
+}
+
+// If it's accepted, it's shown with the value and the note that it would save, and today's
+// standing.
+spec fn PlannedRow.is_true_to(self, db: State, editor_id: Text, today: Date, row: Row) -> Bool {
+  :accepted(entry, standing) = @verdict else return true
+  is_listed = entry.place is :registered(id, _) and db.appearance(id, entry.fact_id) is not none
+  entry.is_allowed(db, editor_id, row)
+    and (@cells.number, @cells.shows, @cells.spot) == (entry.number, entry.value, entry.spot)
+    and db.saved_schedule(entry.fact_id, today)?.true_standing(entry.value) == standing
+    and (entry.label is :confirmation) == is_listed
+}
+
 pub fn plan(db: State, editor: Viewer, today: Date, rows: [Row]) -> List<PlannedRow> {
+  claim if succeeds {
+    result.size == rows.size
+      and every at, it in result { it.is_true_to(db, editor.id, today, rows[at]) }
+  }
+
   var planner = Planner(db, editor, today)
   var planned = List<PlannedRow>()
-  for row in rows {
+  for done, row in rows {
+    invariant db.are_tracked(planner.schedules, today) and planner.has_own_teams(db, editor.id)
+    invariant planned.size == done
+      and every at, it in planned { it.is_true_to(db, editor.id, today, rows[at]) }
+
     var cells = copy row
     verdict = planner.accept(db, editor, row, edit cells) catch e { Verdict.refused(e.message) }
     planned.push(PlannedRow { cells, verdict })
@@ -46,13 +79,19 @@ pub fn plan(db: State, editor: Viewer, today: Date, rows: [Row]) -> List<Planned
 }
 
 // `details` is none if that row's title or team was refused.
-data FirstRow { number: Int, details: PageDetails? = none }
+data FirstRow { number: Int, details: NewPage? = none }
 
 data Planner {
   schedules: Map<Text, Schedule>,
   fact_ids: Map<Text, List<Text>>,               // By name. Some may be retired.
   first_rows: Map<Text, FirstRow> = Map(),       // Of unregistered pages, by their address's key.
   row_numbers: Map<(Place, Text), Int> = Map(),  // By page and fact.
+}
+
+spec fn Planner.has_own_teams(self, db: State, editor_id: Text) -> Bool {
+  every _, first in @first_rows {
+    if first.details is some(page) { db.is_member(editor_id, page.team_id) }
+  }
 }
 
 fn Planner.new(db: State, editor: Viewer, today: Date) -> Planner {
@@ -66,6 +105,17 @@ fn Planner.new(db: State, editor: Viewer, today: Date) -> Planner {
 
 // Fails with the row's problem, if it has one.
 fn Planner.accept(edit self, db: State, editor: Viewer, row: Row, edit cells: Row) -> Verdict {
+  claim @schedules == old @schedules
+  claim if (old self).has_own_teams(db, editor.id) { @has_own_teams(db, editor.id) }
+  claim every today: Date {
+    if succeeds
+        and db.are_tracked(old @schedules, today)
+        and (old self).has_own_teams(db, editor.id)
+        and old cells == row {
+      PlannedRow { cells, verdict: result }.is_true_to(db, editor.id, today, row)
+    }
+  }
+
   if row.overflows {
     fail calls.invalid(
       "This has more cells than there are columns. Put quotes around a cell that has a comma or a semicolon."
@@ -138,7 +188,9 @@ fn registered_id(db: State, address: Str) -> Text? {
   id
 }
 
-fn new_page(db: State, editor: Viewer, row: Row, address: Address) -> PageDetails {
+fn new_page(db: State, editor: Viewer, row: Row, address: Address) -> NewPage {
+  claim if succeeds { db.is_member(editor.id, result.team_id) }
+
   title =
     Name.of(row.title) else fail calls.invalid("A new page needs a Title, of up to 120 characters.")
 
@@ -149,7 +201,7 @@ fn new_page(db: State, editor: Viewer, row: Row, address: Address) -> PageDetail
     fail calls.invalid("You're in {names}, so a new page needs a Team.")
   }
 
-  PageDetails { title, address, team_id }
+  NewPage { title, address, team_id }
 }
 
 // ## The fact and its value

@@ -1,10 +1,9 @@
 // Bringing an audit in from a spreadsheet.
 import calls
 import server/backend { Now, Tx, User }
-import ./appearances
-import ./import_plan { Entry, Place, PlannedRow }
-import ./pages { PageDetails }
-import ./sheet
+import ./import_plan { Entry, PlannedRow }
+import ./import_save
+import ./sheet { Row }
 import ./state { State }
 
 // The rows that have problems come first.
@@ -14,8 +13,8 @@ export query preview(user: User, db: State, now: Now, text: Text) -> Preview {
   editor = db.viewer(user)
   db.check_in_any_team(editor)
   read = sheet.read(text)
-  rows = import_plan.plan(db, editor, db.calendar.today(now), read.rows)
-  Preview { rows: rows.sorted_by(it => it.verdict is :accepted(_, _)), skipped: read.skipped }
+  planned = import_plan.plan(db, editor, db.calendar.today(now), read.rows)
+  Preview { rows: planned.sorted_by(it => it.verdict is :accepted(_, _)), skipped: read.skipped }
 }
 
 pub data Outcome { pages_registered: Int, values_recorded: Int, to_change_now: Int }
@@ -23,16 +22,25 @@ pub data Outcome { pages_registered: Int, values_recorded: Int, to_change_now: I
 // `previewed` is what the editor was shown. The sheet is planned again, and has to come to the
 // same.
 export mutation save(edit db: State, edit tx: Tx, text: Text, previewed: List<Entry>) -> Outcome {
+  claim if succeeds { import_save.is_saved_exactly(old db, db, tx, previewed) }
+  claim if succeeds {
+    are_allowed(previewed, old db, tx.user_id, sheet.read(text).rows)
+  }
+
   editor = db.author(tx)
   db.check_in_any_team(editor)
-  rows = import_plan.plan(db, editor, db.calendar.today(tx.now), sheet.read(text).rows)
-  check_unchanged(rows, previewed)
-  carry_out(edit db, edit tx, previewed)
+  planned = import_plan.plan(db, editor, db.calendar.today(tx.now), sheet.read(text).rows)
+  check_unchanged(planned, previewed)
+  import_save.carry_out(edit db, edit tx, previewed)
   Outcome {
     pages_registered: previewed.count(it => it.label is :new_page),
     values_recorded: previewed.size,
-    to_change_now: rows.count(it => it.verdict is not :accepted(_, :current)),
+    to_change_now: planned.count(it => it.verdict is not :accepted(_, :current)),
   }
+}
+
+spec fn are_allowed(entries: [Entry], db: State, editor_id: Text, rows: [Row]) -> Bool {
+  entries.size == rows.size and every at, it in entries { it.is_allowed(db, editor_id, rows[at]) }
 }
 
 // ## Comparing with the preview
@@ -40,6 +48,10 @@ export mutation save(edit db: State, edit tx: Tx, text: Text, previewed: List<En
 const most_reasons = 5
 
 fn check_unchanged(rows: [PlannedRow], previewed: [Entry]) {
+  claim succeeds
+    == (0 < rows.size == previewed.size
+      and every at, it in previewed { rows[at].verdict is :accepted(entry, _) and entry == it })
+
   if rows.is_empty() { fail calls.invalid("There's nothing to save.") }
   if rows.map(it => it.entry()) == previewed.map(it => some(it)) { return }
 
@@ -74,27 +86,4 @@ fn difference(row: PlannedRow, previewed: Entry?) -> Text? {
 
   if entry.place != was.place { return "{start} now reaches another page at that address." }
   "{start} isn't as it was previewed."
-}
-
-// ## Saving
-
-// This calls what the forms call, so it can do no more than the editor could by hand.
-fn carry_out(edit db: State, edit tx: Tx, entries: [Entry]) {
-  var new_ids = Map<PageDetails, Text>()
-  for entry in entries {
-    page_id = match entry.place {
-      :registered(id, _) => copy id
-      :unregistered(details) => {
-        if not new_ids.has(details) { new_ids[details] = pages.register(edit db, edit tx, details) }
-        copy new_ids[details]
-      }
-    }
-
-    if entry.label is :confirmation {
-      _ = appearances.confirm(edit db, edit tx, page_id, entry.fact_id, entry.value)
-      if not entry.spot.is_empty() { db.set_spot(page_id, entry.fact_id, entry.spot) }
-    } else {
-      appearances.add(edit db, edit tx, page_id, entry.fact_id, entry.value, entry.spot)
-    }
-  }
 }

@@ -9,6 +9,7 @@ import ./download { unmarked }
 import ./facts { FactDetails }
 import ./import_plan { faulty_audit }
 import ./main { play }
+import ./pages { PageDetails }
 import ./reminders { inbox, inbox_after }
 import ./sheet { first_audit, first_audit_with }
 import ./teams

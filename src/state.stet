@@ -6,6 +6,7 @@ part asks
 part invariants
 part meaning
 part rules
+part sightings
 
 import calls
 import time { Date }
