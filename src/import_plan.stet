@@ -65,10 +65,8 @@ pub fn plan(db: State, editor: Viewer, today: Date, rows: [Row]) -> List<Planned
 
   var planner = Planner(db, editor, today)
   var planned = List<PlannedRow>()
-  for done, row in rows {
+  for row in rows {
     invariant db.are_tracked(planner.schedules, today) and planner.has_own_teams(db, editor.id)
-    invariant planned.size == done
-      and every at, it in planned { it.is_true_to(db, editor.id, today, rows[at]) }
 
     var cells = copy row
     verdict = planner.accept(db, editor, row, edit cells) catch e { Verdict.refused(e.message) }

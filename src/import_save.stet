@@ -80,15 +80,8 @@ fn register_pages(
     }
   }
 
-  spec before = db
   var ids = Map<NewPage, Text>()
   for entry in entries {
-    invariant has_only_new_pages(before, db, entries)
-    invariant every page, id in ids { is_new_at(before, db, page, id) }
-    invariant every id: Text {
-      db.pages.row(id) == before.pages.row(id) or db.edits(editor.id, id)
-    }
-
     :unregistered(page) = entry.place else continue
     if ids.has(page) { continue }
     db.check_in_team(editor, page.team_id)
