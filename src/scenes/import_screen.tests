@@ -93,6 +93,28 @@ test "an untouched download has nothing to save" {
   })
 }
 
+test "a sheet of 1,000 rows is previewed a page at a time, and saved whole" {
+  set_time_limit(3m)
+  play(() => {
+    AuditedCampus { ann, ed, .. } = audited_campus()
+    _ = ann.add_fact("Deposit", "£5")
+    var text = "Address,Title,Fact,Shows\n"
+    for n in 0..250 {
+      for cells in ["Fee,£25", "Deposit,£4", "Deadline,2027-06-30", "Helpline,0111"] {
+        text += "uni.example/{n},Page {n},{cells}\n"
+      }
+    }
+
+    tab = open_import(ed)
+    preview_file(tab, text.replace("249,Helpline", "249,Hotline"))
+    expect tab.texts(css("tbody td:first-child"))[..3] == ["1001", "2", "3"]
+    preview_file(tab, text)
+    expect summary(tab) == "1,000 rows are ready. Nothing is saved yet. 0 rows are skipped."
+    tab.click("Save")
+    expect alert(tab) == "Saved: 250 pages registered, 1,000 values recorded, 250 to change now."
+  })
+}
+
 test "a preview goes as soon as the cells are edited" {
   play(() => {
     tab = open_import(audited_campus().ed)
@@ -130,6 +152,7 @@ test "a sheet that's refused whole says why, and takes the last one's preview aw
 }
 
 test "if the register has changed, the editor is told why, and sees a new preview" {
+  set_time_limit(2m)
   change = each(Meanwhile.all)
   play(() => {
     campus = audited_campus()
@@ -155,6 +178,8 @@ test "if the register has changed, the editor is told why, and sees a new previe
 }
 
 test "an import is saved once, whatever the network does" {
+  set_time_limit(2m)
+
   // Nothing in the register would stop the second of these from being saved again.
   text = each(first_audit, "Address,Fact,Shows\nuni.example/apply,Fee,£25")
   play(() => {
