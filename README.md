@@ -1,6 +1,6 @@
 # Where That Fact Appears
 
-A register for a university's web editors. Offices keep the official value of each fee, date and phone number. Editors list the pages that repeat them, and confirm what each page shows. When an office enters a new value, the editors get a list of pages to change, on screen and by mail, and the office sees every value that's still on display. Editors are also mailed when a value is taken back or a page joins their list, and a team that mail wouldn't reach is marked "Nobody to tell". The app goes by what editors confirm, and never fetches a page.
+A register for a university's web editors. Offices keep the official value of each fee, date and phone number. Editors list the pages that repeat them, and confirm what each page shows. When an office enters a new value, the editors get a list of pages to change, on screen and by mail, and the office sees every value that's still on display. Editors are also mailed when a value is taken back or a page joins their list, and a team that mail wouldn't reach is marked "Nobody to tell". An audit can be imported from a spreadsheet, and the register downloaded as one. The app goes by what editors confirm, and never fetches a page.
 
 ## Starting it
 
@@ -8,9 +8,17 @@ A register for a university's web editors. Offices keep the official value of ea
 
 Sign in at http://127.0.0.1:8081. Choose the time zone under Settings, and then add an office and a department under Teams. To try it alone, put yourself in both. Anyone can create an account, but sees nothing until staff put them in a team. `stet run` prints mail instead of sending it, and needs Node 22.15 or later.
 
-[NOTES.md](NOTES.md) has the rules, and who may do what. In the code, start with src/rows.stet, src/rules.stet and src/schedule.stet, and for the mail with src/reminders.stet. The screens are in site/src/, and most of their tests in src/scenes/.
+[NOTES.md](NOTES.md) has the rules, and who may do what. In the code, start with src/rows.stet, src/rules.stet and src/schedule.stet, for the mail with src/reminders.stet, and for spreadsheets with src/imports.stet. The screens are in site/src/, and most of their tests in src/scenes/.
+
+## Auditing in a spreadsheet
+On Pages, press Download CSV, and write what each page shows under Shows. Add a row for each new page or fact. Then press Import an audit, and paste the cells or choose the file, saved as "CSV UTF-8". Nothing is saved until you've seen the preview and pressed Save. A sheet of your own needs the columns Address, Fact and Shows, and Title for a new page.
+
+**Write a date as 15 January 2027 or 2027-01-15.** Any other form is refused, such as 15/01/2027 or 15 January 27. A spreadsheet may rewrite a date, or drop a phone number's first 0, as you type it, so format Shows as text or begin the cell with a '.
 
 ## Limits
+- An import may have 1,000 rows that aren't skipped, and 2 MB, which is 2,000,000 bytes. A large university's whole download can be over that, so import "My pages" or a part of it.
+- Nothing says who wrote a sheet, so a ' that a download could have added is always dropped. Write '90s as ''90s. A pasted cell that's wholly in double quotes loses them, and one that opens a quote and never closes it has the sheet refused.
+- Previewing the same sheet again is a new import, and saving it confirms its rows again.
 - When a value is taken back, the page's editors are mailed, but the page stays current, on the editor's last word. If someone changed it and ignores that mail, the register doesn't know.
 - A value that only an earlier release mailed isn't remembered, so nobody is told if it's taken back.
 - A mail that the relay refuses for good isn't tried again, and its team isn't marked "Nobody to tell". One that may or may not have arrived is sent again an hour later, so it can come twice.
@@ -21,7 +29,7 @@ Sign in at http://127.0.0.1:8081. Choose the time zone under Settings, and then 
 
 No mutation or job can break these, including one that's added later. They're also checked on every change, and no change may skip their proof.
 - Only someone in a fact's office changes the fact or its values. A fact keeps its kind, and is never deleted.
-- Only a page's editors change it, or say what it shows.
+- Only a page's editors change it, or say what it shows. That covers a page that an import registers.
 - Only staff change the teams, and only an admin changes the time zone.
 - A new fact has a value that starts that day. A value is never backdated or edited, or withdrawn once it has started.
 - Each value and confirmation is saved with who made it and when.
@@ -40,24 +48,28 @@ These are proved of the queries and mutations that exist today.
 | The teams that are sent as having nobody to tell are just those with no account that's both enabled and accepted | That those are the accounts that get mail, and drawing the mark |
 | Anyone who may read the register is sent every fact, with each value on display once, its standing and its number of pages. A fact's screen also gets each of those pages once | Drawing them, and which of an office's facts are on its first screen |
 | Adding a fact or entering a value saves the value that was sent, once it's been tidied, with its start. An office can always withdraw a value that hasn't started | Which new facts and values are refused, and that a second value for today replaces the first |
+| An import that's saved records each row that was sent back from its preview, in the editor's name, with one history entry each. An empty Where keeps the old note. It changes no other fact on any page, no registered page, and no fact, value or team, and adds no page but those rows' | That the screen sends back the preview that it drew, that a repeated call is saved once, that an unchanged preview is accepted, the counts afterwards, and the effect on mail |
+| Each value that an import saves is its row's Shows, once it's been tidied, for a fact that isn't retired, on a page of the editor's. A row that a preview accepts has that value and today's standing, and is a "Confirmation" exactly when the fact is listed on its page | Reading the sheet's cells, which rows are skipped or refused, which page, team and fact a row names, and that a save stops when those have changed |
+| The lines that are worked out for a download have each tracked fact on each of its pages exactly once, with the value listed, the one in force and its standing. A page with no such fact has one line, and there are no others. Its pages are all of them, or just the editor's | That the screen asks for the open tab's, the order, writing the lines as CSV, and the protecting marks. No test opens the file in a real spreadsheet |
 | A member who is in no team gets the same refusal from each of the register's queries and mutations, whatever is saved, and nothing for the first screen. src/privacy.stet lists them | That the list is complete, that visitors are refused, and that only staff see email addresses. How long a reply takes isn't checked at all |
 | Changing the time zone never turns the date back | |
 
 ## What's only checked as it runs
-A change that broke one of these would save nothing. Both are tested too.
+A change that broke one of these would save nothing. Each is tested too.
 - No page is given an address that another has. Which addresses count as one page is only tested, and two that an earlier release took for different pages both stay.
 - Only staff set someone else's name.
+- An import doesn't have two rows for one page and fact.
 
 ## What's tested
 `stet test --scripts` runs all the tests. It needs Chromium and Python 3.9 or later.
-- src/register.tests compares the register with a plain model, over random steps by three people in three teams, with two facts and three pages. They enter, withdraw, confirm, retire, hand over, remove, join and leave while days pass. After each step it compares whether that was refused, everyone's list, the values on display and each page's history.
-- src/scenes/mail.tests compares every mail that the server sends with another plain model, over random changes by day and night, outages and restarts. It has three editors, two facts and two pages. Invitations, removed pages, and mails that are refused or cut short have only their own cases.
-- Over random steps too: that an open screen keeps offering the value that the editor read, that an editor's mails are an hour apart through outages and restarts, and that an address is the same page however it's spelled.
+- src/register.tests compares the register with a plain model, over random steps by three people in three teams, with two facts and three pages. They enter, withdraw, confirm, import, retire, hand over, remove, join and leave while days pass. After each step it compares whether that was refused, everyone's list, the values on display, each page's history and everyone's download.
+- src/scenes/mail.tests compares every mail that the server sends with another plain model, over random changes by day and night, outages and restarts. It has three editors, two facts and two pages, and about half of its confirmations are imported. Invitations, removed pages, and mails that are refused or cut short have only their own cases.
+- Over random steps too: that an open screen keeps offering the value that the editor read, that an editor's mails are an hour apart through outages and restarts, that an address is the same page however it's spelled, and that a cell is read back as it was written for a download.
 - The screens and the mail, including lost replies and people who act at once. The tests of people who act at once try only about ten orders each.
-- A script runs the built server with 200 facts and 3,000 pages. It doesn't wait for the hourly mail.
+- A script runs the built server with 200 facts and 3,000 pages, and imports sheets of 1,000 rows and of 2 MB. It doesn't wait for the hourly mail.
 
 ## Stet's parts
-The screens use the starter's look, data_table, dialog, toasts, tabs, menus, tooltips, combobox, relative_time, avatar and icons. The pages to change are a plain list and not a data_table, since paging or filtering could hide a row's warning that the official value has changed. diff_view is left out because a value is only a few words, and shortcuts because no screen has more than a few commands.
+The screens use the starter's look, data_table, dialog, toasts, tabs, menus, tooltips, combobox, relative_time, avatar, icons and the file button from uploads. Its queue and drop zone are left out, since a sheet is one file that's read in the browser, and so is data_table's grid, since a sheet is corrected in its own spreadsheet. The pages to change are a plain list and not a data_table, since paging or filtering could hide a row's warning that the official value has changed. diff_view is left out because a value is only a few words, and shortcuts because no screen has more than a few commands.
 
 ## Putting it online
 Stet's pages are experimental. After changing a saved type, run `stet accept` and commit saved/.
