@@ -1,7 +1,7 @@
 # Notes
 
 ## Open questions for the owner
-There are none.
+- **Which value does "ok" mean in a download that's older than the official value?** Say that Ed downloads while the fee is £25, finds £25 on his page and writes "ok", and £30 starts before he imports. The ticket only says "the fact's official value". Recording £30 would call his page current and take it off his list, against rule 3. So it's recorded as £25, from the row's In force, and previewed as out of date. If Ed checked against £30 instead, he has to write that out or empty the cell.
 
 ## Rules that must always hold
 A *team* is an office or a department. Only offices keep facts, and any team can keep pages. A page's *editors* are the people in its team.
@@ -30,6 +30,7 @@ A *team* is an office or a department. Only offices keep facts, and any team can
 14. An import saves exactly what its preview showed, once, or nothing at all.
 15. An import does only what that editor could do by hand, and confirms only what's written under Shows.
 16. A download has each tracked fact on each of its pages exactly once, and only the register's readers get one.
+17. A row with "ok" is saved, and counts everywhere, just as if its value had been written out.
 
 ## Other rules that a user would notice
 - A value starts at midnight in the university's time zone, which is UTC until an admin sets it. Changing the zone never turns the date back, so one where it's already tomorrow starts tomorrow's values for good. Settings says so before a zone is saved.
@@ -65,14 +66,18 @@ A *team* is an office or a department. Only offices keep facts, and any team can
   - Its columns are Address, Title, Team, Office, Fact, Where, Listed as, Confirmed on, In force, Standing and Shows, which is empty. "Confirmed on" is the date in the university's zone.
   - It has a row for each fact on a page that isn't retired, and one for a page with no such fact. They're ordered by team, title and fact, whatever their case.
   - A cell that a spreadsheet might run or convert begins with a ', which importing drops.
-- An import is pasted cells, or a UTF-8 CSV file with commas or semicolons. Its first row names the columns, in any order. Address, Fact and Shows are required, Title, Team, Office and Where are optional, and others are ignored.
+- An import is pasted cells, or a UTF-8 CSV file with commas or semicolons. Its first row names the columns, in any order. Address, Fact and Shows are required, Title, Team, Office and Where are optional, and others are ignored, apart from In force beside an "ok".
   - Names of columns, teams, offices and facts match whatever their case and outer spaces. Every cell loses its outer spaces.
   - A row whose Shows has nothing visible is skipped, whatever else it holds. An empty line between rows counts as one.
   - An unregistered address registers a page, with the Title and Team of its first unskipped row. Team may be blank if the editor has only one. Any other row's Title and Team are ignored.
   - Fact names a fact that isn't retired. Office is needed only if several have that name, but has to be right if it's given.
   - Shows is listed or confirmed in the editor's name, and counts everywhere as if done by hand. A blank Where keeps the old note. Nothing is removed, and no fact is made or changed.
+  - "ok" under Shows stands for the fact's official value, whatever its kind. It has to be the whole cell, in any case and with any outer spaces or invisible characters. In a form, it's just a value.
+  - That's the value in force when the sheet is previewed, unless the row's In force has one that was in force earlier. Anything else under In force is ignored, and so is a second such column. So it's never a value that's only waiting to start, and what the page was listed with plays no part.
   - A sheet is refused whole if it can't be read, lacks a required column, repeats a known one, or is too large.
 - An import's preview saves nothing. It gives each unskipped row its number in the spreadsheet and a label, which is "New page", "New on page" or "Confirmation". Rows with problems come first, and Save is offered only with none of those and something to save.
+  - The line above it counts the rows that are skipped, if any. When Save is offered, it also counts those that aren't current, if any.
+  - A row with "ok" is shown with its value and standing, and a note that the sheet said "ok". Save records that value even if another has started since, and nothing keeps the word.
   - A problem is another team's page, an unknown or ambiguous fact, a second row for one page and fact, or anything that the forms would refuse.
   - So is a row with text beyond the last column, since an unquoted "£9,250" would be read as "£9". So is each later row of a new page whose Title or Team is a problem.
   - Where an earlier release let one page in twice, a row has to give the exact address of one of them.
