@@ -140,7 +140,8 @@ view Instructions() {
 view PreviewSection(shown: Previewed, on.save) {
   live rows = shown.preview.rows
   live problems = @rows.count(it => it.verdict is :refused(_))
-  live skipped = shown.preview.skipped.with_noun("row is", "rows are")
+  live not_current = @rows.count(it => it.verdict is not :accepted(_, :current))
+  live skipped = shown.preview.skipped
 
   <section class="import-preview">
     <header>
@@ -152,9 +153,11 @@ view PreviewSection(shown: Previewed, on.save) {
           } else if @rows.is_empty() {
             "There's nothing to save."
           } else {
-            "{@rows.size.with_noun("row is", "rows are")} ready. Nothing is saved yet."
+            "{@rows.size.with_noun("row is", "rows are")} ready"
+            if @not_current > 0 { ", and {@not_current.with_noun("isn't", "aren't")} current" }
+            ". Nothing is saved yet."
           }
-          " {@skipped} skipped."
+          if @skipped > 0 { " {@skipped.with_noun("row is", "rows are")} skipped." }
         </p>
       </hgroup>
       if @problems == 0 and not @rows.is_empty() {

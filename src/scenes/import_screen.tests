@@ -51,7 +51,8 @@ test "an editor previews a file or pasted cells, and saves them" {
       "3 Costs uni.example/costs Physics Deadline Admissions 30 June 2027 Current New on page",
       "4 Apply uni.example/apply Physics Fee Admissions £25 Current Confirmation",
     ]
-    expect summary(tab) == "3 rows are ready. Nothing is saved yet. 1 row is skipped."
+    expect summary(tab)
+      == "3 rows are ready, and 1 isn't current. Nothing is saved yet. 1 row is skipped."
     expect register_of(ed) == before
 
     tab.click("Save")
@@ -74,11 +75,31 @@ test "problems come first, and Save is offered once the sheet has been corrected
       "7 uni.example/new Fee £25 A new page needs a Title, of up to 120 characters.",
       "2 Costs uni.example/costs Physics Fee Admissions £25 Current New page",
     ]
-    expect summary(tab)
-      == "5 rows have problems. Correct the sheet, and try again. 0 rows are skipped."
+    expect summary(tab) == "5 rows have problems. Correct the sheet, and try again."
     expect not offers_save(tab)
     preview_file(tab, first_audit)
     expect offers_save(tab)
+  })
+}
+
+test "the line above a preview counts every row that isn't current, but only beside Save" {
+  play(() => {
+    AuditedCampus { ann, ed, fee, .. } = audited_campus()
+    ann.enter(fee, "£30")
+    ann.enter(fee, "£35", on_march: 10)
+    var text = "Address,Title,Fact,Shows\nuni.example/apply,,Fee,£30\n"
+    tab = open_import(ed)
+    preview_pasted(tab, text)
+    expect summary(tab) == "1 row is ready. Nothing is saved yet."
+
+    for price in [25, 35, 52] { text += "uni.example/{price},Costs,Fee,£{price}\n" }
+    preview_pasted(tab, text)
+    expect tab.texts(css("tbody .badge")) == ["Current", "Out of date", "Too early", "Not official"]
+    expect summary(tab) == "4 rows are ready, and 3 aren't current. Nothing is saved yet."
+
+    preview_pasted(tab, "{text}uni.example/apply,,Fees,£30\nuni.example/apply,,Deadline,")
+    expect summary(tab)
+      == "1 row has a problem. Correct the sheet, and try again. 1 row is skipped."
   })
 }
 
@@ -109,7 +130,7 @@ test "a sheet of 1,000 rows is previewed a page at a time, and saved whole" {
     preview_file(tab, text.replace("249,Helpline", "249,Hotline"))
     expect tab.texts(css("tbody td:first-child"))[..3] == ["1001", "2", "3"]
     preview_file(tab, text)
-    expect summary(tab) == "1,000 rows are ready. Nothing is saved yet. 0 rows are skipped."
+    expect summary(tab) == "1,000 rows are ready, and 250 aren't current. Nothing is saved yet."
     tab.click("Save")
     expect alert(tab) == "Saved: 250 pages registered, 1,000 values recorded, 250 to change now."
   })
