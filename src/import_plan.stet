@@ -129,7 +129,13 @@ fn Planner.accept(edit self, db: State, editor: Viewer, row: Row, edit cells: Ro
   }
 
   @row_numbers[(place, fact_id)] = row.number
-  value = read_value(fact.kind, row.shows)
+  schedule = @schedules[fact_id]
+  value = if row.says_ok {
+    meant_by_ok(fact.kind, schedule, row.in_force)
+  } else {
+    read_value(fact.kind, row.shows)
+  }
+
   cells.shows = value
   spot = Note.of(row.spot) else fail calls.invalid("Keep Where to 500 characters.")
   label: Label = match place {
@@ -139,7 +145,7 @@ fn Planner.accept(edit self, db: State, editor: Viewer, row: Row, edit cells: Ro
   }
 
   entry = Entry { number: row.number, label, place, fact_id, value, spot }
-  :accepted(entry, @schedules[fact_id].standing(value))
+  :accepted(entry, schedule.standing(value))
 }
 
 // ## The page
@@ -224,6 +230,12 @@ fn Planner.find_fact(self, db: State, row: Row) -> Text {
 }
 
 fn office_of(db: State, fact_id: Str) -> Text { db.team(db.fact(fact_id).office_id).name }
+
+// If the office has replaced the value that the editor saw, "ok" doesn't vouch for the new one.
+fn meant_by_ok(kind: Kind, schedule: Schedule, seen: Str) -> Value {
+  if kind.parse(seen) is some(value) and schedule.standing(value) is :outdated { return value }
+  schedule.in_force().value
+}
 
 fn read_value(kind: Kind, shows: Str) -> Value {
   if kind.parse(shows) is some(value) and (kind is not :date or is_plain_date(shows)) {

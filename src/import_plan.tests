@@ -143,6 +143,20 @@ test "a row is refused for whatever the forms would refuse, or for a cell too ma
   })
 }
 
+test "ok is the value in force, of any kind, and not the page's or one that's waiting" {
+  play(() => {
+    campus.AuditedCampus { ann, ed, fee, .. } = audited_campus()
+    _ = ann.add_fact("Venue", "Main hall", :other)
+    ann.enter(fee, "£30")
+    ann.enter(fee, "£35", on_march: 10)
+    expect alone(ed, "uni.example/apply,,,Fee,,ok") == "Confirmation, £30, current"
+    expect alone(ed, "uni.example/apply,,,Deadline,,ok") == "New on page, 30 June 2027, current"
+    expect alone(ed, "uni.example/apply,,,Venue,,ok") == "New on page, Main hall, current"
+    expect alone(ed, "uni.example/new,New,,Helpline,,ok") == "New page, 0111, current"
+    expect alone(ed, "uni.example/apply,,,Fee,,ok £25") == "Confirmation, ok £25, unofficial"
+  })
+}
+
 test "a date has to be written in one of two ways" {
   expect read_value(:date, each("5 May 2027", "05 May 2027", "2027-05-05", "5\u{a0}May  2027"))
     == "5 May 2027"

@@ -29,7 +29,8 @@ export mutation save(edit db: State, edit tx: Tx, text: Text, previewed: List<En
 
   editor = db.author(tx)
   db.check_in_any_team(editor)
-  planned = import_plan.plan(db, editor, db.calendar.today(tx.now), sheet.read(text).rows)
+  rows = as_previewed(sheet.read(text).rows, previewed)
+  planned = import_plan.plan(db, editor, db.calendar.today(tx.now), rows)
   check_unchanged(planned, previewed)
   import_save.carry_out(edit db, edit tx, previewed)
   Outcome {
@@ -44,6 +45,12 @@ spec fn are_allowed(entries: [Entry], db: State, editor_id: Text, rows: [Row]) -
 }
 
 // ## Comparing with the preview
+
+// An "ok" keeps the value that it was previewed with, even if another has started since.
+fn as_previewed(rows: [Row], previewed: [Entry]) -> List<Row> {
+  seen = Map.of(previewed, it => (it.number, Text(it.value)))
+  rows.map(row => Row { ..row, in_force: seen.get(row.number) else row.in_force })
+}
 
 const most_reasons = 5
 

@@ -2,6 +2,7 @@ import calls { Edit, Seen }
 import csv
 import tasks
 import server/scenarios { anonymous, checkpoint, wait }
+import ../share/values
 import ./account { joined, signed_in }
 import ./appearances { history_of }
 import ./campus { Actor, AuditedCampus, audited_campus }
@@ -227,6 +228,94 @@ test "a long list of changes is cut short" {
 
   expect check_unchanged(rows, []) fails e
     and e.message.ends_with("Row 5: No. Row 6: No. 2 other rows have changed too.")
+}
+
+// ## "ok"
+
+const apply_is_ok = "Address,Fact,Shows\nuni.example/apply,Fee,ok"
+
+test "ok confirms today's value, and the page still has to change to the next one" {
+  play(() => {
+    AuditedCampus { ann, ed, fee, apply, .. } = audited_campus()
+    ann.enter(fee, "£30", on_march: 10)
+    file = ed.client.send(Server.download.sheet(true))
+    expect ed.import_sheet(filled_in(file, 1, "Apply", _ => "ok")) == outcome(0, 1, 0)
+    expect history_of(ed, apply) == ["ed £25", "ed £25"]
+    expect register_of(ed)[1].ends_with("|£25|Current")
+    upcoming = ed.client.send(Server.todo.home())?.todo.upcoming else []
+    expect upcoming.flat_map(
+      task => task.appearances.map(it => "{it.page.title} to {task.target.value}")
+    ) == ["Apply to £30"]
+  })
+}
+
+test "ok is saved as it was previewed, even if another value has started since" {
+  is_overnight = each(false, true)
+  play(() => {
+    AuditedCampus { ann, ed, fee, apply, .. } = audited_campus()
+    entries = ed.entries(apply_is_ok)
+    expect entries == ed.entries(apply_shows_25)
+    ann.enter(fee, "£30", on_march: if is_overnight { 2 } else { 1 })
+    if is_overnight { wait(14h) }
+    expect ed.client.send(Server.imports.save(apply_is_ok, entries)) == outcome(0, 1, 1)
+    expect history_of(ed, apply) == ["ed £25", "ed £25"]
+    expect register_of(ed)[1].ends_with("|£25|Out of date")
+  })
+}
+
+test "so is an ok that's saved just as the office enters another value" {
+  set_time_limit(2m)
+  play(() => {
+    AuditedCampus { ann, ed, fee, .. } = audited_campus()
+    entries = ed.entries(apply_is_ok)
+    simulate(only: [], () => {
+      _ = tasks.map_index(2, i => {
+        if i == 0 {
+          ann.enter(fee, "£30")
+        } else {
+          _ = ed.client.send(Server.imports.save(apply_is_ok, entries))
+        }
+
+        i
+      })
+
+      expect register_of(ed)[1].ends_with("|£25|Out of date")
+    })
+  })
+}
+
+test "ok can't be saved as a value that has never been in force" {
+  play(() => {
+    AuditedCampus { ann, ed, fee, apply, .. } = audited_campus()
+    ann.enter(fee, "£30", on_march: 10)
+    ann.enter(fee, "£35", on_march: 11)
+    ann.withdraw(fee, 11)
+    entry = ed.entries(apply_is_ok)[0]
+    forged: List<values.Value> = ["ok", "£1", "£30", "£35"]
+    for value in forged {
+      expect ed.client.send(Server.imports.save(apply_is_ok, [Entry { ..entry, value }])) fails e
+        and e.message == "Nothing was saved. Row 2 isn't as it was previewed."
+    }
+
+    expect history_of(ed, apply) == ["ed £25"]
+  })
+}
+
+test "1,000 rows with ok are saved and mail nobody, and 1,001 are refused" {
+  set_time_limit(3m)
+  play(() => {
+    (ed, since) = (audited_campus().ed, checkpoint())
+    var text = "Address,Title,Fact,Shows\n"
+    for n in 0..500 {
+      text += "uni.example/{n},Page {n},Fee,ok\nuni.example/{n},,Helpline,ok\n"
+    }
+
+    expect ed.entries("{text}uni.example/500,Page 500,Fee,ok") fails e
+      and e.message.starts_with("That sheet has over 1,000 rows")
+    expect ed.import_sheet(text) == outcome(500, 1_000, 0)
+    wait(48h)
+    expect ["ann", "fay", "ed", "hal"].all(name => inbox(name, since).is_empty())
+  })
 }
 
 // ## Crashes and races

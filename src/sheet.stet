@@ -29,6 +29,9 @@ pub data Row {
   office: Text = "",
   spot: Text = "",
   overflows: Bool = false,  // It has text beyond the last column.
+  says_ok: Bool = false,    // Shows is "ok", which stands for the official value.
+  // Beside "ok", the official value that the editor had before them, if known.
+  in_force: Text = "",
 }
 
 // `rows` has only those with something under Shows.
@@ -45,12 +48,13 @@ pub fn read(text: Str) -> Sheet {
   var rows = List<Row>(), last_number = header_number
   while advance(edit reader) {
     last_number = reader.row_number
-    if values.tidy(header.cell(reader.row, :shows)).is_empty() { continue }
+    visible = values.tidy(header.cell(reader.row, :shows))
+    if visible.is_empty() { continue }
     if rows.size == most_rows {
       fail calls.invalid("That sheet has over 1,000 rows with something under Shows. Split it.")
     }
 
-    rows.push(header.read_row(last_number, reader.row))
+    rows.push(header.read_row(last_number, reader.row, visible.equals_no_case_ascii("ok")))
   }
 
   Sheet { skipped: last_number - header_number - rows.size, rows }
@@ -117,7 +121,7 @@ fn Header.cell(self, cells: [Text], column: Column) -> Text {
   unicode.trim(csv.unescape_formula(cells.get(at) else ""))
 }
 
-fn Header.read_row(self, number: Int, cells: [Text]) -> Row {
+fn Header.read_row(self, number: Int, cells: [Text], says_ok: Bool) -> Row {
   Row {
     number,
     address: @cell(cells, :address),
@@ -128,5 +132,6 @@ fn Header.read_row(self, number: Int, cells: [Text]) -> Row {
     office: @cell(cells, :office),
     spot: @cell(cells, :spot),
     overflows: cells.size > @width and cells[@width..].any(it => not it.is_blank()),
+    says_ok,
   }
 }

@@ -58,6 +58,18 @@ test "a row has the number that a spreadsheet gives it, and each that's passed o
   expect sheet.rows.map(it => it.number) == [2, 7] and sheet.skipped == 4
 }
 
+fn says_ok(shows: Str) -> Bool { read("Address,Fact,Shows\na,b,{shows}").rows[0].says_ok }
+
+test "ok is the whole cell, whatever its case, outer spaces and invisible characters" {
+  expect says_ok(each("ok", "OK", "oK", `" Ok "`, "\u{a0}ok\t", "\u{200b} o\u{ad}k \u{feff}"))
+  expect not says_ok(each("okay", "yes", "ok £25", "o k", "ok.", "ok ok", "not ok", "'ok"))
+}
+
+test "ok in another column doesn't stand for anything" {
+  sheet = read("Address,Fact,Shows,Where\nok,ok,£25,ok\nok,ok,,ok")
+  expect sheet.rows.map(it => it.says_ok) == [false] and sheet.skipped == 1
+}
+
 test "a comma that wasn't quoted is noticed" {
   rows = read("Address,Fact,Shows\na,Fee,£9,250\na,Fee,£9,, \n").rows
   expect rows.map(it => it.overflows) == [true, false]
