@@ -157,6 +157,25 @@ test "ok is the value in force, of any kind, and not the page's or one that's wa
   })
 }
 
+test "In force only changes what ok means if it has a value that's been replaced" {
+  play(() => {
+    campus.AuditedCampus { ann, ed, fee, deadline, .. } = audited_campus()
+    ann.enter(fee, "£30")
+    ann.enter(fee, "£35", on_march: 10)
+    ann.enter(fee, "£40", on_march: 11)
+    ann.withdraw(fee, 11)
+    ann.enter(deadline, "2027-07-31")
+    start = "Address,Fact,Shows,In force\nuni.example/apply"
+    expect outcomes(ed, "{start},Fee,ok,£25") == ["2: Confirmation, £25, outdated"]
+    expect outcomes(ed, "{start},Deadline,ok,2027-06-30")
+      == ["2: New on page, 30 June 2027, outdated"]
+    expect outcomes(ed, "{start},Fee,£30,£25") == ["2: Confirmation, £30, current"]
+    for in_force in ["", "£30", "£35", "£40", "yes"] {
+      expect outcomes(ed, "{start},Fee,ok,{in_force}") == ["2: Confirmation, £30, current"]
+    }
+  })
+}
+
 test "a date has to be written in one of two ways" {
   expect read_value(:date, each("5 May 2027", "05 May 2027", "2027-05-05", "5\u{a0}May  2027"))
     == "5 May 2027"

@@ -284,6 +284,22 @@ test "so is an ok that's saved just as the office enters another value" {
   })
 }
 
+test "ok in an old download is the value that it gave, so the page still has to change" {
+  play(() => {
+    AuditedCampus { ann, ed, fay, fee, helpline, apply, .. } = audited_campus()
+    ed.client.send(Server.appearances.add(apply, helpline, "0999"))
+    ann.enter(fee, "£30", on_march: 2)
+    file = ed.client.send(Server.download.sheet(true))
+    fay.enter(helpline, "0222")
+    wait(24h)
+    expect ed.import_sheet(filled_in(file, 1, "Apply", _ => "ok")) == outcome(0, 2, 2)
+    expect register_of(ed)[1..] == [
+      "https://uni.example/apply|Apply|Physics|Fee|In the footer|£25|Out of date",
+      "https://uni.example/apply|Apply|Physics|Helpline||0111|Out of date",
+    ]
+  })
+}
+
 test "ok can't be saved as a value that has never been in force" {
   play(() => {
     AuditedCampus { ann, ed, fee, apply, .. } = audited_campus()

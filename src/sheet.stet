@@ -90,7 +90,8 @@ fn advance(edit reader: Reader) -> Bool {
 
 // ## Columns
 
-data Header { positions: Map<Column, Size>, width: Size }
+// A download's In force isn't a Column, since it only matters beside "ok", and may be repeated.
+data Header { positions: Map<Column, Size>, in_force_at: Size?, width: Size }
 
 fn column_named(name: Str) -> Column? {
   key = unicode.name_key(name)
@@ -113,11 +114,16 @@ fn read_header(names: [Text]) -> Header {
     fail calls.invalid("That sheet has no {missing.heading} column. {needed}")
   }
 
-  Header { positions, width: names.size }
+  in_force_at = names.find_where(it => unicode.name_key(it) == "in force")
+  Header { positions, in_force_at, width: names.size }
 }
 
 fn Header.cell(self, cells: [Text], column: Column) -> Text {
-  at = @positions.get(column) else return ""
+  cell_at(cells, @positions.get(column))
+}
+
+fn cell_at(cells: [Text], position: Size?) -> Text {
+  at = position else return ""
   unicode.trim(csv.unescape_formula(cells.get(at) else ""))
 }
 
@@ -133,5 +139,6 @@ fn Header.read_row(self, number: Int, cells: [Text], says_ok: Bool) -> Row {
     spot: @cell(cells, :spot),
     overflows: cells.size > @width and cells[@width..].any(it => not it.is_blank()),
     says_ok,
+    in_force: if says_ok { cell_at(cells, @in_force_at) } else { "" },
   }
 }

@@ -70,6 +70,11 @@ test "ok in another column doesn't stand for anything" {
   expect sheet.rows.map(it => it.says_ok) == [false] and sheet.skipped == 1
 }
 
+test "In force is only read beside ok, and only the first such column" {
+  rows = read("Address,Fact, IN FORCE ,Shows,In force\na,b,'0111,ok,0222\na,b,'0111,0333,0222").rows
+  expect rows.map(it => it.in_force) == ["0111", ""]
+}
+
 test "a comma that wasn't quoted is noticed" {
   rows = read("Address,Fact,Shows\na,Fee,£9,250\na,Fee,£9,, \n").rows
   expect rows.map(it => it.overflows) == [true, false]
