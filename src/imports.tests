@@ -104,7 +104,7 @@ test "nobody can save another editor's preview" {
 // ## A download that comes back
 
 // Fills in Shows for the rows whose `column` has this text.
-fn filled_in(file: Str, column: Size, text: Str, shows: fn([Text]) -> Text) -> Text {
+pub fn filled_in(file: Str, column: Size, text: Str, shows: fn([Text]) -> Text) -> Text {
   var writer = csv.Writer.for_programs(',')
   for row in csv.rows(file, ',') {
     writer.write_row(if row[column] == text { row[..10] + [shows(row)] } else { row })

@@ -58,6 +58,7 @@ pub view PreviewTable(planned: List<PlannedRow>) {
             <b>{row.shows}</b>
             if verdict is :accepted(_, standing) { <StandingBadge standing={standing}/> }
           </span>
+          if cells.says_ok and verdict is :accepted(_, _) { <small>"The sheet said “ok”"</small> }
           if not cells.spot.is_empty() { <small class="spot">{cells.spot}</small> }
         </div>
         "result" => match verdict {

@@ -133,6 +133,10 @@ view Instructions() {
       " are required. Title, Team, Office and Where are optional, but a new page needs a Title."
     </li>
     <li>"A row whose Shows is blank is skipped, so you can fill in a download from Pages."</li>
+    <li>
+      "If a page shows the official value, just write " <b>"ok"</b>
+      " under Shows. In a download, that's the value under In force."
+    </li>
     <li>"Write a date as 15 January 2027 or 2027-01-15."</li>
   </ul>
 }

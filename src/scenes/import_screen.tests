@@ -4,10 +4,13 @@ import server/scenarios { becomes_true, wait }
 import ../account { signed_in }
 import ../appearances { history_of }
 import ../campus { Actor, AuditedCampus, audited_campus }
+import ../download
 import ../import_plan { faulty_audit }
-import ../imports { Meanwhile, after_first_audit, register_of }
+import ../imports { Meanwhile, after_first_audit, filled_in, register_of }
 import ../main { play }
+import ../overview
 import ../sheet { first_audit, first_audit_with }
+import ./page_screen { readings }
 
 with scenarios, test_tabs
 
@@ -235,5 +238,127 @@ test "an admin who is in no team isn't offered an import" {
     expect tab.is_visible("Download CSV") and not tab.is_visible("Import an audit")
     tab.visit("/pages/import")
     expect tab.is_visible("You aren't in a team, so you have no pages to import.")
+  })
+}
+
+// ## "ok"
+
+test "an editor writes ok in their download, and their page leaves their list" {
+  play(() => {
+    AuditedCampus { ann, hal, fee, .. } = audited_campus()
+    tab = hal.client.open_tab("/")
+    expect tab.texts(css(".task .name")) == ["Fee", "Courses"]
+    tab.visit("/pages")
+    tab.click("Download CSV")
+    tab.click("Import an audit")
+    expect tab.screen().contains("just write ok under Shows")
+    preview_file(tab, filled_in(tab.downloads()[0].body.utf8_lossy(), 1, "Courses", _ => "ok"))
+    expect tab.texts(css("tbody tr")) == [
+      "2 Courses uni.example/courses History Fee Admissions £25 Current The sheet said “ok” Confirmation",
+    ]
+    expect summary(tab) == "1 row is ready. Nothing is saved yet."
+
+    tab.click("Save")
+    expect alert(tab) == "Saved: 0 pages registered, 1 value recorded, 0 to change now."
+    tab.visit("/")
+    expect tab.count(css(".task")) == 0
+    tab.visit("/pages")
+    tab.click("Courses")
+    expect tab.texts(css(".history li div")) == ["hal saw £25 for Fee", "hal saw £20 for Fee"]
+    on_display = ann.client.send(Server.overview.of_fact(fee)).values
+    expect on_display.map(it => "{it.value} on {it.page_count}") == ["£25 on 2"]
+  })
+}
+
+test "ok is previewed as its value with a note, and only the value is saved" {
+  audit = """
+    Address,Title,Fact,Shows
+    uni.example/costs,Costs,Helpline,OK
+    uni.example/costs,,Deadline," Ok "
+    uni.example/apply,,Fee,ok
+    uni.example/costs,,Fee,£20
+    """
+
+  play(() => {
+    ed = audited_campus().ed
+    tab = open_import(ed)
+    preview_file(tab, audit)
+    expect tab.texts(css("tbody tr")) == [
+      "2 Costs uni.example/costs Physics Helpline Finance 0111 Current The sheet said “ok” New page",
+      "3 Costs uni.example/costs Physics Deadline Admissions 30 June 2027 Current The sheet said “ok” New on page",
+      "4 Apply uni.example/apply Physics Fee Admissions £25 Current The sheet said “ok” Confirmation",
+      "5 Costs uni.example/costs Physics Fee Admissions £20 Not official New on page",
+    ]
+    expect summary(tab) == "4 rows are ready, and 1 isn't current. Nothing is saved yet."
+
+    tab.click("Save")
+    expect alert(tab) == "Saved: 1 page registered, 4 values recorded, 1 to change now."
+    expect register_of(ed)[1..] == [
+      "https://uni.example/apply|Apply|Physics|Fee|In the footer|£25|Current",
+      "https://uni.example/costs|Costs|Physics|Deadline||30 June 2027|Current",
+      "https://uni.example/costs|Costs|Physics|Fee||£20|Not official",
+      "https://uni.example/costs|Costs|Physics|Helpline||0111|Current",
+    ]
+    expect not ed.client.send(Server.download.sheet(true)).lower_ascii().contains("ok")
+  })
+}
+
+test "a row with ok has the same problems as any other" {
+  audit = """
+    Address,Fact,Shows
+    uni.example/apply,Fee,ok
+    uni.example/apply/,Fee,£25
+    uni.example/courses,Fee,ok
+    uni.example/apply,Fees,ok
+    uni.example/apply,Deadline,okay
+    """
+
+  play(() => {
+    tab = open_import(audited_campus().ed)
+    preview_file(tab, audit)
+    expect tab.texts(css("tbody tr")) == [
+      "3 Apply uni.example/apply Physics Fee Admissions £25 Row 2 already has this page and fact.",
+      "4 Courses uni.example/courses History Fee ok This page is History's, so only they can say what it shows.",
+      "5 Apply uni.example/apply Physics Fees ok There's no fact with that name.",
+      "6 Apply uni.example/apply Physics Deadline Admissions okay That isn't a date like 15 January 2027 or 2027-01-15.",
+      "2 Apply uni.example/apply Physics Fee Admissions £25 Current The sheet said “ok” Confirmation",
+    ]
+    expect not offers_save(tab)
+  })
+}
+
+test "ok is just a word in a longer cell, under Where, or in a form" {
+  play(() => {
+    AuditedCampus { ed, apply, .. } = audited_campus()
+    tab = open_import(ed)
+    preview_pasted(
+      tab,
+      "Address,Fact,Shows,Where\nuni.example/apply,Fee,ok £25,\nuni.example/apply,Fee,,ok",
+    )
+    expect tab.texts(css("tbody tr"))
+      == ["2 Apply uni.example/apply Physics Fee Admissions ok £25 Not official Confirmation"]
+    expect summary(tab).ends_with("1 row is skipped.")
+
+    tab.visit("/pages/{apply}")
+    tab.click("More for Fee on Apply")
+    tab.click("It shows another value")
+    tab.click("Something else")
+    tab.type("The value on the page", "ok")
+    tab.click("Confirm")
+    expect readings(tab) == ["Shows ok Not official"]
+  })
+}
+
+test "Save records the value that's shown for ok, though the office has just replaced it" {
+  play(() => {
+    AuditedCampus { ann, ed, fee, apply, .. } = audited_campus()
+    tab = open_import(ed)
+    preview_pasted(tab, "Address,Fact,Shows\nuni.example/apply,Fee,ok")
+    ann.enter(fee, "£30")
+    wait(5s)
+    expect tab.texts(css("tbody b")) == ["£25"]
+    tab.click("Save")
+    expect alert(tab) == "Saved: 0 pages registered, 1 value recorded, 1 to change now."
+    expect history_of(ed, apply) == ["ed £25", "ed £25"]
   })
 }
