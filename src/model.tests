@@ -22,8 +22,9 @@ pub type PageStep =
   | hand_over(team: Small)
   | start_again  // It's removed, and then registered again.
 
-// A row with no price has nothing under Shows.
-pub data SheetRow { page: Small, fact: FactNumber, price: Small? }
+pub type Shows = blank | price(Small) | ok
+
+pub data SheetRow { page: Small, fact: FactNumber, shows: Shows, in_force: Small? = none }
 
 pub type Step =
   | on_fact(person: Small, fact: FactNumber, step: FactStep)
@@ -84,7 +85,7 @@ fn Model.apply_to_page(edit self, person: Int, page: Int, step: PageStep) -> Boo
 }
 
 pub fn rows_for(page: Small, prices: [Small]) -> List<SheetRow> {
-  fact_numbers.map(fact => SheetRow { page, fact, price: prices[fact] })
+  fact_numbers.map(fact => SheetRow { page, fact, shows: :price(prices[fact]) })
 }
 
 // Each row is done by hand on a copy, which is kept only if they all were.
@@ -92,7 +93,12 @@ fn Model.audit(edit self, person: Int, rows: [SheetRow]) -> Bool {
   var tried = copy self, done = Set<(Int, Int)>()
   for row in rows {
     SheetRow { page, fact, .. } = row
-    price = row.price else continue
+    price = match row.shows {
+      :blank => continue
+      :price(written) => written
+      :ok => @facts[fact].price_for_ok(row.in_force)
+    }
+
     if @facts[fact].is_retired or not done.add((page, fact)) { return false }
     is_listed = @pages[page].shown.has(fact)
     step: PageStep = if is_listed { :confirm(fact, price) } else { :list(fact, price) }
@@ -124,6 +130,11 @@ pub fn ModelFact.apply(edit self, step: FactStep, today: Int) -> Bool {
 pub fn ModelFact.start(edit self, value: Text) {
   @replaced.push(@official)
   @official = value
+}
+
+fn ModelFact.price_for_ok(self, in_force: Small?) -> Small {
+  if in_force is some(price) and @replaced.has("£{price}") { return price }
+  numbers.first_where(price => "£{price}" == @official) else panic("every value is a price")
 }
 
 fn ModelFact.value_on(self, day: Int) -> Text {

@@ -141,10 +141,16 @@ fn Real.change_page(edit self, edit tx: Tx, number: Int, step: PageStep) {
 
 // `team` is only for a page that isn't registered.
 fn Real.audit(edit self, edit tx: Tx, sheet_rows: [SheetRow], team: Str = "") {
-  var text = "Address,Title,Team,Fact,Shows\n"
+  var text = "Address,Title,Team,Fact,In force,Shows\n"
   for row in sheet_rows {
-    shows = if row.price is some(price) { "£{price}" } else { "" }
-    text += "uni.example/{row.page},Page {row.page},{team},Fact {row.fact},{shows}\n"
+    in_force = if row.in_force is some(price) { "£{price}" } else { "" }
+    shows = match row.shows {
+      :blank => ""
+      :price(price) => "£{price}"
+      :ok => "ok"
+    }
+
+    text += "uni.example/{row.page},Page {row.page},{team},Fact {row.fact},{in_force},{shows}\n"
   }
 
   preview = imports.preview(backend.fake_user(tx.user_id), @db, @now, text)

@@ -24,6 +24,7 @@ data Real {
   hour: Int = 9,
   is_relay_up: Bool = true,
   is_importing: Bool = false,  // The model isn't told, since that has to make no difference.
+  writes_ok: Bool = false,     // Nor does writing "ok" in place of the official value.
 }
 
 fn Real.new() -> Real {
@@ -63,8 +64,15 @@ fn Real.apply(self, change: Change, plain: MailModel) {
       @admin.enter(@fact_ids[fact], "£{price}", on_march: 1 + plain.day + days_ahead)
     :withdraw(fact) =>
       @admin.withdraw(@fact_ids[fact], @admin.fact(@fact_ids[fact]).upcoming[0].starts.day)
-    :confirm(page, fact, price) if @is_importing and not plain.facts[fact].is_retired =>
-      _ = @admin.import_sheet("Address,Fact,Shows\nuni.example/page-{page},Fact {fact},£{price}")
+    :confirm(page, fact, price) if @is_importing and not plain.facts[fact].is_retired => {
+      shows = if @writes_ok and plain.facts[fact].official == "£{price}" {
+        "ok"
+      } else {
+        "£{price}"
+      }
+
+      _ = @admin.import_sheet("Address,Fact,Shows\nuni.example/page-{page},Fact {fact},{shows}")
+    }
     :confirm(page, fact, price) if plain.shown.has((page, fact)) =>
       @admin.confirm(@page_ids[page], @fact_ids[fact], "£{price}")
     :confirm(page, fact, price) =>
@@ -125,10 +133,16 @@ fn pass_hours(edit real: Real, edit plain: MailModel, hours: Int) {
 type Trouble = no_trouble | restart | relay_down
 
 // Some changes are made at once, and then a few hours pass, or the night does.
-data Spell { changes: [Change; 3], trouble: Trouble, is_overnight: Bool, is_importing: Bool }
+data Spell {
+  changes: [Change; 3],
+  trouble: Trouble,
+  is_overnight: Bool,
+  is_importing: Bool,
+  writes_ok: Bool,
+}
 
 fn live_through(edit real: Real, edit plain: MailModel, spell: Spell) {
-  real.is_importing = spell.is_importing
+  (real.is_importing, real.writes_ok) = (spell.is_importing, spell.writes_ok)
   make_changes(real, edit plain, spell.changes)
   if spell.trouble is :restart {
     kill()
