@@ -36,14 +36,30 @@ pub fn PlannedRow.entry(self) -> Entry? {
 }
 
 // It has the row's own Shows and Where, for a fact that isn't retired, on a page of the editor's.
-pub spec fn Entry.is_allowed(self, db: State, editor_id: Text, row: Row) -> Bool {
+// "ok" never puts a value on display that's only waiting, was withdrawn or wasn't the office's.
+pub spec fn Entry.is_allowed(self, db: State, editor_id: Text, today: Date, row: Row) -> Bool {
+  has_value = if row.says_ok {
+    db.saved_schedule(@fact_id, today)?.true_standing(@value) is some(:current | :outdated)
+  } else {
+    db.facts.row(@fact_id)?.kind.parse(row.shows) == @value
+  }
+
   (@number, @spot) == (row.number, row.spot)
     and db.is_tracked(@fact_id)
-    and db.facts.row(@fact_id)?.kind.parse(row.shows) == @value
+    and has_value
     and match @place {
       :registered(id, _) => db.edits(editor_id, id)
       :unregistered(page) => db.is_member(editor_id, page.team_id)
     }
+}
+
+// It has the value that the editor saw if that's been replaced, and otherwise today's.
+spec fn Entry.is_meant_by_ok(self, db: State, today: Date, seen: Text) -> Bool {
+  schedule = db.saved_schedule(@fact_id, today) else return false
+  match db.facts.row(@fact_id)?.kind.parse(seen) {
+    some(value) if schedule.true_standing(value) is :outdated => @value == value
+    else => schedule.has_in_force(@value)
+  }
 }
 
 // If it's accepted, it's shown with the value and the note that it would save, and today's
@@ -51,7 +67,9 @@ pub spec fn Entry.is_allowed(self, db: State, editor_id: Text, row: Row) -> Bool
 spec fn PlannedRow.is_true_to(self, db: State, editor_id: Text, today: Date, row: Row) -> Bool {
   :accepted(entry, standing) = @verdict else return true
   is_listed = entry.place is :registered(id, _) and db.appearance(id, entry.fact_id) is not none
-  entry.is_allowed(db, editor_id, row)
+  entry.is_allowed(db, editor_id, today, row)
+    and (not row.says_ok or entry.is_meant_by_ok(db, today, row.in_force))
+    and @cells.says_ok == row.says_ok
     and (@cells.number, @cells.shows, @cells.spot) == (entry.number, entry.value, entry.spot)
     and db.saved_schedule(entry.fact_id, today)?.true_standing(entry.value) == standing
     and (entry.label is :confirmation) == is_listed

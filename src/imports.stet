@@ -1,5 +1,6 @@
 // Bringing an audit in from a spreadsheet.
 import calls
+import time { Date }
 import server/backend { Now, Tx, User }
 import ./import_plan { Entry, PlannedRow }
 import ./import_save
@@ -24,7 +25,13 @@ pub data Outcome { pages_registered: Int, values_recorded: Int, to_change_now: I
 export mutation save(edit db: State, edit tx: Tx, text: Text, previewed: List<Entry>) -> Outcome {
   claim if succeeds { import_save.is_saved_exactly(old db, db, tx, previewed) }
   claim if succeeds {
-    are_allowed(previewed, old db, tx.user_id, sheet.read(text).rows)
+    are_allowed(
+      previewed,
+      old db,
+      tx.user_id,
+      (old db).calendar.today(tx.now),
+      sheet.read(text).rows,
+    )
   }
 
   editor = db.author(tx)
@@ -40,8 +47,15 @@ export mutation save(edit db: State, edit tx: Tx, text: Text, previewed: List<En
   }
 }
 
-spec fn are_allowed(entries: [Entry], db: State, editor_id: Text, rows: [Row]) -> Bool {
-  entries.size == rows.size and every at, it in entries { it.is_allowed(db, editor_id, rows[at]) }
+spec fn are_allowed(
+  entries: [Entry],
+  db: State,
+  editor_id: Text,
+  today: Date,
+  rows: [Row],
+) -> Bool {
+  entries.size == rows.size
+    and every at, it in entries { it.is_allowed(db, editor_id, today, rows[at]) }
 }
 
 // ## Comparing with the preview
