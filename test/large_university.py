@@ -142,6 +142,18 @@ def check_sheets():
     assert "over 1,000 rows" in refusal["message"]
 
 
+def check_sheets_with_ok():
+    rows = download()
+    filled_in = rows[:1] + [row[:10] + ["ok"] for row in rows[1:1001]]
+    assert import_sheet(as_text(filled_in)) == (0, 1000, 0)
+    assert [row[6] for row in download()[1:1001]] == ["'£0"] * 1000  # With its protecting mark.
+
+    # Each is 2 MB, and nearly all of it is one cell that has to be tidied.
+    start = "Address,Fact,Shows,In force\nuni.example/1,Fee 0,ok"
+    for text in [start + "\u00ad" * 999_970, start + "," + "\x01" * 1_999_940]:
+        assert import_sheet(text) == (0, 1, 0)
+
+
 def check_largest_sheets():
     """Each is 2 MB, and is mostly a character that JSON writes in six bytes, or empty cells."""
     longest = ["\x01" * 120, "Fee 0", "\x01" * 200, "\x01" * 500]
@@ -161,4 +173,5 @@ with tempfile.TemporaryDirectory() as folder:
         check(common_fact)
         check_joining(common_fact)
         check_sheets()
+        check_sheets_with_ok()
         check_largest_sheets()
