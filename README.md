@@ -13,11 +13,14 @@ Sign in at http://127.0.0.1:8081. Choose the time zone under Settings, and then 
 ## Auditing in a spreadsheet
 On Pages, press Download CSV, and write what each page shows under Shows. Add a row for each new page or fact. Then press Import an audit, and paste the cells or choose the file, saved as "CSV UTF-8". Nothing is saved until you've seen the preview and pressed Save. A sheet of your own needs the columns Address, Fact and Shows, and Title for a new page.
 
+**If a page shows the official value, write ok under Shows.** The preview gives the value that will be recorded. It's the one in force, unless your download is so old that the value under In force has been replaced. Then it's that one, which you checked the page against, so the page is out of date. This is only for sheets. In a form, "ok" is just a value, and that's the way to record the word itself.
+
 **Write a date as 15 January 2027 or 2027-01-15.** Any other form is refused, such as 15/01/2027 or 15 January 27. A spreadsheet may rewrite a date, or drop a phone number's first 0, as you type it, so format Shows as text or begin the cell with a '.
 
 ## Limits
 - An import may have 1,000 rows that aren't skipped, and 2 MB, which is 2,000,000 bytes. A large university's whole download can be over that, so import "My pages" or a part of it.
 - Nothing says who wrote a sheet, so a ' that a download could have added is always dropped. Write '90s as ''90s. A pasted cell that's wholly in double quotes loses them, and one that opens a quote and never closes it has the sheet refused.
+- If a row's In force is missing, or isn't a value that the fact has had, nothing says which value the auditor checked. Its "ok" is then the one in force at the preview, however old the audit is.
 - Previewing the same sheet again is a new import, and saving it confirms its rows again.
 - When a value is taken back, the page's editors are mailed, but the page stays current, on the editor's last word. If someone changed it and ignores that mail, the register doesn't know.
 - A value that only an earlier release mailed isn't remembered, so nobody is told if it's taken back.
@@ -49,7 +52,8 @@ These are proved of the queries and mutations that exist today.
 | Anyone who may read the register is sent every fact, with each value on display once, its standing and its number of pages. A fact's screen also gets each of those pages once | Drawing them, and which of an office's facts are on its first screen |
 | Adding a fact or entering a value saves the value that was sent, once it's been tidied, with its start. An office can always withdraw a value that hasn't started | Which new facts and values are refused, and that a second value for today replaces the first |
 | An import that's saved records each row that was sent back from its preview, in the editor's name, with one history entry each. An empty Where keeps the old note. It changes no other fact on any page, no registered page, and no fact, value or team, and adds no page but those rows' | That the screen sends back the preview that it drew, that a repeated call is saved once, that an unchanged preview is accepted, the counts afterwards, and the effect on mail |
-| Each value that an import saves is its row's Shows, once it's been tidied, for a fact that isn't retired, on a page of the editor's. A row that a preview accepts has that value and today's standing, and is a "Confirmation" exactly when the fact is listed on its page | Reading the sheet's cells, which rows are skipped or refused, which page, team and fact a row names, and that a save stops when those have changed |
+| Each value that an import saves is for a fact that isn't retired, on a page of the editor's. Unless its row says "ok", it's the row's Shows, once it's been tidied. A row that a preview accepts has such a value and today's standing, and is a "Confirmation" exactly when the fact is listed on its page | Reading the sheet's cells, which rows are skipped or refused, which page, team and fact a row names, and that a save stops when those have changed |
+| An "ok" that a preview accepts has the value in force today, unless its row's In force has one that's been replaced, and then it has that. It's only ever saved as a value that's in force or once was | Which cells count as "ok", reading In force, that a value which starts after the preview doesn't stop the save, and drawing the note |
 | The lines that are worked out for a download have each tracked fact on each of its pages exactly once, with the value listed, the one in force and its standing. A page with no such fact has one line, and there are no others. Its pages are all of them, or just the editor's | That the screen asks for the open tab's, the order, writing the lines as CSV, and the protecting marks. No test opens the file in a real spreadsheet |
 | A member who is in no team gets the same refusal from each of the register's queries and mutations, whatever is saved, and nothing for the first screen. src/privacy.stet lists them | That the list is complete, that visitors are refused, and that only staff see email addresses. How long a reply takes isn't checked at all |
 | Changing the time zone never turns the date back | |
@@ -62,11 +66,11 @@ A change that broke one of these would save nothing. Each is tested too.
 
 ## What's tested
 `stet test --scripts` runs all the tests. It needs Chromium and Python 3.9 or later.
-- src/register.tests compares the register with a plain model, over random steps by three people in three teams, with two facts and three pages. They enter, withdraw, confirm, import, retire, hand over, remove, join and leave while days pass. After each step it compares whether that was refused, everyone's list, the values on display, each page's history and everyone's download.
-- src/scenes/mail.tests compares every mail that the server sends with another plain model, over random changes by day and night, outages and restarts. It has three editors, two facts and two pages, and about half of its confirmations are imported. Invitations, removed pages, and mails that are refused or cut short have only their own cases.
+- src/register.tests compares the register with a plain model, over random steps by three people in three teams, with two facts and three pages. They enter, withdraw, confirm, import with and without "ok", retire, hand over, remove, join and leave while days pass. After each step it compares whether that was refused, everyone's list, the values on display, each page's history and everyone's download.
+- src/scenes/mail.tests compares every mail that the server sends with another plain model, over random changes by day and night, outages and restarts. It has three editors, two facts and two pages, and about half of its confirmations are imported, some as "ok". Invitations, removed pages, and mails that are refused or cut short have only their own cases.
 - Over random steps too: that an open screen keeps offering the value that the editor read, that an editor's mails are an hour apart through outages and restarts, that an address is the same page however it's spelled, and that a cell is read back as it was written for a download.
 - The screens and the mail, including lost replies and people who act at once. The tests of people who act at once try only about ten orders each.
-- A script runs the built server with 200 facts and 3,000 pages, and imports sheets of 1,000 rows and of 2 MB. It doesn't wait for the hourly mail.
+- A script runs the built server with 200 facts and 3,000 pages, and imports sheets of 1,000 rows and of 2 MB, with and without "ok". It doesn't wait for the hourly mail.
 
 ## Stet's parts
 The screens use the starter's look, data_table, dialog, toasts, tabs, menus, tooltips, combobox, relative_time, avatar, icons and the file button from uploads. Its queue and drop zone are left out, since a sheet is one file that's read in the browser, and so is data_table's grid, since a sheet is corrected in its own spreadsheet. The pages to change are a plain list and not a data_table, since paging or filtering could hide a row's warning that the official value has changed. diff_view is left out because a value is only a few words, and shortcuts because no screen has more than a few commands.
