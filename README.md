@@ -69,7 +69,7 @@ A change that broke one of these would save nothing. Each is tested too.
 - src/register.tests compares the register with a plain model, over random steps by three people in three teams, with two facts and three pages. They enter, withdraw, confirm, import with and without "ok", retire, hand over, remove, join and leave while days pass. After each step it compares whether that was refused, everyone's list, the values on display, each page's history and everyone's download.
 - src/scenes/mail.tests compares every mail that the server sends with another plain model, over random changes by day and night, outages and restarts. It has three editors, two facts and two pages, and about half of its confirmations are imported, some as "ok". Invitations, removed pages, and mails that are refused or cut short have only their own cases.
 - Over random steps too: that an open screen keeps offering the value that the editor read, that an editor's mails are an hour apart through outages and restarts, that an address is the same page however it's spelled, and that a cell is read back as it was written for a download.
-- The screens and the mail, including lost replies and people who act at once. The tests of people who act at once try only about ten orders each.
+- The screens and the mail, including lost replies and people who act at once. The tests of people who act at once try only four to eleven orders each.
 - A script runs the built server with 200 facts and 3,000 pages, and imports sheets of 1,000 rows and of 2 MB, with and without "ok". It doesn't wait for the hourly mail.
 
 ## Stet's parts
