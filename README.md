@@ -28,35 +28,43 @@ On Pages, press Download CSV, and write what each page shows under Shows. Add a 
 - Invisible characters are removed from a value, including the joiners that Persian and similar scripts spell with. A phone number needs one of the digits 0 to 9.
 
 ## What's proved
-`stet prove` takes Stet's store and sign-in on trust, and says nothing of a call that panics or runs out of time. src/meaning.stet defines the words that the claims use. "Today" is whatever date the server's clock and calendar give, and that the day turns at midnight in the university's zone is only tested.
+The proofs are about what the server saves and sends. They take Stet's store and sign-in on trust, and say nothing of a call that panics or runs out of time. src/meaning.stet defines the words that the claims use. The rules below also rely on four things that are only tested:
+- **The screens.** That covers what they draw, that a button sends the value that the editor read, and that Save sends the preview that was shown.
+- **Reading a value.** That covers which texts count as a fee, a date or a phone number, and tidying their spaces and invisible characters.
+- **Reading a sheet.** A "row" below is one that the app has read, so nothing proves that it has all of the sheet's rows, or the right cells. Stray quotes can lose some, as [REVIEWS.md](REVIEWS.md) shows.
+- **The date.** "Today" comes from the server's clock, and turns at midnight in the university's zone.
 
-No mutation or job can break these, including one that's added later. They're also checked on every change, and no change may skip their proof.
+No change to the register can break these, even by code that's added later. They're also checked on every change.
 - Only someone in a fact's office changes the fact or its values. A fact keeps its kind, and is never deleted.
-- Only a page's editors change it, or say what it shows. That covers a page that an import registers.
-- Only staff change the teams, and only an admin changes the time zone.
+- Only a page's editors change it, or say what it shows, by hand or by an import.
+- Only staff change the teams, and only an admin changes the time zone. Who can give those roles is only tested.
 - A new fact has a value that starts that day. A value is never backdated or edited, or withdrawn once it has started.
 - Each value and confirmation is saved with who made it and when.
 - Each confirmation is added to its page's history, with its fact and its value, and stays there for as long as the page is registered.
 - Every fact has an office and a value, and every page has a team, though that may have nobody in it. Only real facts are listed on a page or in its history.
 
-These are proved of the queries and mutations that exist today.
+These are proved of the code as it is today.
 
 | Proved | Only tested |
 |-|-|
-| On a page's screen, a fact's screen and the list to change now, a value is sent as current exactly when it equals the one in force today. The list of pages calls a page current only if none of its facts has to change | Drawing them, that the list has every page and calls the right ones current, and that a page's screen has every fact on it |
-| Confirming, or first listing a fact on a page, saves the value that was sent, once it's been tidied. It adds just that entry to the history, and leaves every other fact on every page as it was | The tidying, that the button sends the value that the editor read, and reading the history back |
-| An editor's confirmation of a listed fact is accepted whatever is in force, if it's a value of the fact's kind. So is first listing a fact that isn't retired | Which texts are values of each kind |
-| An editor is always sent their list. It has every page of theirs that doesn't show today's value of a fact that isn't retired, and asks for that value. No other page is listed to change now | "Coming up", the order, and drawing the list |
-| The list that's read for a mail misses none of those pages. Every page that's read for it, including one where a value was taken back, is that editor's at the time. There are none for someone in no team | Which values count as taken back, which pages have joined a list, the mail's text, and when and to whom it goes |
-| The teams that are sent as having nobody to tell are just those with no account that's both enabled and accepted | That those are the accounts that get mail, and drawing the mark |
-| Anyone who may read the register is sent every fact, with each value on display once, its standing and its number of pages. A fact's screen also gets each of those pages once | Drawing them, and which of an office's facts are on its first screen |
-| Adding a fact or entering a value saves the value that was sent, once it's been tidied, with its start. An office can always withdraw a value that hasn't started | Which new facts and values are refused, and that a second value for today replaces the first |
-| An import that's saved records each row that was sent back from its preview, in the editor's name, with one history entry each. An empty Where keeps the old note. It changes no other fact on any page, no registered page, and no fact, value or team, and adds no page but those rows' | That the screen sends back the preview that it drew, that a repeated call is saved once, that an unchanged preview is accepted, the counts afterwards, and the effect on mail |
-| Each value that an import saves is for a fact that isn't retired, on a page of the editor's. Unless its row says "ok", it's the row's Shows, once it's been tidied. A row that a preview accepts has such a value and today's standing, and is a "Confirmation" exactly when the fact is listed on its page | Reading the sheet's cells, which rows are skipped or refused, which page, team and fact a row names, and that a save stops when those have changed |
-| An "ok" that a preview accepts has the value in force today, unless its row's In force has one that's been replaced, and then it has that. It's only ever saved as a value that's in force or once was | Which cells count as "ok", reading In force, that a value which starts after the preview doesn't stop the save, and drawing the note |
-| The lines that are worked out for a download have each tracked fact on each of its pages exactly once, with the value listed, the one in force and its standing. A page with no such fact has one line, and there are no others. Its pages are all of them, or just the editor's | That the screen asks for the open tab's, the order, writing the lines as CSV, and the protecting marks. No test opens the file in a real spreadsheet |
-| A member who is in no team gets the same refusal from each of the register's queries and mutations, whatever is saved, and nothing for the first screen. src/privacy.stet lists them | That the list is complete, that visitors are refused, and that only staff see email addresses. How long a reply takes isn't checked at all |
+| On a page's screen, a fact's screen and an editor's list, a value is current exactly when it equals the one in force today | That a page's screen has every fact on it |
+| The list of pages calls a page current only if none of its facts has to change | That it has every page, and calls all the right ones current |
+| Confirming a fact, or first listing it on a page, saves the value that was sent, with one history entry. No other fact on any page changes | Reading the history back |
+| Whatever is in force, an editor can confirm a fact on their page with any value of its kind. They can also list a new one there, unless it's retired | |
+| An editor always gets their list to change now. It has just those of their pages that don't show today's value of a fact that isn't retired, and asks for that value | "Coming up", and the order |
+| The list that a mail is written from misses none of those pages, and a mail is only written from pages that are that editor's at the time | The mail's text, when and to whom it goes, which values count as taken back, and which pages have joined a list |
+| A team has "Nobody to tell" exactly when each of its people, if any, is disabled or only invited | That everyone else gets mail |
+| Anyone who may read the register gets every fact, and each value on display once, with its standing and its number of pages. A fact's screen has each of its pages once | Which facts are on an office's first screen |
+| Adding a fact or entering a value saves the value that was sent, with its start. An office can always withdraw a value that hasn't started | Which new facts and values are refused, and that a second value for today replaces the first |
+| Saving an import records each row of the preview that was sent, in the editor's name, with one history entry each. It adds those rows' new pages, and an empty Where keeps the old note. Nothing else on any page changes, and nor does any fact, official value or team | That an unchanged preview is accepted, that a repeated call is saved once, the counts afterwards, and the effect on mail |
+| An import only saves values on the editor's own pages, for facts that aren't retired. Each is its row's Shows, or for "ok", a value that's in force or once was | Which rows are skipped or refused, which cells count as "ok", which page, team and fact a row names, and which changes since the preview stop a save |
+| A row that's ready in a preview has the right standing\*, and its own Shows unless that's "ok". It's a "Confirmation" exactly when the fact is already listed on its page | That the preview has every row |
+| In a preview, "ok" is the value in force\*. But if the row's In force has one that's been replaced, it's that one | |
+| The rows gathered for a download have each page's facts once, apart from retired ones, with the value listed, the one in force\* and the standing. A page with none has one row, and there are no others | That it's for the open tab's pages, the order, and writing the file, with its protecting marks. No test opens it in a real spreadsheet |
+| A member who is in no team gets the same refusal for each request in src/privacy.stet, whatever is saved, and nothing for the first screen | That no other request gives the register away, that visitors are refused, and that only staff see email addresses. How long a reply takes isn't checked at all |
 | Changing the time zone never turns the date back | |
+
+\* On the day that the preview or the download takes for today. That this is the university's date isn't proved, and is only tested with the zone left as UTC.
 
 ## What's only checked as it runs
 A change that broke one of these would save nothing. Each is tested too.
