@@ -123,3 +123,73 @@ test "a sheet may have 1,000 rows that aren't skipped, and 2 MB" {
   expect refusal(largest) == "accepted"
   expect refusal("{largest}x").starts_with("That sheet is over 2 MB.")
 }
+
+// ## Stray quotes in pasted cells
+
+fn pasted(text: Str) -> Text { text.replace("⇥", "\t") }
+
+fn runs_on_from(line: Int) -> Text {
+  "That sheet can't be read. On line {line}, a quote opens that runs into another cell. Remove it, and write out any ditto marks."
+}
+
+pub const ditto_audits: List<Text> = [
+  pasted("""
+    Address⇥Fact⇥Shows⇥Checked by
+    uni.example/apply⇥Fee⇥ok⇥Sam
+    uni.example/visit⇥Fee⇥ok⇥"
+    uni.example/costs⇥Fee⇥£20⇥"
+    """),
+  pasted("""
+    Address⇥Title⇥Fact⇥Shows
+    uni.example/apply⇥Apply⇥Fee⇥ok
+    uni.example/apply⇥"⇥Deadline⇥ok
+    uni.example/costs⇥Costs⇥Fee⇥£20
+    uni.example/costs⇥"⇥Helpline⇥0999
+    """),
+  pasted("""
+    Address⇥Title⇥Team⇥Fact⇥Shows
+    uni.example/apply⇥Apply⇥Physics⇥Fee⇥ok
+    uni.example/apply⇥"⇥"⇥Deadline⇥1 May 2027
+    """),
+]
+
+test "pasted cells are refused if quotes enclose a tab" {
+  expect refusal(each(ditto_audits).replace("\n", each("\n", "\r\n", "\r"))) == runs_on_from(3)
+}
+
+test "the refusal names the line on which that quote opens, whatever closes it" {
+  start = "Address⇥Fact⇥Shows⇥Notes⇥More\na⇥b⇥c⇥\"two\nlines\"⇥"
+  rest = each(
+    "\"\nd⇥e⇥f⇥\"Apply\" button",
+    "\"Apply now box\nd⇥e⇥f⇥poster is 12\"",
+    "\"\nd⇥e⇥f⇥\"⇥\"",
+    "\"a\n\"\"b\"\"⇥c\"",
+    "\"a⇥b\" c",
+  )
+  expect refusal(pasted(start + rest)) == runs_on_from(3)
+  expect refusal(pasted("\"⇥Address⇥Fact⇥Shows\n\"⇥a⇥b⇥c")) == runs_on_from(1)
+}
+
+test "ditto marks that end one row and begin the next have no tab between them, but are refused" {
+  rows = "Physics⇥a⇥Fee⇥{each("", "ok")}⇥\"\n\"⇥b⇥Fee⇥£20⇥Sam"
+  expect refusal(pasted("Team⇥Address⇥Fact⇥Shows⇥Checked by\n{rows}")) == runs_on_from(2)
+}
+
+test "a pasted note of several lines is one cell" {
+  audit = pasted("""
+    Address⇥Fact⇥Shows⇥Notes
+    uni.example/apply⇥Fee⇥ok⇥"In the footer,
+    and in the side bar"
+    uni.example/visit⇥Fee⇥ok⇥"Apply" button
+    uni.example/costs⇥Fee⇥£20⇥12" poster
+    """)
+
+  expect read(audit).rows.map(it => "{it.number} {it.address} {it.shows}")
+    == ["2 uni.example/apply ok", "3 uni.example/visit ok", "4 uni.example/costs £20"]
+}
+
+test "between commas or semicolons, quotes may enclose a tab or a separator" {
+  separator = each(",", ";")
+  text = "Address,Fact,Shows,Where\na,b,c,\"d\te,\nf\"".replace(",", separator)
+  expect read(text).rows.map(it => it.spot) == ["d\te{separator}\nf"]
+}

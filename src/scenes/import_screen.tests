@@ -9,7 +9,7 @@ import ../import_plan { faulty_audit }
 import ../imports { Meanwhile, after_first_audit, filled_in, register_of }
 import ../main { play }
 import ../overview
-import ../sheet { first_audit, first_audit_with }
+import ../sheet { ditto_audits, first_audit, first_audit_with }
 import ./page_screen { readings }
 
 with scenarios, test_tabs
@@ -238,6 +238,17 @@ test "an admin who is in no team isn't offered an import" {
     expect tab.is_visible("Download CSV") and not tab.is_visible("Import an audit")
     tab.visit("/pages/import")
     expect tab.is_visible("You aren't in a team, so you have no pages to import.")
+  })
+}
+
+test "pasted cells with ditto marks are refused whole, with the line to correct" {
+  play(() => {
+    tab = open_import(audited_campus().ed)
+    for audit in ditto_audits {
+      preview_pasted(tab, audit)
+      expect alert(tab).starts_with("That sheet can't be read. On line 3, a quote opens")
+      expect tab.count(css(".import-preview")) == 0
+    }
   })
 }
 
