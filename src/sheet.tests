@@ -193,3 +193,60 @@ test "between commas or semicolons, quotes may enclose a tab or a separator" {
   text = "Address,Fact,Shows,Where\na,b,c,\"d\te,\nf\"".replace(",", separator)
   expect read(text).rows.map(it => it.spot) == ["d\te{separator}\nf"]
 }
+
+// `typed` is what's pasted, and `meant` is what its author takes the cell to hold.
+table Cell    | typed: Str       | meant: Str       | opens_quote: Bool {
+  blank       | ""               | ""               | false
+  plain       | "£20"            | "£20"            | false
+  inches      | `12"`            | `12"`            | false
+  button      | `"Apply" button` | `"Apply" button` | false
+  long_note   | "\"Top,\nleft\"" | "Top,\nleft"     | false
+  ditto       | `"`              | `"`              | true
+  half_quoted | `"Apply now`     | `"Apply now`     | true
+}
+
+const pasted_columns: List<Text> = ["Address", "Fact", "Shows", "Where"]
+
+// A row's address is its number. `turn` moves each column to the start, and to the end.
+fn check_paste(rows: [[Cell; 3]], turn: Size) {
+  var lines: List<List<Text>> = [pasted_columns], meant = List<Row>()
+  for at, [fact, shows, spot] in rows {
+    number = at + 2
+    lines.push(["{number}", fact.typed, shows.typed, spot.typed])
+    if shows is :blank { continue }
+    meant.push(Row {
+      number,
+      address: "{number}",
+      fact: fact.meant,
+      shows: shows.meant,
+      spot: spot.meant,
+    })
+  }
+
+  text = lines.map(cells => (cells[turn..] + cells[..turn]).join("\t")).join("\n")
+  sheet = read(text) catch _ {
+    expect rows.any(row => row.any(it => it.opens_quote))
+    return
+  }
+
+  expect sheet == Sheet { skipped: rows.size - meant.size, rows: meant }
+}
+
+test "each pasted row is read with its own cells or skipped, or a stray quote has it all refused" (
+  rows: List<[Cell; 3]>,
+) {
+  for turn in 0..4 { check_paste(rows, turn) }
+}
+
+// A longer sheet nearly always has a quote that's refused, which would hide the others.
+test "so is each row of any sheet with just two odd cells" {
+  (first, second) = (each(Cell.all), each(Cell.all))
+  for at in 0..9 {
+    for later in at + 1..9 {
+      var rows = List.filled(3, [Cell.plain; 3])
+      rows[at / 3][at % 3] = first
+      rows[later / 3][later % 3] = second
+      for turn in 0..4 { check_paste(rows, turn) }
+    }
+  }
+}
