@@ -31,6 +31,7 @@ A *team* is an office or a department. Only offices keep facts, and any team can
 15. An import does only what that editor could do by hand, and confirms only what's written under Shows.
 16. A download has each tracked fact on each of its pages exactly once, and only the register's readers get one.
 17. A row with "ok" is saved, and counts everywhere, just as if its value had been written out.
+18. Each pasted row is previewed with its own cells, or is skipped for having nothing under Shows, or the sheet is refused.
 
 ## Other rules that a user would notice
 - A value starts at midnight in the university's time zone, which is UTC until an admin sets it. Changing the zone never turns the date back, so one where it's already tomorrow starts tomorrow's values for good. Settings says so before a zone is saved.
@@ -75,6 +76,7 @@ A *team* is an office or a department. Only offices keep facts, and any team can
   - "ok" under Shows stands for the fact's official value, whatever its kind. It has to be the whole cell, in any case and with any outer spaces or invisible characters. In a form, it's just a value.
   - That's the value in force when the sheet is previewed, unless the row's In force has one that was in force earlier. Anything else under In force is ignored, and so is a second such column. So it's never a value that's only waiting to start, and what the page was listed with plays no part.
   - A sheet is refused whole if it can't be read, lacks a required column, repeats a known one, or is too large.
+  - Pasted cells, which are any sheet with tabs between its columns, are also refused if quotes enclose a tab. So are they if quotes enclose a line break in a row with text beyond the last column, as when a ditto mark ends one row and another begins the next. The refusal names the line on which the quote opens. Any other quoted note of several lines is one cell.
 - An import's preview saves nothing. It gives each unskipped row its number in the spreadsheet and a label, which is "New page", "New on page" or "Confirmation". Rows with problems come first, and Save is offered only with none of those and something to save.
   - The line above it counts the rows that are skipped, if any. When Save is offered, it also counts those that aren't current, if any.
   - A row with "ok" is shown with its value and standing, and a note that the sheet said "ok". Save records that value even if another has started since, and nothing keeps the word.

@@ -19,7 +19,8 @@ On Pages, press Download CSV, and write what each page shows under Shows. Add a 
 
 ## Limits
 - An import may have 1,000 rows that aren't skipped, and 2 MB, which is 2,000,000 bytes. A large university's whole download can be over that, so import "My pages" or a part of it.
-- Nothing says who wrote a sheet, so a ' that a download could have added is always dropped. Write '90s as ''90s. A pasted cell that's wholly in double quotes loses them, and one that opens a quote and never closes it has the sheet refused.
+- Nothing says who wrote a sheet, so a ' that a download could have added is always dropped. Write '90s as ''90s. A pasted cell that's wholly in double quotes loses them, and one that opens a quote has the sheet refused if that's never closed, or encloses a tab. So write out any ditto marks (").
+- In a sheet with commas or semicolons, quotes may enclose anything, so two stray ones still make one cell of the rows between them, without a word. A spreadsheet's own CSV never has those, but one that's typed by hand may.
 - If a row's In force is missing, or isn't a value that the fact has had, nothing says which value the auditor checked. Its "ok" is then the one in force at the preview, however old the audit is.
 - Previewing the same sheet again is a new import, and saving it confirms its rows again.
 - When a value is taken back, the page's editors are mailed, but the page stays current, on the editor's last word. If someone changed it and ignores that mail, the register doesn't know.
@@ -31,7 +32,7 @@ On Pages, press Download CSV, and write what each page shows under Shows. Add a 
 The proofs are about what the server saves and sends. They take Stet's store and sign-in on trust, and say nothing of a call that panics or runs out of time. src/meaning.stet defines the words that the claims use. The rules below also rely on four things that are only tested:
 - **The screens.** That covers what they draw, that a button sends the value that the editor read, and that Save sends the preview that was shown.
 - **Reading a value.** That covers which texts count as a fee, a date or a phone number, and tidying their spaces and invisible characters.
-- **Reading a sheet.** A "row" below is one that the app has read, so nothing proves that it has all of the sheet's rows, or the right cells. Stray quotes can lose some, as [REVIEWS.md](REVIEWS.md) shows.
+- **Reading a sheet.** A "row" below is one that the app has read, so nothing proves that it has all of the sheet's rows, or the right cells.
 - **The date.** "Today" comes from the server's clock, and turns at midnight in the university's zone.
 
 No change to the register can break these, even by code that's added later. They're also checked on every change.
@@ -76,7 +77,7 @@ A change that broke one of these would save nothing. Each is tested too.
 `stet test --scripts` runs all the tests. It needs Chromium and Python 3.9 or later.
 - src/register.tests compares the register with a plain model, over random steps by three people in three teams, with two facts and three pages. They enter, withdraw, confirm, import with and without "ok", retire, hand over, remove, join and leave while days pass. After each step it compares whether that was refused, everyone's list, the values on display, each page's history and everyone's download.
 - src/scenes/mail.tests compares every mail that the server sends with another plain model, over random changes by day and night, outages and restarts. It has three editors, two facts and two pages, and about half of its confirmations are imported, some as "ok". Invitations, removed pages, and mails that are refused or cut short have only their own cases.
-- Over random steps too: that an open screen keeps offering the value that the editor read, that an editor's mails are an hour apart through outages and restarts, that an address is the same page however it's spelled, and that a cell is read back as it was written for a download.
+- Over random steps too: that an open screen keeps offering the value that the editor read, that an editor's mails are an hour apart through outages and restarts, that an address is the same page however it's spelled, that pasted rows with stray quotes keep their own cells or are refused, and that a cell is read back as it was written for a download.
 - The screens and the mail, including lost replies and people who act at once. The tests of people who act at once try only four to eleven orders each.
 - A script runs the built server with 200 facts and 3,000 pages, and imports sheets of 1,000 rows and of 2 MB, with and without "ok". It doesn't wait for the hourly mail.
 

@@ -40,7 +40,8 @@ pub data Sheet { rows: List<Row>, skipped: Int }
 pub fn read(text: Str) -> Sheet {
   sheet_size.check(text.size)
   separator = separator_of(text)
-  strict = repaired(text, separator)
+  (strict, is_pasted) = (repaired(text, separator), separator == '\t')
+  if is_pasted { check_no_quoted_tab(strict) }
   var reader = csv.reader(strict, separator)
   if not advance(edit reader) { fail calls.invalid("That sheet is empty.") }
   (header, header_number) = (read_header(reader.row), Int(reader.row_number))
@@ -48,6 +49,7 @@ pub fn read(text: Str) -> Sheet {
   var rows = List<Row>(), last_number = header_number
   while advance(edit reader) {
     last_number = reader.row_number
+    if is_pasted and header.joins_rows(reader.row) { fail stray_quote(reader.line) }
     visible = values.tidy(header.cell(reader.row, :shows))
     if visible.is_empty() { continue }
     if rows.size == most_rows {
@@ -67,7 +69,9 @@ const separators: List<Separator> = [',', ';', '\t']
 
 // Only the first row decides, since the others may well have commas and semicolons in their cells.
 fn separator_of(text: Str) -> Separator {
-  separators.max_by(it => known_columns(text, it)) else panic("there are separators")
+  has_tab = text.cut('\n').0.has('\t')  // This decides if a stray quote has hidden every name.
+  separators.max_by(it => (known_columns(text, it), has_tab and it == '\t'))
+    else panic("there are separators")
 }
 
 fn known_columns(text: Str, separator: Separator) -> Int {
@@ -86,6 +90,39 @@ fn advance(edit reader: Reader) -> Bool {
   reader.next() catch e {
     fail calls.invalid("That sheet can't be read. On line {e.line}, {e.kind.message()}.")
   }
+}
+
+// ## Stray quotes in pasted cells
+
+// Two of them, such as ditto marks, would make one cell of all that's between them.
+fn check_no_quoted_tab(strict: Str) {
+  var line = 1, opened_on = 1, is_quoted = false, has_tab = false
+  for at, byte in strict.bytes {
+    match byte {
+      '\n' => line += 1
+      '\t' if is_quoted => has_tab = true
+      '"' => {
+        if has_tab { fail stray_quote(opened_on) }
+        is_doubled = at > 0 and strict[at - 1] == '"'
+        if not is_quoted and not is_doubled { opened_on = line }
+        is_quoted = not is_quoted
+      }
+      else => {}
+    }
+  }
+}
+
+// A quote that ends one row and another that begins the next enclose no tab, but leave too many
+// cells for a note of several lines.
+fn Header.joins_rows(self, cells: [Text]) -> Bool {
+  @overflows(cells) and cells.any(it => it.has('\n') or it.has('\r'))
+}
+
+fn stray_quote(line: Int) -> calls.CallError {
+  advice = "Remove it, and write out any ditto marks."
+  calls.invalid(
+    "That sheet can't be read. On line {line}, a quote opens that runs into another cell. {advice}"
+  )
 }
 
 // ## Columns
@@ -127,6 +164,10 @@ fn cell_at(cells: [Text], position: Size?) -> Text {
   unicode.trim(csv.unescape_formula(cells.get(at) else ""))
 }
 
+fn Header.overflows(self, cells: [Text]) -> Bool {
+  cells.size > @width and cells[@width..].any(it => not it.is_blank())
+}
+
 fn Header.read_row(self, number: Int, cells: [Text], says_ok: Bool) -> Row {
   Row {
     number,
@@ -137,7 +178,7 @@ fn Header.read_row(self, number: Int, cells: [Text], says_ok: Bool) -> Row {
     team: @cell(cells, :team),
     office: @cell(cells, :office),
     spot: @cell(cells, :spot),
-    overflows: cells.size > @width and cells[@width..].any(it => not it.is_blank()),
+    overflows: @overflows(cells),
     says_ok,
     in_force: if says_ok { cell_at(cells, @in_force_at) } else { "" },
   }
