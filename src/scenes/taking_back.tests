@@ -85,21 +85,6 @@ test "nobody is told about a page that's been confirmed since" {
   })
 }
 
-test "a value that's only put off isn't taken back" {
-  play(() => {
-    OnePage { ann, fee, .. } = asked_for_300()
-    ann.withdraw(fee, 10)
-    ann.enter(fee, "£300", on_march: 12)
-    expect inbox_after(48h, "ed") == [
-      """
-        Changes coming to your pages
-        On 12 March 2027, change Fee to £300 on:
-        - Apply, which shows £25: https://uni.example/apply
-        """,
-    ]
-  })
-}
-
 test "after an outage and a restart, it's the page's present editors who are told" {
   play(() => {
     (hal, OnePage { ann, ed, fee, apply }) = (in_department("hal", "History"), asked_for_300())
@@ -243,6 +228,119 @@ test "what was taken back from a retired fact is told once it's brought back" {
     expect inbox_after(2h, "ed").is_empty()
     ann.set_retired(fee, false)
     expect inbox_after(48h, "ed") == [check_apply]
+  })
+}
+
+// ## A value that's put off
+
+const not_until_20th = """
+  Pages to check
+  Admissions doesn't want £300 for Fee until 20 March 2027. Check that these pages show £25:
+  - Apply: https://uni.example/apply
+  """
+
+fn change_on(march: Int, value: Str = "£300") -> Text {
+  "On {march} March 2027, change Fee to {value} on:\n- Apply, which shows £25: https://uni.example/apply"
+}
+
+fn put_off_to_20th() -> Text { "{not_until_20th}\n\n{change_on(20)}" }
+
+fn OnePage.move_300(self, from: Int, to: Int) {
+  @ann.withdraw(@fee, from)
+  @ann.enter(@fee, "£300", on_march: to)
+}
+
+test "an editor is told when a value that was brought forward goes back to its later day" {
+  set_time_limit(2m)
+  play(() => {
+    OnePage { ann, ed, fee, apply } = asked_for_300(on_march: 20)
+    ann.enter(fee, "£300", on_march: 5)
+    expect inbox_after(2h, "ed") == ["Changes coming to your pages\n{change_on(5)}"]
+    ann.withdraw(fee, 5)
+    expect inbox_after(2h, "ed") == [put_off_to_20th()]
+    expect inbox_after(24h * 18 + 8h, "ed").is_empty()  // It's then 23:00 on the 19th.
+    expect ed.client.send(Server.appearances.on_page(apply))[0].appearance.standing is :current
+  })
+}
+
+test "an editor is told to undo a value that was started too soon" {
+  play(() => {
+    OnePage { ann, fee, .. } = asked_for_300(on_march: 1)
+    ann.enter(fee, "£25")
+    ann.enter(fee, "£300", on_march: 20)
+    expect inbox_after(48h, "ed") == [put_off_to_20th()]
+  })
+}
+
+test "each editor is told once that a value is put off, even after an outage" {
+  is_relay_down = each(false, true)
+  play(() => {
+    campus = asked_for_300()
+    (_, since) = (campus.ed.colleague("lee"), checkpoint())
+    if is_relay_down { set_peer("smtp", :down) }
+    campus.move_300(10, 20)
+    wait(3h)
+    if is_relay_down { set_peer("smtp", :ok) }
+    wait(48h)
+    expect inbox("ed", since) == [put_off_to_20th()] and inbox("lee", since) == [put_off_to_20th()]
+  })
+}
+
+test "a value that's entered again for the same day or an earlier one isn't taken back" {
+  day = each(10, 8)
+  play(() => {
+    asked_for_300().move_300(10, day)
+    expect inbox_after(48h, "ed") == ["Changes coming to your pages\n{change_on(day)}"]
+  })
+}
+
+test "once an editor has been told the later day, that's the one to keep to" {
+  play(() => {
+    campus = asked_for_300()
+    campus.move_300(10, 20)
+    wait(2h)
+    campus.move_300(20, 15)
+    expect inbox_after(2h, "ed") == ["Changes coming to your pages\n{change_on(15)}"]
+    campus.ann.withdraw(campus.fee, 15)
+    expect inbox_after(48h, "ed") == [check_apply]
+  })
+}
+
+test "the later day is given, and kept to, though another value comes first" {
+  play(() => {
+    OnePage { ann, fee, .. } = one_page()
+    for (value, day) in [("£300", 5), ("£35", 10), ("£300", 20)] {
+      ann.enter(fee, value, on_march: day)
+    }
+
+    wait(2h)
+    ann.withdraw(fee, 5)
+    expect inbox_after(48h, "ed") == ["{not_until_20th}\n\n{change_on(10, "£35")}"]
+    ann.withdraw(fee, 20)
+    expect inbox_after(48h, "ed") == ["{check_apply}\n\n{change_on(10, "£35")}"]
+  })
+}
+
+test "a page that's confirmed after a value is put off is left out, until that's withdrawn too" {
+  is_withdrawn = each(false, true)
+  play(() => {
+    campus = asked_for_300()
+    campus.move_300(10, 20)
+    campus.ed.confirm(campus.apply, campus.fee, "£25")
+    if is_withdrawn { campus.ann.withdraw(campus.fee, 20) }
+    expect inbox_after(48h, "ed")
+      == [if is_withdrawn { check_apply } else { "Changes coming to your pages\n{change_on(20)}" }]
+  })
+}
+
+test "a value that started on its day isn't put off because it's to come round again" {
+  play(() => {
+    OnePage { ann, ed, fee, apply } = asked_for_300(on_march: 2)
+    ann.enter(fee, "£35", on_march: 3)
+    ann.enter(fee, "£300", on_march: 20)
+    wait(24h)
+    if each(false, true) { ed.confirm(apply, fee, each("£25", "£300")) }
+    expect inbox_after(48h, "ed").map(it => it.contains("Check that these")) == [false]
   })
 }
 
