@@ -18,12 +18,13 @@ pub type RareChange =
   | set_member(person: Small, team: Pair, is_member: Bool)
   | set_disabled(person: Small, is_disabled: Bool)
 
-// A value that a mail asked for on a page. `to_tell` has those who were asked and haven't been
-// told.
+// A value that a mail asked for on a page, from one day. `to_tell` has those who were asked and
+// haven't been told.
 data Request {
   page: Int,
   fact: Int,
   value: Text,
+  day: Int,
   to_tell: Set<Int> = Set(),
   is_awaited: Bool = false,
   is_taken_back: Bool = false,
@@ -36,6 +37,7 @@ data Item { page: Int, fact: Int, value: Text, day: Int? }
 pub data MailModel {
   day: Int = 0,
   facts: List<ModelFact> = [ModelFact { office: 0 }, ModelFact { office: 0 }],
+  started_on: List<Int> = [0, 0],  // By fact, the day on which its official value started.
   page_teams: List<Int> = [0, 1],
   shown: Map<(Int, Int), Text> = Map(),  // by page and fact
   memberships: Set<(Int, Int)> = Set(),  // A person, and a team of theirs.
@@ -98,6 +100,7 @@ fn MailModel.make(edit self, change: Change) -> Bool {
 
 fn MailModel.note_start(edit self, fact: Int) {
   official = copy @facts[fact].official
+  @started_on[fact] = @day
   for edit it in @requests {
     if it.fact != fact { continue }
     if it.value == official {
@@ -110,16 +113,19 @@ fn MailModel.note_start(edit self, fact: Int) {
 }
 
 fn MailModel.confirm(edit self, page: Int, fact: Int, value: Text) {
-  var kept = List<Request>()
+  var kept = List<Request>(), put_off = List<(Request, Int)>()
   for it in @requests {
     if (it.page, it.fact) != (page, fact) {
       kept.push(it)
-    } else if @is_coming(fact, it.value) or not @is_answered(it, value) {
-      kept.push(Request { ..it, is_awaited: @is_coming(fact, it.value), is_taken_back: false })
+    } else if @is_on_time(it) or not @is_answered(it, value) {
+      kept.push(Request { ..it, is_awaited: @is_on_time(it), is_taken_back: false })
+    } else if @shown.has((page, fact)) and @is_unwanted(it) and @first_day(it) is some(day) {
+      put_off.push((it, day))
     }
   }
 
   @requests = kept
+  for (it, day) in put_off { @ask(Request { ..it, day }) }
   listed = @everyones_entries()
   @gained.retain(it => (it.1, it.2) != (page, fact) or listed.has(it))
   @shown[(page, fact)] = value
@@ -130,14 +136,20 @@ fn MailModel.is_answered(self, request: Request, confirmed: Str) -> Bool {
   shown == request.value or confirmed == @facts[request.fact].official or @is_unwanted(request)
 }
 
-fn MailModel.is_coming(self, fact: Int, value: Str) -> Bool {
-  @facts[fact].waiting.values().has(value)
+// The day on which its value now first starts, if that's still to come.
+fn MailModel.first_day(self, request: Request) -> Int? {
+  waiting = @facts[request.fact].waiting
+  waiting.keys().filter(day => waiting[day] == request.value).min()
+}
+
+fn MailModel.is_on_time(self, request: Request) -> Bool {
+  @first_day(request) is some(day) and day <= request.day
 }
 
 fn MailModel.is_unwanted(self, request: Request) -> Bool {
   request.is_taken_back
     and request.value != @facts[request.fact].official
-    and not @is_coming(request.fact, request.value)
+    and not @is_on_time(request)
 }
 
 // ## What each person has to be told
@@ -232,8 +244,14 @@ fn MailModel.mail(self, person: Int) -> List<Text> {
 
   var lines = List<Text>()
   for it in owed {
-    heading = "Admissions no longer wants {it.value} for Fact {it.fact}."
-    lines.push("{heading} Check that these pages show {@facts[it.fact].official}: Page {it.page}")
+    heading = match @first_day(it) {
+      some(day) => "doesn't want {it.value} for Fact {it.fact} until {day + 1} March 2027"
+      none => "no longer wants {it.value} for Fact {it.fact}"
+    }
+
+    check = "Check that these pages show {@facts[it.fact].official}"
+    line = "Admissions {heading}. {check}: Page {it.page}"
+    if not lines.has(line) { lines.push(line) }
   }
 
   for it in items {
@@ -246,17 +264,17 @@ fn MailModel.mail(self, person: Int) -> List<Text> {
 }
 
 fn MailModel.send(edit self, person: Int, arrives: Bool) {
+  var to_tell = Set<Int>()
+  if arrives { _ = to_tell.add(person) }
   for item in @list(person) {
     Item { page, fact, value, .. } = item
-    earlier = @requests.find_where(it => (it.page, it.fact, it.value) == (page, fact, value))
-    var request = Request { page, fact, value, is_awaited: @is_coming(fact, value) }
-    if earlier is some(at) { request.to_tell = @requests.remove(at).to_tell }
-    if arrives {
-      _ = request.to_tell.add(person)
-      @gained.retain(it => it != (person, page, fact))
-    }
+    @ask(Request { page, fact, value, day: item.day else @started_on[fact], to_tell })
+    if arrives { @gained.retain(it => it != (person, page, fact)) }
+  }
 
-    if not request.to_tell.is_empty() { @requests.push(request) }
+  // To be told that a value is put off is to be given its new day.
+  for it in @requests.filter(owed => @is_owed(person, owed)) {
+    if @first_day(it) is some(day) { @ask(Request { ..it, day, to_tell }) }
   }
 
   if not arrives { return }
@@ -266,6 +284,19 @@ fn MailModel.send(edit self, person: Int, arrives: Bool) {
   }
 
   @requests.retain(it => not it.to_tell.is_empty())
+}
+
+// The request starts afresh, but keeps anyone who was asked for the same before.
+fn MailModel.ask(edit self, asked: Request) {
+  Request { page, fact, value, day, to_tell, .. } = asked
+  var request = Request { page, fact, value, day, to_tell, is_awaited: @is_on_time(asked) }
+  earlier =
+    @requests.find_where(it => (it.page, it.fact, it.value, it.day) == (page, fact, value, day))
+  if earlier is some(at) {
+    for person in @requests.remove(at).to_tell { _ = request.to_tell.add(person) }
+  }
+
+  if not request.to_tell.is_empty() { @requests.push(request) }
 }
 
 fn MailModel.announce(edit self, at: Int, told: Int) {
