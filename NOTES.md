@@ -2,6 +2,7 @@
 
 ## Open questions for the owner
 - **Which value does "ok" mean in a download that's older than the official value?** Say that Ed downloads while the fee is £25, finds £25 on his page and writes "ok", and £30 starts before he imports. The ticket only says "the fact's official value". Recording £30 would call his page current and take it off his list, against rule 3. So it's recorded as £25, from the row's In force, and previewed as out of date. If Ed checked against £30 instead, he has to write that out or empty the cell.
+- **Should an editor hear that a value is put off, if the page is confirmed before that mail goes?** Say that Ed was mailed £30 for 5 March, Ann withdraws that and leaves £30 for the 20th, and within the hour someone confirms that his page still shows £25. A value that's put off is "taken back under the usual rules", and those leave out a page that's been confirmed since. So he isn't mailed, and only his list has the new day. That's an exception to rule 11, as it is for a value that's withdrawn.
 
 ## Rules that must always hold
 A *team* is an office or a department. Only offices keep facts, and any team can keep pages. A page's *editors* are the people in its team.
@@ -24,7 +25,7 @@ A *team* is an office or a department. Only offices keep facts, and any team can
 8. An office sees every value that's on display, with each page counted once.
 9. Only staff set up teams and say who is in them. Only an admin sets the time zone.
 10. No page is registered twice, and nothing is left without an owner.
-11. If a mail asked for a value on a page and it's taken back, the page's editors are told, through any outage or restart.
+11. If a mail asked for a value on a page and it's taken back, the page's editors are told, through any outage or restart. So an editor who was mailed a day for a value is told if it won't be in force until later.
 12. Nobody is mailed more than once an hour, or about a page that isn't theirs at the time.
 13. A team is marked "Nobody to tell" exactly when none of its people would be mailed.
 14. An import saves exactly what its preview showed, once, or nothing at all.
@@ -55,9 +56,9 @@ A *team* is an office or a department. Only offices keep facts, and any team can
 - Two addresses are the same page if they differ only in http or https, "www.", the case of the host, a usual port, a last slash, how a character is escaped or a place within the page. What follows "#/" or "#!" is a page of its own.
 - Editors are mailed their list when a value that affects their pages has been entered or has started. A mail that can't be sent is tried again each hour, unless the relay has refused it for good. That one counts as having told them.
 - An editor is also mailed their list when a page has joined it and is still on it, because they joined the team, the page was handed to it, or its fact was brought back. Accepting an invitation, or being enabled again, counts as joining. A page that joins because an editor listed or confirmed a value on it causes no mail.
-- A value that a mail asked for on a page is *taken back* when it's withdrawn, or when the page becomes current with another value without anyone confirming it. The page's present editors are then mailed once, even if their list is empty. No page's standing changes.
-  - The mail begins with a paragraph for each such fact and value, which gives the value now in force. The list follows. Its subject is "Pages to check", unless something has to change now.
-  - A page is left out if it's been confirmed for that fact since, the value has come into force or is upcoming again, the fact is retired, or the page or the fact on it has been removed. A mail that's left with no news isn't sent.
+- A value that a mail asked for on a page is *taken back* when it's withdrawn or put off, or when the page becomes current with another value without anyone confirming it. The page's present editors are then mailed once, even if their list is empty. No page's standing changes.
+  - The mail begins with a paragraph for each such fact and value, which gives the value now in force. If the value is still to come, it also gives the day on which it now first starts, and that counts as asking for it on that day. The list follows. Its subject is "Pages to check", unless something has to change now.
+  - A page is left out if it's been confirmed for that fact since, the value has come into force, it's upcoming again and starts no later than that mail asked, the fact is retired, or the page or the fact on it has been removed. A mail that's left with no news isn't sent.
   - A mail that may have arrived counts as having asked, and one that certainly didn't doesn't.
   - Once a value has started, it can't be taken back from a page that's since been confirmed as current, or that showed it and has moved on.
   - The news waits while the fact is retired, or the team has nobody who gets mail. Someone who was asked, but was disabled or no longer an editor of the page when the others were told, is told if they come back.

@@ -1,6 +1,6 @@
 # Where That Fact Appears
 
-A register for a university's web editors. Offices keep the official value of each fee, date and phone number. Editors list the pages that repeat them, and confirm what each page shows. When an office enters a new value, the editors get a list of pages to change, on screen and by mail, and the office sees every value that's still on display. Editors are also mailed when a value is taken back or a page joins their list, and a team that mail wouldn't reach is marked "Nobody to tell". An audit can be imported from a spreadsheet, and the register downloaded as one. The app goes by what editors confirm, and never fetches a page.
+A register for a university's web editors. Offices keep the official value of each fee, date and phone number. Editors list the pages that repeat them, and confirm what each page shows. When an office enters a new value, the editors get a list of pages to change, on screen and by mail, and the office sees every value that's still on display. Editors are also mailed when a value is taken back or put off, or a page joins their list, and a team that mail wouldn't reach is marked "Nobody to tell". An audit can be imported from a spreadsheet, and the register downloaded as one. The app goes by what editors confirm, and never fetches a page.
 
 ## Starting it
 
@@ -24,7 +24,7 @@ On Pages, press Download CSV, and write what each page shows under Shows. Add a 
 - If a row's In force is missing, or isn't a value that the fact has had, nothing says which value the auditor checked. Its "ok" is then the one in force at the preview, however old the audit is.
 - Previewing the same sheet again is a new import, and saving it confirms its rows again.
 - When a value is taken back, the page's editors are mailed, but the page stays current, on the editor's last word. If someone changed it and ignores that mail, the register doesn't know.
-- A value that only an earlier release mailed isn't remembered, so nobody is told if it's taken back.
+- Earlier releases didn't remember the day that a mail gave for a value, so one that only they mailed isn't taken back by being put off. The earliest didn't remember the value either, so nobody is told if it's withdrawn.
 - A mail that the relay refuses for good isn't tried again, and its team isn't marked "Nobody to tell". One that may or may not have arrived is sent again an hour later, so it can come twice.
 - Invisible characters are removed from a value, including the joiners that Persian and similar scripts spell with. A phone number needs one of the digits 0 to 9.
 
@@ -77,7 +77,7 @@ A change that broke one of these would save nothing. Each is tested too.
 `stet test --scripts` runs all the tests. It needs Chromium and Python 3.9 or later.
 - src/register.tests compares the register with a plain model, over random steps by three people in three teams, with two facts and three pages. They enter, withdraw, confirm, import with and without "ok", retire, hand over, remove, join and leave while days pass. After each step it compares whether that was refused, everyone's list, the values on display, each page's history and everyone's download.
 - src/scenes/mail.tests compares every mail that the server sends with another plain model, over random changes by day and night, outages and restarts. It has three editors, two facts and two pages, and about half of its confirmations are imported, some as "ok". Invitations, removed pages, and mails that are refused or cut short have only their own cases.
-- Over random steps too: that an open screen keeps offering the value that the editor read, that an editor's mails are an hour apart through outages and restarts, that an address is the same page however it's spelled, that pasted rows with stray quotes keep their own cells or are refused, and that a cell is read back as it was written for a download.
+- Over random steps too: that an editor who only reads their mail has today's value and no day that's too soon for another, that an open screen keeps offering the value that the editor read, that an editor's mails are an hour apart through outages and restarts, that an address is the same page however it's spelled, that pasted rows with stray quotes keep their own cells or are refused, and that a cell is read back as it was written for a download.
 - The screens and the mail, including lost replies and people who act at once. The tests of people who act at once try only four to eleven orders each.
 - A script runs the built server with 200 facts and 3,000 pages, and imports sheets of 1,000 rows and of 2 MB, with and without "ok". It doesn't wait for the hourly mail.
 

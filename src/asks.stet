@@ -4,17 +4,23 @@ part of state
 
 // Someone who follows the mail would now put a wrong value on the page. The page has been listed as
 // `shown` since the ask was saved, because each confirmation removes or renews it.
-fn is_taken_back(ask: Ask, value: Str, shown: Str, schedule: Schedule) -> Bool {
-  if value == schedule.in_force().value or schedule.has_upcoming(value) { return false }
+fn is_taken_back(key: AskKey, ask: Ask, shown: Str, schedule: Schedule) -> Bool {
+  value = key.2
+  if value == schedule.in_force().value or is_on_time(key, schedule) { return false }
   started = schedule.successors(ask.in_force)
   if started.find_last_where(it => it == value) is some(at) { return started[at + 1..].has(shown) }
 
-  // An upcoming value that never started was withdrawn.
+  // An upcoming value that never started was withdrawn or put off.
   ask.was_upcoming or started.has(shown)
 }
 
-fn renewed(ask: Ask, value: Str, schedule: Schedule) -> Ask {
-  Ask { ..ask, was_upcoming: schedule.has_upcoming(value), in_force: schedule.position_in_force() }
+// The value is upcoming, and starts no later than the mail said.
+fn is_on_time(key: AskKey, schedule: Schedule) -> Bool {
+  schedule.next_start(key.2) is some(day) and day <= key.3
+}
+
+fn renewed(key: AskKey, ask: Ask, schedule: Schedule) -> Ask {
+  Ask { ..ask, was_upcoming: is_on_time(key, schedule), in_force: schedule.position_in_force() }
 }
 
 // ## Asking
@@ -29,7 +35,7 @@ pub fn State.note_asks(edit self, editor_id: Str, keys: [AskKey], today: Date) -
       first_asks.push(key)
     }
 
-    @asks.put(key, renewed(Ask { editor_ids }, key.2, @schedule_of(key.1, today)))
+    @asks.put(key, renewed(key, Ask { editor_ids }, @schedule_of(key.1, today)))
   }
 
   first_asks
@@ -47,17 +53,24 @@ pub fn State.leave_out_of_ask(edit self, editor_id: Str, key: AskKey) {
 // Call this before the confirmation is saved. An ask outlasts it if its value is still to come, or
 // if the page is still wrong and an editor may yet follow the mail.
 fn State.answer_asks(edit self, page_id: Str, fact_id: Str, confirmed: Str, today: Date) {
-  for (key, ask) in @asks.all().under((page_id, fact_id)).to_list() {
+  // A later day comes first, so that it's been renewed before an earlier one is moved to it.
+  for (key, ask) in @asks.all().under((page_id, fact_id)).reversed().to_list() {
     (value, schedule) = (key.2, @schedule_of(fact_id, today))
-    is_unanswered = confirmed != schedule.in_force().value
-      and @appearances.get((page_id, fact_id)) is some(listed)
-      and listed.latest.value != value
-      and not is_taken_back(ask, value, listed.latest.value, schedule)
+    shown = @appearances.get((page_id, fact_id))?.latest.value
+    is_off = shown is some(it) and is_taken_back(key, ask, it, schedule)
+    is_unanswered =
+      confirmed != schedule.in_force().value and shown is some(it) and it != value and not is_off
 
-    if schedule.has_upcoming(value) or is_unanswered {
-      @asks.put(key, renewed(ask, value, schedule))
-    } else {
-      @asks.remove(key)
+    if is_on_time(key, schedule) or is_unanswered {
+      @asks.put(key, renewed(key, ask, schedule))
+      continue
+    }
+
+    @asks.remove(key)
+
+    // That it's put off has been answered, but it could still be withdrawn.
+    if is_off and schedule.next_start(value) is some(day) {
+      for id in ask.editor_ids { _ = @note_asks(id, [(page_id, fact_id, value, day)], today) }
     }
   }
 }
@@ -79,12 +92,12 @@ pub fn State.taken_back(self, editor: Viewer, today: Date) -> List<AskKey> {
 }
 
 fn State.has_to_tell(self, editor_id: Str, key: AskKey, today: Date) -> Bool {
-  (page_id, fact_id, value) = key
+  (page_id, fact_id, _, _) = key
   ask = @asks.get(key) else return false
   listed = @appearances.get((page_id, fact_id)) else return false
   (ask.editor_ids.has(editor_id) or not ask.is_announced)
     and @facts.get(fact_id)?.is_retired == false
-    and is_taken_back(ask, value, listed.latest.value, @schedule_of(fact_id, today))
+    and is_taken_back(key, ask, listed.latest.value, @schedule_of(fact_id, today))
 }
 
 // The first to be told settles who else has to be, so that nobody hears of it on joining years

@@ -8,8 +8,15 @@ import ./rows { ArrivalKey, AskKey }
 import ./state { State, Viewer }
 import ./todo { Task, Todo }
 
-// The pages on which a mail asked for `value`, which its office has since taken back.
-pub data Recall { fact: FactSummary, value: Text, pages: List<PageSummary> = [] }
+// The pages on which a mail asked for `value`, which its office has since taken back. If it's only
+// put off, `until` is the day on which it now first starts.
+pub data Recall {
+  fact: FactSummary,
+  value: Text,
+  until: Date?,
+  pages: List<PageSummary> = [],
+  asks: List<AskKey> = [],
+}
 
 // `arrivals` are the parts of the list that have joined it with no new value.
 pub data Letter {
@@ -40,7 +47,7 @@ pub fn to_editor(db: State, editor_id: Str, now: Moment) -> Letter {
   editor = db.mail_recipient(editor_id) else return Letter {}
   today = db.calendar.today(now)
   list = todo.for_editor(db, editor, today)
-  entries = asks_in(list).map(((page_id, fact_id, _)) => (page_id, fact_id, Text(editor_id)))
+  entries = asks_in(list).map(key => (key.0, key.1, Text(editor_id)))
   arrivals = entries.filter(key => db.arrivals.has(key))
   Letter { recalls: recalls_for(db, editor, today), list, arrivals }
 }
@@ -51,12 +58,17 @@ fn recalls_for(db: State, editor: Viewer, today: Date) -> List<Recall> {
   }
 
   var recalls = Map<(Text, Text), Recall>()
-  for (page_id, fact_id, value) in db.taken_back(editor, today) {
+  for key in db.taken_back(editor, today) {
     invariant every _, it in recalls { it.is_for(db, editor.id) }
 
-    fact = facts.summary(db, fact_id, db.schedule(editor, fact_id, today))
-    edit recall = recalls.get_or_insert((fact_id, value), Recall { fact, value })
-    recall.pages.push(pages.summary(db, page_id))
+    (page_id, fact_id, value, _) = key
+    schedule = db.schedule(editor, fact_id, today)
+    (fact, until) = (facts.summary(db, fact_id, schedule), schedule.next_start(value))
+    edit recall = recalls.get_or_insert((fact_id, value), Recall { fact, value, until })
+    recall.asks.push(key)
+
+    // A page's asks come together, and it may have been given several days.
+    if recall.pages.last()?.id != page_id { recall.pages.push(pages.summary(db, page_id)) }
   }
 
   recalls.values().sorted_by(it => (it.fact.name[..], it.value[..]))
@@ -66,15 +78,24 @@ pub fn Letter.has_news(self, has_new_value: Bool) -> Bool {
   not @recalls.is_empty() or not @arrivals.is_empty() or (has_new_value and not @list.is_empty())
 }
 
-pub fn asks_in(list: Todo) -> List<AskKey> {
+fn asks_in(list: Todo) -> List<AskKey> {
   (list.due + list.upcoming).flat_map(task => {
-    task.appearances.map(it => (it.page.id, task.fact.id, task.target.value))
+    task.appearances.map(it => (it.page.id, task.fact.id, task.target.value, task.target.starts))
   })
 }
 
-pub fn Letter.taken_back(self) -> List<AskKey> {
-  @recalls.flat_map(recall => recall.pages.map(it => (it.id, recall.fact.id, recall.value)))
+// The day to which a value is put off counts too, even if the list has another value first.
+pub fn Letter.asks(self) -> List<AskKey> {
+  var keys = asks_in(@list)
+  for recall in @recalls {
+    day = recall.until else continue
+    keys.append(recall.pages.map(it => (it.id, recall.fact.id, recall.value, day)))
+  }
+
+  keys
 }
+
+pub fn Letter.taken_back(self) -> List<AskKey> { @recalls.flat_map(it => it.asks) }
 
 pub fn Letter.subject(self) -> Text {
   if not @list.due.is_empty() { return "Pages to change now" }
@@ -94,7 +115,11 @@ pub fn Letter.text(self, site_url: Href) -> Text {
 
 fn recall_paragraph(recall: Recall) -> Text {
   Recall { fact, value, .. } = recall
-  var text = "{fact.office} no longer wants {value} for {fact.name}. "
+  var text = match recall.until {
+    some(day) => "{fact.office} doesn't want {value} for {fact.name} until {dates.written(day)}. "
+    none => "{fact.office} no longer wants {value} for {fact.name}. "
+  }
+
   text += "Check that these pages show {fact.in_force.value}:\n"
   for page in recall.pages { text += "- {page.title}: {page.address}\n" }
   "{text}\n"

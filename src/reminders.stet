@@ -98,7 +98,7 @@ fn begin(edit db: State, tx: Tx, reminder: Reminder) -> Attempt? {
   wait = take_turn(edit db, editor_id, tx.now)
   if wait > 0s { fail jobs.again_in(wait) }
 
-  first_asks = db.note_asks(editor_id, letters.asks_in(letter.list), db.calendar.today(tx.now))
+  first_asks = db.note_asks(editor_id, letter.asks(), db.calendar.today(tx.now))
   Attempt { editor_id, address: (try tx.members.get(editor_id)).name, letter, first_asks }
 }
 

@@ -93,11 +93,18 @@ pub AppearanceIndexes is store.Indexes<(Text, Text), Appearance> {
 // When the server last looked for news to send to editors, and what day it was then.
 pub data MailRound { at: Moment = Moment.epoch(), day: Date = time.date(Moment.epoch()) }
 
-// The ids of a page and a fact, and a value that a mail asked for there.
-pub type AskKey = (Text, Text, Text)
+// The ids of a page and a fact, a value that a mail asked for there, and the day that it was to
+// start. Each day has its own row, since one mail can take back a day and ask for another.
+pub type AskKey = (Text, Text, Text, Date)
+
+// An earlier release didn't save the day, so no start is too late for what it asked.
+pub fn with_last_day(key: (Text, Text, Text)) -> AskKey? {
+  (key.0, key.1, key.2, try Date.of(9999, 12, 31))
+}
 
 // `was_upcoming` and `in_force` say how the fact stood when the value was last asked for, or the
-// page was last confirmed. `in_force` is a position in the fact's schedule.
+// page was last confirmed. The first means that the value was to start by the key's day, and the
+// second is a position in the fact's schedule.
 pub data Ask {
   was_upcoming: Bool = false,
   in_force: Size = 0,

@@ -83,6 +83,11 @@ pub fn Schedule.has_upcoming(self, value: Str) -> Bool {
   @versions.any(it => it.value == value and @is_upcoming(it))
 }
 
+// This is none unless the value is upcoming.
+pub fn Schedule.next_start(self, value: Str) -> Date? {
+  @versions.filter(it => it.value == value and @is_upcoming(it)).map(it => it.starts).min()
+}
+
 // The values that have come into force since the one at this position did, in that order.
 pub fn Schedule.successors(self, at: Size) -> List<Text> {
   var later = List<Version>()

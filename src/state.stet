@@ -50,7 +50,7 @@ pub type State {
     store.Table(),
 }
 
-pub State is store.Tables
+pub State is store.Tables { asks as store.key_version(2, by: rows.with_last_day) }
 
 pub const database = saved_state.Database<State>.new()
 

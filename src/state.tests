@@ -221,3 +221,12 @@ test "only a real fact appears on a page, and a page takes its rows with it" {
   expect not is_allowed("ed", db => db.pages.remove("apply"))
   expect is_allowed("ed", db => db.remove_page("apply"))
 }
+
+test "what an earlier release mailed is taken back if it's withdrawn, but not if it's put off" {
+  key = rows.with_last_day(("apply", "fee", "£30")) else panic("every old key is kept")
+  (ask, is_withdrawn) = (Ask { was_upcoming: true, editor_ids: ["ed"] }, each(false, true))
+  today = time.date(Clock.now())
+  first = Version { value: "£25", starts: today, entered_by: "ann", entered_at: Clock.now() }
+  next = Version { ..first, value: "£30", starts: time.date(Clock.now() + 240h), is_withdrawn }
+  expect is_taken_back(key, ask, "£25", Schedule { versions: [first, next], today }) == is_withdrawn
+}

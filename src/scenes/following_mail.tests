@@ -72,6 +72,8 @@ fn Story.make(edit self, change: Change) {
 // A value that has started wasn't late.
 fn Story.note_start(edit self) { _ = @diary.days.swap_remove(price_of(@fee.official)) }
 
+fn until_midnight() -> Duration { Duration.from_ms(24h.ms() - Clock.now().ms() % 24h.ms()) }
+
 // Goes on to half past midnight.
 fn Story.pass_night(edit self) {
   @today += 1
@@ -80,7 +82,7 @@ fn Story.pass_night(edit self) {
     @note_start()
   }
 
-  @read_mail(Duration.from_ms(24h.ms() - Clock.now().ms() % 24h.ms()) + 30m)
+  @read_mail(until_midnight() + 30m)
 }
 
 fn Story.read_mail(edit self, after: Duration) {
@@ -102,7 +104,7 @@ test "an editor's mail gives him today's value, and no day that's too soon for a
     for spell in spells {
       for change in spell.changes { story.make(change) }
       story.read_mail(1h)
-      if spell.is_overnight { story.pass_night() }
+      if spell.is_overnight or until_midnight() < 1h { story.pass_night() }
     }
   })
 }
