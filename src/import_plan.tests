@@ -157,7 +157,10 @@ test "ok is the value in force, of any kind, and not the page's or one that's wa
   })
 }
 
-test "In force only changes what ok means if it has a value that's been replaced" {
+pub const unknown_in_force =
+  "In force isn't a value that this fact has had. Write out what the page shows, in place of “ok”."
+
+test "ok is the value under In force, which has to be blank or one that has been in force" {
   play(() => {
     campus.AuditedCampus { ann, ed, fee, deadline, .. } = audited_campus()
     ann.enter(fee, "£30")
@@ -170,9 +173,15 @@ test "In force only changes what ok means if it has a value that's been replaced
     expect outcomes(ed, "{start},Deadline,ok,2027-06-30")
       == ["2: New on page, 30 June 2027, outdated"]
     expect outcomes(ed, "{start},Fee,£30,£25") == ["2: Confirmation, £30, current"]
-    for in_force in ["", "£30", "£35", "£40", "yes"] {
+    for in_force in ["", " \u{200b}", "£30"] {
       expect outcomes(ed, "{start},Fee,ok,{in_force}") == ["2: Confirmation, £30, current"]
     }
+
+    for in_force in ["£35", "£40", "yes", "£30.00", "9".repeat(201)] {
+      expect outcomes(ed, "{start},Fee,ok,{in_force}") == ["2: {unknown_in_force}"]
+    }
+
+    expect outcomes(ed, "{start},Deadline,ok,30/06/2027") == ["2: {unknown_in_force}"]
   })
 }
 

@@ -317,6 +317,19 @@ test "ok can't be saved as a value that has never been in force" {
   })
 }
 
+test "ok can't be saved as another value than its In force, whichever preview is sent" {
+  (in_force, previewed) = each(("£25", "£30"), ("£30", "£25"), ("£25.00", "£30"), ("£25.00", "£25"))
+  play(() => {
+    AuditedCampus { ann, ed, fee, apply, .. } = audited_campus()
+    ann.enter(fee, "£30")
+    start = "Address,Fact,Shows,In force\nuni.example/apply,Fee,ok"
+    entries = ed.entries("{start},{previewed}")
+    expect ed.client.send(Server.imports.save("{start},{in_force}", entries)) fails e
+      and e.code == "preview_again"
+    expect history_of(ed, apply) == ["ed £25"]
+  })
+}
+
 test "1,000 rows with ok are saved and mail nobody, and 1,001 are refused" {
   set_time_limit(3m)
   play(() => {

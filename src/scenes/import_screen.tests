@@ -5,7 +5,7 @@ import ../account { signed_in }
 import ../appearances { history_of }
 import ../campus { Actor, AuditedCampus, audited_campus }
 import ../download
-import ../import_plan { faulty_audit }
+import ../import_plan { faulty_audit, unknown_in_force }
 import ../imports { Meanwhile, after_first_audit, filled_in, register_of }
 import ../main { play }
 import ../overview
@@ -333,6 +333,34 @@ test "a row with ok has the same problems as any other" {
       "5 Apply uni.example/apply Physics Fees ok There's no fact with that name.",
       "6 Apply uni.example/apply Physics Deadline Admissions okay That isn't a date like 15 January 2027 or 2027-01-15.",
       "2 Apply uni.example/apply Physics Fee Admissions £25 Current The sheet said “ok” Confirmation",
+    ]
+    expect not offers_save(tab)
+  })
+}
+
+test "ok is a problem where a spreadsheet has rewritten In force" {
+  audit = """
+    Address,Title,Fact,In force,Shows
+    uni.example/apply,,Fee,£25.00,ok
+    uni.example/apply,,Helpline,111,ok
+    uni.example/apply,,Deadline,2027-06-30,ok
+    uni.example/costs,Costs,Fee,£25.00,£25
+    uni.example/costs,,Helpline,,ok
+    """
+
+  play(() => {
+    AuditedCampus { ann, fay, ed, fee, deadline, helpline, .. } = audited_campus()
+    ann.enter(fee, "£30")
+    ann.enter(deadline, "2027-07-31")
+    fay.enter(helpline, "0222")
+    tab = open_import(ed)
+    preview_file(tab, audit)
+    expect tab.texts(css("tbody tr")) == [
+      "2 Apply uni.example/apply Physics Fee Admissions ok {unknown_in_force}",
+      "3 Apply uni.example/apply Physics Helpline Finance ok {unknown_in_force}",
+      "4 Apply uni.example/apply Physics Deadline Admissions 30 June 2027 Out of date The sheet said “ok” New on page",
+      "5 Costs uni.example/costs Physics Fee Admissions £25 Out of date New page",
+      "6 Costs uni.example/costs Physics Helpline Finance 0222 Current The sheet said “ok” New on page",
     ]
     expect not offers_save(tab)
   })
