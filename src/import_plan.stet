@@ -36,10 +36,12 @@ pub fn PlannedRow.entry(self) -> Entry? {
 }
 
 // It has the row's own Shows and Where, for a fact that isn't retired, on a page of the editor's.
-// "ok" never puts a value on display that's only waiting, was withdrawn or wasn't the office's.
+// "ok" never puts a value on display that's only waiting, was withdrawn or wasn't the office's,
+// and never vouches for another than the one under its In force.
 pub spec fn Entry.is_allowed(self, db: State, editor_id: Text, today: Date, row: Row) -> Bool {
   has_value = if row.says_ok {
     db.saved_schedule(@fact_id, today)?.true_standing(@value) is some(:current | :outdated)
+      and (row.in_force.is_empty() or db.facts.row(@fact_id)?.kind.parse(row.in_force) == @value)
   } else {
     db.facts.row(@fact_id)?.kind.parse(row.shows) == @value
   }

@@ -96,7 +96,7 @@ fn Model.audit(edit self, person: Int, rows: [SheetRow]) -> Bool {
     price = match row.shows {
       :blank => continue
       :price(written) => written
-      :ok => @facts[fact].price_for_ok(row.in_force)
+      :ok => @facts[fact].price_for_ok(row.in_force) else return false
     }
 
     if @facts[fact].is_retired or not done.add((page, fact)) { return false }
@@ -132,9 +132,9 @@ pub fn ModelFact.start(edit self, value: Text) {
   @official = value
 }
 
-fn ModelFact.price_for_ok(self, in_force: Small?) -> Small {
-  if in_force is some(price) and @replaced.has("£{price}") { return price }
-  numbers.first_where(price => "£{price}" == @official) else panic("every value is a price")
+fn ModelFact.price_for_ok(self, in_force: Small?) -> Small? {
+  price = in_force else return numbers.first_where(it => "£{it}" == @official)
+  if "£{price}" == @official or @replaced.has("£{price}") { price } else { none }
 }
 
 fn ModelFact.value_on(self, day: Int) -> Text {
