@@ -1,7 +1,6 @@
 # Notes
 
 ## Open questions for the owner
-- **Which value does "ok" mean in a download that's older than the official value?** Say that Ed downloads while the fee is £25, finds £25 on his page and writes "ok", and £30 starts before he imports. The ticket only says "the fact's official value". Recording £30 would call his page current and take it off his list, against rule 3. So it's recorded as £25, from the row's In force, and previewed as out of date. If Ed checked against £30 instead, he has to write that out or empty the cell.
 - **Should an editor hear that a value is put off, if the page is confirmed before that mail goes?** Say that Ed was mailed £30 for 5 March, Ann withdraws that and leaves £30 for the 20th, and within the hour someone confirms that his page still shows £25. A value that's put off is "taken back under the usual rules", and those leave out a page that's been confirmed since. So he isn't mailed, and only his list has the new day. That's an exception to rule 11, as it is for a value that's withdrawn.
 
 ## Rules that must always hold
@@ -33,6 +32,7 @@ A *team* is an office or a department. Only offices keep facts, and any team can
 16. A download has each tracked fact on each of its pages exactly once, and only the register's readers get one.
 17. A row with "ok" is saved, and counts everywhere, just as if its value had been written out.
 18. Each pasted row is previewed with its own cells, or is skipped for having nothing under Shows, or the sheet is refused.
+19. "ok" never records a value other than the one that its row gives under In force.
 
 ## Other rules that a user would notice
 - A value starts at midnight in the university's time zone, which is UTC until an admin sets it. Changing the zone never turns the date back, so one where it's already tomorrow starts tomorrow's values for good. Settings says so before a zone is saved.
@@ -75,7 +75,7 @@ A *team* is an office or a department. Only offices keep facts, and any team can
   - Fact names a fact that isn't retired. Office is needed only if several have that name, but has to be right if it's given.
   - Shows is listed or confirmed in the editor's name, and counts everywhere as if done by hand. A blank Where keeps the old note. Nothing is removed, and no fact is made or changed.
   - "ok" under Shows stands for the fact's official value, whatever its kind. It has to be the whole cell, in any case and with any outer spaces or invisible characters. In a form, it's just a value.
-  - That's the value in force when the sheet is previewed, unless the row's In force has one that was in force earlier. Anything else under In force is ignored, and so is a second such column. So it's never a value that's only waiting to start, and what the page was listed with plays no part.
+  - That's the value under the row's In force, even if it's since been replaced. If that's missing or has nothing visible, it's the value in force when the sheet is previewed. Any In force that the fact has never had in force makes the row a problem, which says to write out what the page shows. A second such column is ignored. So it's never a value that's only waiting to start, and what the page was listed with plays no part.
   - A sheet is refused whole if it can't be read, lacks a required column, repeats a known one, or is too large.
   - Pasted cells, which are any sheet with tabs between its columns, are also refused if quotes enclose a tab. So are they if quotes enclose a line break in a row with text beyond the last column, as when a ditto mark ends one row and another begins the next. The refusal names the line on which the quote opens. Any other quoted note of several lines is one cell.
 - An import's preview saves nothing. It gives each unskipped row its number in the spreadsheet and a label, which is "New page", "New on page" or "Confirmation". Rows with problems come first, and Save is offered only with none of those and something to save.

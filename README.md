@@ -13,7 +13,7 @@ Sign in at http://127.0.0.1:8081. Choose the time zone under Settings, and then 
 ## Auditing in a spreadsheet
 On Pages, press Download CSV, and write what each page shows under Shows. Add a row for each new page or fact. Then press Import an audit, and paste the cells or choose the file, saved as "CSV UTF-8". Nothing is saved until you've seen the preview and pressed Save. A sheet of your own needs the columns Address, Fact and Shows, and Title for a new page.
 
-**If a page shows the official value, write ok under Shows.** The preview gives the value that will be recorded. It's the one in force, unless your download is so old that the value under In force has been replaced. Then it's that one, which you checked the page against, so the page is out of date. This is only for sheets. In a form, "ok" is just a value, and that's the way to record the word itself.
+**If a page shows the official value, write ok under Shows.** The preview gives the value that will be recorded. It's the one in force, unless your download is so old that the value under In force has been replaced. Then it's that one, which you checked the page against, so the page is out of date. If your spreadsheet has rewritten In force, as from £25 to £25.00, the row is a problem, and you have to write out what the page shows. This is only for sheets. In a form, "ok" is just a value, and that's the way to record the word itself.
 
 **Write a date as 15 January 2027 or 2027-01-15.** Any other form is refused, such as 15/01/2027 or 15 January 27. A spreadsheet may rewrite a date, or drop a phone number's first 0, as you type it, so format Shows as text or begin the cell with a '.
 
@@ -21,7 +21,7 @@ On Pages, press Download CSV, and write what each page shows under Shows. Add a 
 - An import may have 1,000 rows that aren't skipped, and 2 MB, which is 2,000,000 bytes. A large university's whole download can be over that, so import "My pages" or a part of it.
 - Nothing says who wrote a sheet, so a ' that a download could have added is always dropped. Write '90s as ''90s. A pasted cell that's wholly in double quotes loses them, and one that opens a quote has the sheet refused if that's never closed, or encloses a tab. So write out any ditto marks (").
 - In a sheet with commas or semicolons, quotes may enclose anything, so two stray ones still make one cell of the rows between them, without a word. A spreadsheet's own CSV never has those, but one that's typed by hand may.
-- If a row's In force is missing, or isn't a value that the fact has had, nothing says which value the auditor checked. Its "ok" is then the one in force at the preview, however old the audit is.
+- If a row's In force is missing or blank, nothing says which value the auditor checked. Its "ok" is then the one in force at the preview, however old the audit is.
 - Previewing the same sheet again is a new import, and saving it confirms its rows again.
 - When a value is taken back, the page's editors are mailed, but the page stays current, on the editor's last word. If someone changed it and ignores that mail, the register doesn't know.
 - Earlier releases didn't remember the day that a mail gave for a value, so one that only they mailed isn't taken back by being put off. The earliest didn't remember the value either, so nobody is told if it's withdrawn.
@@ -58,9 +58,9 @@ These are proved of the code as it is today.
 | Anyone who may read the register gets every fact, and each value on display once, with its standing and its number of pages. A fact's screen has each of its pages once | Which facts are on an office's first screen |
 | Adding a fact or entering a value saves the value that was sent, with its start. An office can always withdraw a value that hasn't started | Which new facts and values are refused, and that a second value for today replaces the first |
 | Saving an import records each row of the preview that was sent, in the editor's name, with one history entry each. It adds those rows' new pages, and an empty Where keeps the old note. Nothing else on any page changes, and nor does any fact, official value or team | That an unchanged preview is accepted, that a repeated call is saved once, the counts afterwards, and the effect on mail |
-| An import only saves values on the editor's own pages, for facts that aren't retired. Each is its row's Shows, or for "ok", a value that's in force or once was | Which rows are skipped or refused, which cells count as "ok", which page, team and fact a row names, and which changes since the preview stop a save |
+| An import only saves values on the editor's own pages, for facts that aren't retired. Each is its row's Shows, or for "ok", a value that's in force or once was. If the row's In force is filled in, it's that value | Which rows are skipped or refused, which cells count as "ok", which page, team and fact a row names, and which changes since the preview stop a save |
 | A row that's ready in a preview has the right standing\*, and its own Shows unless that's "ok". It's a "Confirmation" exactly when the fact is already listed on its page | That the preview has every row |
-| In a preview, "ok" is the value in force\*. But if the row's In force has one that's been replaced, it's that one | |
+| In a row that's ready in a preview, "ok" is the value under In force, or if that's blank, the one in force\* | That a row is ready if its In force is one that the fact has had |
 | The rows gathered for a download have each page's facts once, apart from retired ones, with the value listed, the one in force\* and the standing. A page with none has one row, and there are no others | That it's for the open tab's pages, the order, and writing the file, with its protecting marks. No test opens it in a real spreadsheet |
 | A member who is in no team gets the same refusal for each request in src/privacy.stet, whatever is saved, and nothing for the first screen | That no other request gives the register away, that visitors are refused, and that only staff see email addresses. How long a reply takes isn't checked at all |
 | Changing the time zone never turns the date back | |

@@ -55,10 +55,10 @@ pub spec fn Entry.is_allowed(self, db: State, editor_id: Text, today: Date, row:
     }
 }
 
-// It has the value that the editor saw if that's been replaced, and otherwise today's.
-spec fn Entry.is_meant_by_ok(self, db: State, today: Date, seen: Text) -> Bool {
+// With no In force, "ok" is today's value, or the previewed one if that's since been replaced.
+spec fn Entry.is_meant_by_bare_ok(self, db: State, today: Date, previewed: Text) -> Bool {
   schedule = db.saved_schedule(@fact_id, today) else return false
-  match db.facts.row(@fact_id)?.kind.parse(seen) {
+  match db.facts.row(@fact_id)?.kind.parse(previewed) {
     some(value) if schedule.true_standing(value) is :outdated => @value == value
     else => schedule.has_in_force(@value)
   }
@@ -69,8 +69,9 @@ spec fn Entry.is_meant_by_ok(self, db: State, today: Date, seen: Text) -> Bool {
 spec fn PlannedRow.is_true_to(self, db: State, editor_id: Text, today: Date, row: Row) -> Bool {
   :accepted(entry, standing) = @verdict else return true
   is_listed = entry.place is :registered(id, _) and db.appearance(id, entry.fact_id) is not none
+  is_bare_ok = row.says_ok and row.in_force.is_empty()
   entry.is_allowed(db, editor_id, today, row)
-    and (not row.says_ok or entry.is_meant_by_ok(db, today, row.in_force))
+    and (not is_bare_ok or entry.is_meant_by_bare_ok(db, today, row.previewed_as))
     and @cells.says_ok == row.says_ok
     and (@cells.number, @cells.shows, @cells.spot) == (entry.number, entry.value, entry.spot)
     and db.saved_schedule(entry.fact_id, today)?.true_standing(entry.value) == standing
@@ -151,7 +152,7 @@ fn Planner.accept(edit self, db: State, editor: Viewer, row: Row, edit cells: Ro
   @row_numbers[(place, fact_id)] = row.number
   schedule = @schedules[fact_id]
   value = if row.says_ok {
-    meant_by_ok(fact.kind, schedule, row.in_force)
+    meant_by_ok(fact.kind, schedule, row)
   } else {
     read_value(fact.kind, row.shows)
   }
@@ -252,8 +253,18 @@ fn Planner.find_fact(self, db: State, row: Row) -> Text {
 fn office_of(db: State, fact_id: Str) -> Text { db.team(db.fact(fact_id).office_id).name }
 
 // If the office has replaced the value that the editor saw, "ok" doesn't vouch for the new one.
-fn meant_by_ok(kind: Kind, schedule: Schedule, seen: Str) -> Value {
-  if kind.parse(seen) is some(value) and schedule.standing(value) is :outdated { return value }
+fn meant_by_ok(kind: Kind, schedule: Schedule, row: Row) -> Value {
+  seen = if row.in_force.is_empty() { row.previewed_as } else { row.in_force }
+  if kind.parse(seen) is some(value) and schedule.standing(value) is :current | :outdated {
+    return value
+  }
+
+  if not row.in_force.is_empty() {
+    fail calls.invalid(
+      "In force isn't a value that this fact has had. Write out what the page shows, in place of “ok”."
+    )
+  }
+
   schedule.in_force().value
 }
 

@@ -63,7 +63,7 @@ spec fn are_allowed(
 // An "ok" keeps the value that it was previewed with, even if another has started since.
 fn as_previewed(rows: [Row], previewed: [Entry]) -> List<Row> {
   seen = Map.of(previewed, it => (it.number, Text(it.value)))
-  rows.map(row => Row { ..row, in_force: seen.get(row.number) else row.in_force })
+  rows.map(row => Row { ..row, previewed_as: seen.get(row.number) else "" })
 }
 
 const most_reasons = 5

@@ -30,8 +30,9 @@ pub data Row {
   spot: Text = "",
   overflows: Bool = false,  // It has text beyond the last column.
   says_ok: Bool = false,    // Shows is "ok", which stands for the official value.
-  // Beside "ok", the official value that the editor had before them, if known.
+  // Beside "ok", the official value that the editor had before them, if the sheet says.
   in_force: Text = "",
+  previewed_as: Text = "",  // When the row is being saved, the value that its preview showed.
 }
 
 // `rows` has only those with something under Shows.
@@ -180,6 +181,6 @@ fn Header.read_row(self, number: Int, cells: [Text], says_ok: Bool) -> Row {
     spot: @cell(cells, :spot),
     overflows: @overflows(cells),
     says_ok,
-    in_force: if says_ok { cell_at(cells, @in_force_at) } else { "" },
+    in_force: if says_ok { values.tidy(cell_at(cells, @in_force_at)) } else { "" },
   }
 }

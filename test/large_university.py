@@ -150,8 +150,10 @@ def check_sheets_with_ok():
 
     # Each is 2 MB, and nearly all of it is one cell that has to be tidied.
     start = "Address,Fact,Shows,In force\nuni.example/1,Fee 0,ok"
-    for text in [start + "\u00ad" * 999_970, start + "," + "\x01" * 1_999_940]:
+    for text in [start + "\u00ad" * 999_970, start + ",£0" + "\u00ad" * 999_970]:
         assert import_sheet(text) == (0, 1, 0)
+    [row] = timed("imports/preview", text=start + "," + "\x01" * 1_999_940)["rows"]
+    assert "Write out what the page shows" in str(row["verdict"]["refused"])
 
 
 def check_largest_sheets():
