@@ -47,6 +47,7 @@ A *team* is an office or a department. Only offices keep facts, and any team can
 - A page is listed as current only if every fact on it is. One with no facts is neither current nor out of date.
 - "Coming up" lists a page under the first upcoming value that it doesn't already show.
 - If the official value changes while a screen is open, the button to confirm keeps the value that it first offered, until the editor switches it. If the office goes back to what a page was listed with, the page stays on that open list until they answer, since they may have changed it already.
+- However recently its pages were confirmed, an open list of 3,000 sits nearly idle, and shows a new value and its warning within five seconds. Every page is on it, with no paging.
 - On the list to change, a fact's card then has one button that switches all of that card's rows. Each row can still be switched alone.
 - The form for a new value names those that are waiting to start, with their dates.
 - A screen that's reloaded or opened again offers the value in force then.

@@ -80,9 +80,10 @@ A change that broke one of these would save nothing. Each is tested too.
 - Over random steps too: that an editor who only reads their mail has today's value and no day that's too soon for another, that an open screen keeps offering the value that the editor read, that an editor's mails are an hour apart through outages and restarts, that an address is the same page however it's spelled, that pasted rows with stray quotes keep their own cells or are refused, and that a cell is read back as it was written for a download.
 - The screens and the mail, including lost replies and people who act at once. The tests of people who act at once try only four to eleven orders each.
 - A script runs the built server with 200 facts and 3,000 pages, and imports sheets of 1,000 rows and of 2 MB, with and without "ok". It doesn't wait for the hourly mail.
+- Another opens a list of 3,001 pages in Chromium just after their import, and checks that it sits idle and follows a new value. slow/open_screens.py does more of that, for each screen that lists pages. It takes six minutes, so it has to be run by hand, as its first lines say.
 
 ## Stet's parts
-The screens use the starter's look, data_table, dialog, toasts, tabs, menus, tooltips, combobox, relative_time, avatar, icons and the file button from uploads. Its queue and drop zone are left out, since a sheet is one file that's read in the browser, and so is data_table's grid, since a sheet is corrected in its own spreadsheet. The pages to change are a plain list and not a data_table, since paging or filtering could hide a row's warning that the official value has changed. diff_view is left out because a value is only a few words, and shortcuts because no screen has more than a few commands.
+The screens use the starter's look, data_table, dialog, toasts, tabs, menus, tooltips, combobox, relative_time, avatar, icons and the file button from uploads. Its queue and drop zone are left out, since a sheet is one file that's read in the browser, and so is data_table's grid, since a sheet is corrected in its own spreadsheet. The pages to change are a plain list and not a data_table, since paging or filtering could hide a row's warning that the official value has changed. Those rows, which a page's screen shares, leave out relative_time, whose timer for each row keeps the browser busy in a list of thousands. Their loop has no `row_height` either, since each row notes the value that it first offered as it's drawn. diff_view is left out because a value is only a few words, and shortcuts because no screen has more than a few commands.
 
 ## Putting it online
 Stet's pages are experimental. After changing a saved type, run `stet accept` and commit saved/.

@@ -92,6 +92,8 @@ td .row { flex-wrap: wrap; row-gap: .125rem }
 .task > * { margin-block: 0 }
 .task h3 { font-size: 1.0625rem }
 .task > .list { border-block-start: 1px solid var(--border) }
+/* In a long list, a row is only laid out as it nears the window. Tab and Find still reach it. */
+.long .appearance { content-visibility: auto; contain-intrinsic-block-size: auto 3rem; overflow-clip-margin: .5rem }
 .task > .list > li:last-child { padding-block-end: 0 }
 .switch-all { justify-self: end; max-width: 100%; height: auto; white-space: normal; overflow-wrap: anywhere }
 .target { flex-wrap: nowrap }

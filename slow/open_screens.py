@@ -1,5 +1,5 @@
 #!/usr/bin/env python3
-"""Leaves each screen that lists pages open in Chromium, with 3,001 of them. This takes 5 minutes.
+"""Leaves each screen that lists pages open in Chromium, with 3,001 of them. This takes 6 minutes.
 
     stet build && PROGRAM=tmp/main PORT=8090 slow/open_screens.py
 """
@@ -16,7 +16,8 @@ MINUTE, HOUR, DAY = 60, 60 * 60, 24 * 60 * 60
 with audited_register() as (tab, fee, _):
     open_list(tab)
     check_idle(tab, 70)
-    assert check_new_value(tab, fee) < 5
+    for value in ["£35", "£25", "£40"]:
+        assert check_new_value(tab, fee, value) < 5
 
 # Whatever a row says of its age, it changes as that passes a whole minute, hour or day.
 with audited_register() as (tab, fee, began):

@@ -51,20 +51,28 @@ def check_idle(tab, seconds):
     assert busy < seconds / 10
 
 
-def check_new_value(tab, fee):
+def check_new_value(tab, fee, value):
     """Gives how long it took to show, which unlike the tab's own time depends on the machine's load."""
     began, before = time.monotonic(), tab.seconds_busy()
-    enter(fee, "£35")
-    tab.wait_for(".target strong", "£35")
+    enter(fee, value)
+    tab.wait_for(".target strong", value)
     tab.evaluate("document.body.offsetHeight")
     took, busy = time.monotonic() - began, tab.seconds_busy() - before
     print(f"The new value took {took:.1f} s, of which the tab was busy for {busy:.1f}")
     assert busy < 5
-    warning = "The official value changed from £30 to £35 while this screen was open."
+    warning = f"The official value changed from £30 to {value} while this screen was open."
     assert tab.texts(".moved-on p") == [warning] * ROWS
     assert tab.texts(".controls > button:not(.icon)") == ["It now shows £30"] * ROWS
     assert set(tab.texts(".appearance .name")) == {f"Page {n}" for n in range(ROWS)}
     return took
+
+
+def check_last_row(tab):
+    """It's drawn once it's scrolled to, and its button records the value that it first offered."""
+    row = "document.querySelector('.appearance:last-child')"
+    tab.wait_until(f"{row}.scrollIntoView(), {row}.innerText.includes('It now shows £30')")
+    tab.evaluate(f"{row}.querySelector('.controls > button').click()")
+    tab.wait_until("[...document.querySelectorAll('.shown b')].some(it => it.textContent == '£30')")
 
 
 if __name__ == "__main__":
@@ -72,4 +80,6 @@ if __name__ == "__main__":
         open_list(tab, now=began + 45)  # So that the confirmations soon turn a minute old.
         check_idle(tab, 30)
         assert set(tab.texts(".appearance time")) == {"1 minute ago"}
-        check_new_value(tab, fee)
+        for value in ["£35", "£25"]:  # The second is what the pages show, so each row is redrawn.
+            check_new_value(tab, fee, value)
+        check_last_row(tab)

@@ -1,7 +1,7 @@
 // A row for one fact on one page.
-import widgets/relative_time { RelativeTime }
 import ../../src/appearances { ListedAppearance }
 import ../../src/facts { FactSummary }
+import ./ages { Age }
 import ./confirming { ConfirmControls }
 import ./offers { Offers }
 import ./standings { StandingBadge }
@@ -30,7 +30,7 @@ pub view AppearanceRow(
       </span>
       <small>
         "Confirmed by {appearance.confirmed_by}, "
-        <RelativeTime at={appearance.confirmed_at} is_past={true}/>
+        <Age since={appearance.confirmed_at}/>
       </small>
     </div>
     if may_confirm {

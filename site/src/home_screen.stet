@@ -23,10 +23,14 @@ view HomeScreen() at "/" in Shell {
   }
 }
 
+// With more rows than this, laying them all out would hold up a new value.
+const long_list = 500
+
 view Lists(home: Home, today: Date, edit offers: Offers) {
   live due = home.todo.due
   live overtaken = @offers.overtaken(home.todo.current)
   live upcoming = home.todo.upcoming
+  live row_count = @due.sum(it => it.appearances.size) + @overtaken.sum(it => it.appearances.size)
 
   <title>"Pages to change"</title>
   <hgroup>
@@ -38,7 +42,7 @@ view Lists(home: Home, today: Date, edit offers: Offers) {
     <div><dt>"Coming up"</dt><dd>"{count_pages(@upcoming)}"</dd></div>
     <div><dt>"Your pages"</dt><dd>"{home.page_count}"</dd></div>
   </dl>
-  <section class="due">
+  <section class="due" class.long={@row_count > long_list}>
     <h2>"Change now"</h2>
     if home.page_count == 0 {
       <div class="empty">

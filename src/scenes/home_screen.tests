@@ -194,6 +194,22 @@ test "a page that a colleague has brought up to date leaves the list, whatever i
   })
 }
 
+test "each row's age keeps up with the clock, and with a new confirmation" {
+  play(() => {
+    OnePage { ann, ed, fee, apply } = one_page()
+    wait(5m)
+    _ = ed.add_page_showing("Costs", fee, "£25")
+    ann.enter(fee, "£30")
+    tab = ed.client.open_tab("/")
+    expect tab.texts(css(".appearance time")) == ["5 minutes ago", "now"]
+    wait(135s)
+    expect tab.texts(css(".appearance time")) == ["7 minutes ago", "2 minutes ago"]
+    ed.confirm(apply, fee, "£20")
+    wait(3s)
+    expect tab.texts(css(".appearance time")) == ["now", "2 minutes ago"]
+  })
+}
+
 test "a newcomer waits, and gets their list when they're put in a team" {
   play(() => {
     (ed, tab, admin) = (one_page().ed, open_tab("/"), signed_in("admin"))
