@@ -1,7 +1,7 @@
 import tasks
 import server/scenarios
 import ./account { signed_in }
-import ./campus { in_department }
+import ./campus { audited_campus, in_department }
 import ./main { play }
 import ./teams
 
@@ -17,6 +17,40 @@ test "a page needs a web address that nobody has registered" {
     )
     details = PageDetails { title: "Ours", address, team_id: hal.team_id }
     expect hal.client.send(Server.pages.register(details)) fails e and e.message == message
+  })
+}
+
+// Each has two addresses under uni.example/, and whether they're one page.
+const address_pairs: List<(Text, Text, Bool)> = [
+  ("king's", "king%27s", true),
+  ("s?q=king's", "s?q=king%27s", true),
+  ("fees_(home)", "fees_%28home%29", true),
+  ("a,b", "a%2Cb", true),
+  ("x[1]", "x%5B1%5D", true),
+  ("r", "x/../r", true),
+  ("t", "./t", true),
+  ("q", "q?", true),
+  ("app#/fees", "app#/fees:~:text=fee", true),
+  ("p", "p\u{200b}", true),
+  ("a/b", "a%2Fb", false),
+  ("k?x=1&y=2", "k?x=1%26y=2", false),
+  ("m?x=a+b", "m?x=a%2Bb", false),
+  ("u", "u?utm_source=x", false),
+]
+
+test "another spelling of a page reaches it in a sheet and is refused in a form" {
+  play(() => {
+    ed = audited_campus().ed
+    for (first, second, is_same) in address_pairs {
+      details = PageDetails { title: "First", address: "uni.example/{first}", team_id: ed.team_id }
+      id = ed.client.send(Server.pages.register(details))
+      row = ed.entries("Address;Title;Fact;Shows\nuni.example/{second};Second;Fee;ok")[0]
+      expect (row.place == :registered(id, ed.team_id)) == is_same
+
+      again = PageDetails { ..details, address: "uni.example/{second}" }
+      reply = ed.client.post_call(Server.pages.register(again))
+      expect if is_same { reply.contains("already registered") } else { reply.status() == 200 }
+    }
   })
 }
 
