@@ -48,6 +48,31 @@ test "a page isn't taken for a new one because of how it was copied" {
   expect key_of(first) == key_of(second)
 }
 
+test "an escaped character is the plain one, unless that has a meaning of its own" {
+  before = each("uni.example/a", "uni.example/?a", "uni.example/#/a")
+  for byte in u8('!')..=u8('~') {
+    plain = parse("{before}{Char(byte)}41") else continue  // A path can't have a backslash.
+    for escape in ["%{byte.hex(2).upper_ascii()}", "%{byte.hex(2).lower_ascii()}"] {
+      expect (key(plain) == key_of("{before}{escape}41")) == not "/?#&=+%".has(byte)
+    }
+  }
+}
+
+test "only what's at an end, or is a whole step of the path, is disregarded" {
+  (first, second) = each(
+    ("ab", "a\u{200b}b"),
+    ("a?b", "a\u{200b}?b"),
+    ("a", "a%E9"),
+    ("a%E8", "a%E9"),
+    ("a?q=why", "a?q=why?"),
+    ("a?q=r", "a?q=x/../r"),
+    ("a?q=b", "a?q=b:~:text=c"),
+    ("r", "x../r"),
+    ("r", "x%2F../r"),
+  )
+  expect key_of("uni.example/{first}") != key_of("uni.example/{second}")
+}
+
 // ## Any page, however it's spelled
 
 type Choice = Int where 0 <= it <= 5
@@ -58,8 +83,12 @@ const hosts: List<Text> = [
   "uni.example.org",
 ]
 
-const paths: List<Text> = ["", "/fees", "/Fees", "/~ann/café", "/a%2Fb", "/a/b"]
-const queries: List<Text> = ["", "?id=2", "?q=é", "?q=c+d", "?q=c%2Bd", "?to=https://uni.example/"]
+const paths: List<Text> = ["", "/fees", "/Fees", "/~ann's/café_(1)", "/a%2Fb", "/a/b"]
+
+const queries: List<Text> = [
+  "", "?id=2", "?q=[é],'", "?q=c+d", "?q=c%2Bd", "?to=https://uni.example/",
+]
+
 const routes: List<Text> = ["", "#/fees", "#/c", "#/c%23", "#!/apply", "#!visit"]
 
 data WebPage { host: Choice, path: Choice, query: Choice, route: Choice }
@@ -77,9 +106,35 @@ data Spelling {
   has_usual_port: Bool,
   has_last_slash: Bool,
   has_empty_route: Bool,
+  has_empty_query: Bool,
   has_place: Bool,
+  has_highlight: Bool,
+  detour: Choice,
   is_escaped: Bool,
-  is_padded: Bool,
+  padding: Choice,
+}
+
+const detours: List<Text> = ["", "", "/.", "/x/..", "/x/./y/../..", "/x/%2e%2E"]
+
+// What comes before an address and after it. An earlier release saved the last of these.
+const paddings: List<(Text, Text)> = [
+  ("", ""),
+  ("", ""),
+  (" ", "\u{a0}"),
+  ("\u{200e}", "\u{200b}"),
+  ("\u{feff} \u{2060}", " \u{ad}\u{e0020} "),
+  ("", "%20%E2%80%8B"),
+]
+
+// Letters are left alone, so that the escapes which are already there stay whole.
+fn escaped(text: Str) -> Text {
+  var found = ""
+  for c in text.chars {
+    is_kept = "{c}".bytes.all(it => it is '0'..='9' | 'A'..='Z' | 'a'..='z' or "/?#&=+%".has(it))
+    found += if is_kept { "{c}" } else { "{c}".bytes.map(it => "%{it.hex(2)}").join("") }
+  }
+
+  found
 }
 
 fn Spelling.write(self, page: WebPage) -> Text {
@@ -92,10 +147,16 @@ fn Spelling.write(self, page: WebPage) -> Text {
 
   slash = if @has_last_slash { "/" } else { "" }
   if not route.is_empty() { route += slash } else if @has_empty_route { route = "#/" }
-  var text = "{@scheme.prefix}{host}{paths[page.path]}{slash}{queries[page.query]}{route}"
-  if @has_place { text += "#contact" }
-  if @is_escaped { text = text.replace("é", "%c3%a9").replace("~", "%7E") }
-  if @is_padded { " {text}\u{a0}" } else { text }
+  query = if page.query == 0 and @has_empty_query { "?" } else { copy queries[page.query] }
+  var rest = "{detours[@detour]}{paths[page.path]}{slash}{query}{route}"
+  if @has_place { rest += "#contact" }
+  if @has_highlight {
+    rest += if rest.has('#') { ":~:text=fee" } else { "#:~:text=fee" }
+  }
+
+  if @is_escaped { rest = escaped(rest) }
+  if rest.is_empty() and paddings[@padding].1.has('%') { rest = "/" }  // A host can't be escaped.
+  "{paddings[@padding].0}{@scheme.prefix}{host}{rest}{paddings[@padding].1}"
 }
 
 test "every spelling of a page is accepted, and is that page" (
