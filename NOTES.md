@@ -54,7 +54,7 @@ A *team* is an office or a department. Only offices keep facts, and any team can
 - If two editors confirm different values, the one that arrives last counts, and both are in the history.
 - A fact is retired and never deleted. It then leaves everyone's lists and counts for no page, until it's brought back.
 - An office can hand a fact to another office, and a team can hand a page to another team, which isn't asked first. A team can't be removed while it has either.
-- Two addresses are the same page if they differ only in http or https, "www.", the case of the host, a usual port, a last slash, how a character is escaped or a place within the page. What follows "#/" or "#!" is a page of its own.
+- Two addresses are the same page if they differ only in http or https, "www.", the case of the host, a usual port, a last slash, "./" and "x/../" steps in the path, a "?" with nothing after it, spaces and invisible characters at either end, or a place within the page, such as a ":~:" highlight. An escaped character is the same as the plain one, except for / ? # & = + and %. Any other query makes another page, and what follows "#/" or "#!" is a page of its own. Two that are already registered both stay.
 - Editors are mailed their list when a value that affects their pages has been entered or has started. A mail that can't be sent is tried again each hour, unless the relay has refused it for good. That one counts as having told them.
 - An editor is also mailed their list when a page has joined it and is still on it, because they joined the team, the page was handed to it, or its fact was brought back. Accepting an invitation, or being enabled again, counts as joining. A page that joins because an editor listed or confirmed a value on it causes no mail.
 - A value that a mail asked for on a page is *taken back* when it's withdrawn or put off, or when the page becomes current with another value without anyone confirming it. The page's present editors are then mailed once, even if their list is empty. No page's standing changes.

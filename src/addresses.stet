@@ -4,13 +4,15 @@ import url
 
 // Returns a whole web address, or none if what was typed isn't one. "https://" may be left out.
 pub fn parse(typed: Str) -> Text? {
-  text = without_second_fragment(unicode.trim(typed))
+  text = without_second_fragment(unicode.trim_where(typed, is_invisible))
   address = try url.repair(if has_scheme(text) { text } else { "https://{text}" })
   parts = try url.parse(address)
   is_web = (try parts.normalized_scheme()) is "http" | "https"
   has_domain = (try parts.normalized_host()).has('.')
   if is_web and has_domain and parts.userinfo is none { copy address } else { none }
 }
+
+fn is_invisible(c: Char) -> Bool { c.is_space() or unicode.is_default_ignorable(c) }
 
 const host_ends = ascii_set("/?#")
 
@@ -33,24 +35,53 @@ pub fn key(address: Str) -> Text {
   host = parts.normalized_host() else ""
   var found = Text(host.strip_prefix("www.") else host)
   if parts.port is some(port) and port is not 80 | 443 { found += ":{port}" }
-  found += without_last_slash(parts.path)
-  if parts.query is some(query) { found += "?{query}" }
 
-  // Some sites put the path of a page after "#/" or "#!". Any other fragment is a place within it.
-  route = without_last_slash(parts.fragment else "")
-  if route.starts_with("/") or (route.starts_with("!") and route != "!") { found += "#{route}" }
-  with_usual_escapes(found)
+  route = route_in(with_usual_escapes(parts.fragment else ""))
+  var path = with_usual_escapes(parts.path), query = with_usual_escapes(parts.query else "")
+  if route.is_empty() { query = without_invisible_end(query) }
+  if route.is_empty() and query.is_empty() { path = without_invisible_end(path) }
+  found += without_last_slash(url.remove_dot_segments(path))
+  if not query.is_empty() { found += "?{query}" }
+  if not route.is_empty() { found += "#{route}" }
+  without_invisible_end(found)  // One may have come before a last slash.
+}
+
+// Some sites put the path of a page after "#/" or "#!". Any other fragment is a place within it,
+// and so is a highlight, which follows ":~:".
+fn route_in(fragment: Str) -> Text {
+  whole = without_invisible_end(fragment.cut_text(":~:").0)
+  (path, query) = whole.cut('?')
+  route = without_last_slash(if query == "" { path } else { whole })
+  if route.starts_with("/") or (route.starts_with("!") and route != "!") { route } else { "" }
 }
 
 fn without_last_slash(path: Str) -> Str { path.strip_suffix("/") else path }
 
-// Writes "%c3" as "%C3", and "%7E" as "~". One that could change the meaning, like "%2F", stays.
+// These are escaped by now, and a character takes up to four escapes.
+fn without_invisible_end(text: Str) -> Text {
+  var end = text.size
+  while [3, 6, 9, 12].first_where(n => n <= end and is_escaped_invisible(text.bytes[end - n..end]))
+      is some(size) {
+    end -= size
+  }
+
+  text[..end]
+}
+
+fn is_escaped_invisible(bytes: [u8]) -> Bool {
+  bytes.percent_decode()?.utf8() is some(text) and unicode.trim_where(text, is_invisible).is_empty()
+}
+
+// The others can't be written plainly, or mean something else when they are.
+const same_when_plain = ascii_set_where(c => c is '!'..='~' and not "/?#&=+%".has(c))
+
+// Writes "%c3" as "%C3", and "%27" as "'". One that could change the meaning, like "%2F", stays.
 fn with_usual_escapes(text: Str) -> Text {
   pieces = text.split('%').list()
   var usual = Text(pieces[0])
   for piece in pieces[1..] {
     digits = piece.first_bytes(2)
-    usual += "%{digits}".bytes.percent_decode()?.percent_encode() else "%{digits}"
+    usual += "%{digits}".bytes.percent_decode()?.percent_encode(same_when_plain) else "%{digits}"
     usual += piece[digits.size..]
   }
 

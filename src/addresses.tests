@@ -58,6 +58,12 @@ test "an escaped character is the plain one, unless that has a meaning of its ow
   }
 }
 
+test "what's disregarded at an address's end is also disregarded before a slash, a ? or a place" {
+  page = each("uni.example/p", "uni.example/#/p")
+  ending = each("\u{200b}/", "/\u{200b}", "/\u{200b}#top", "?", "/?", "?\u{200b}#top", "\u{200b}?")
+  expect key_of(page + ending) == key_of(page)
+}
+
 test "only what's at an end, or is a whole step of the path, is disregarded" {
   (first, second) = each(
     ("ab", "a\u{200b}b"),
