@@ -107,6 +107,19 @@ def check_largest_sheets():
         assert "over 2 MB" in call("imports/preview", 400, text=text + ",")["message"]
 
 
+def check_largest_pastes():
+    """Each is nearly 2 MB, of quoted notes or of addresses that are all steps and escapes."""
+    notes = "Address\tFact\tShows\tNotes\n" + '\t\t\t"a\nb"\n' * 222_000
+    assert timed("imports/preview", text=notes) == {"rows": [], "skipped": 222_000}
+    refusal = call("imports/preview", 400, text=notes + '"\t"')
+    assert "On line 444002, a quote opens" in refusal["message"]
+
+    spelling = "/x/.." * 190 + "/1" + "%C2%AD" * 160
+    text = "Address\tFact\tShows\n" + f"uni.example{spelling}\tFee 0\tok\n" * 1000
+    rows = timed("imports/preview", text=text)["rows"]
+    assert {row["cells"]["title"] for row in rows} == {"Page 1"}
+
+
 with tempfile.TemporaryDirectory() as folder:
     with server(folder):
         common_fact = fill()
@@ -116,3 +129,4 @@ with tempfile.TemporaryDirectory() as folder:
         check_sheets()
         check_sheets_with_ok()
         check_largest_sheets()
+        check_largest_pastes()
