@@ -20,7 +20,7 @@ On Pages, press Download CSV, and write what each page shows under Shows. Add a 
 ## Limits
 - An import may have 1,000 rows that aren't skipped, and 2 MB, which is 2,000,000 bytes. A large university's whole download can be over that, so import "My pages" or a part of it.
 - Nothing says who wrote a sheet, so a ' that a download could have added is always dropped. Write '90s as ''90s. A pasted cell that's wholly in double quotes loses them, and one that opens a quote has the sheet refused if that's never closed, or encloses a tab. So write out any ditto marks (").
-- In a sheet with commas or semicolons, quotes may enclose anything, so two stray ones still make one cell of the rows between them, without a word. A spreadsheet's own CSV never has those, but one that's typed by hand may.
+- In a sheet with commas or semicolons, quotes may enclose anything, so two stray ones still make one cell of the rows between them, without a word. A spreadsheet's own CSV never has those, but one that's typed by hand may. Cells with tabs that are typed by hand have one such gap. If a quote ends one short row and another begins the next, and the two fit within the columns, they're read as one row with a note of two lines.
 - If a row's In force is missing or blank, nothing says which value the auditor checked. Its "ok" is then the one in force at the preview, however old the audit is.
 - Previewing the same sheet again is a new import, and saving it confirms its rows again.
 - When a value is taken back, the page's editors are mailed, but the page stays current, on the editor's last word. If someone changed it and ignores that mail, the register doesn't know.
@@ -86,7 +86,7 @@ A change that broke one of these would save nothing. Each is tested too.
 The screens use the starter's look, data_table, dialog, toasts, tabs, menus, tooltips, combobox, relative_time, avatar, icons and the file button from uploads. Its queue and drop zone are left out, since a sheet is one file that's read in the browser, and so is data_table's grid, since a sheet is corrected in its own spreadsheet. The pages to change are a plain list and not a data_table, since paging or filtering could hide a row's warning that the official value has changed. Those rows, which a page's screen shares, leave out relative_time, whose timer for each row keeps the browser busy in a list of thousands. Their loop has no `row_height` either, since each row notes the value that it first offered as it's drawn. diff_view is left out because a value is only a few words, and shortcuts because no screen has more than a few commands.
 
 ## Putting it online
-Stet's pages are experimental. After changing a saved type, run `stet accept` and commit saved/.
+Stet's pages are experimental. After changing a saved type, run `stet accept` and commit saved/. Take a backup before an upgrade, since an earlier release may refuse the data afterwards.
 
 For a hosting service, run `stet release --verify --target x86_64-linux-gnu` and then `stet deploy docker`, which adds a Dockerfile and out/backup. Ship everything in out/, and give it these settings. `stet doc DEPLOY BACKUPS` has the rest.
 - HOST=0.0.0.0 serves other machines, and PORT is 8080 by default. HOSTS lists the names that people call it by, separated by commas, such as notes.example.com or a router's nas.lan or nas.fritz.box. The server refuses any other, apart from an address or a local name such as localhost.
