@@ -4,8 +4,8 @@ import server/scenarios { TestClient, anonymous }
 import server/two_worlds
 import ../share/dates { march }
 import ./account { joined, signed_in }
-import ./appearances { OnePage, one_page }
-import ./campus { Actor, in_office }
+import ./appearances
+import ./campus { Actor, OnePage, in_office, move_to, one_page }
 import ./download
 import ./facts { FactSummary, NewFact }
 import ./imports
@@ -15,7 +15,6 @@ import ./pages
 import ./people { invited }
 import ./teams
 import ./todo
-import ./university
 import ./versions { NewValue }
 
 // This fails if a user can see or change what's another's, or use what's only for staff. It finds
@@ -112,7 +111,7 @@ fn try_other_writes(outsider: TestClient, insider: Actor, fact: FactSummary) {
   _ = outsider.post_call(Server.versions.enter(Seen.of(fact), guess))
   _ = outsider.post_call(Server.facts.set_retired(Seen.of(fact), true))
   _ = outsider.post_call(Server.teams.remove(Seen.of(team)))
-  _ = outsider.post_call(university.move_to("Asia/Tokyo"))
+  _ = outsider.post_call(move_to("Asia/Tokyo"))
 }
 
 test "no query shows the register to someone who is in no team, or has left theirs" with scenarios {

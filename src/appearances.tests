@@ -1,30 +1,15 @@
 import tasks
 import server/scenarios { kill, start, wait }
 import ./account { signed_in }
-import ./campus { Actor, in_department, in_office }
+import ./campus { Actor, OnePage, history_of, one_page }
 import ./main { play }
 import ./teams
 
 with scenarios
 
-// Ann's office charges £25, and Ed's page says so.
-pub data OnePage { ann: Actor, ed: Actor, fee: Text, apply: Text }
-
-pub fn one_page() -> OnePage {
-  (ann, ed) = (in_office("ann", "Admissions"), in_department("ed", "Physics"))
-  fee = ann.add_fact("Fee", "£25")
-  apply = ed.add_page_showing("Apply", fee, "£25")
-  OnePage { ann, ed, fee, apply }
-}
-
 fn first_on(actor: Actor, page_id: Str) -> Text {
   found = actor.client.send(Server.appearances.on_page(page_id))[0].appearance
   "{found.shown} {found.standing.name}"
-}
-
-pub fn history_of(actor: Actor, page_id: Str) -> List<Text> {
-  found = actor.client.send(Server.appearances.history(page_id))
-  found.confirmations.map(it => "{it.editor} {it.value}")
 }
 
 test "a page stops being current at midnight, though nothing was saved" {

@@ -1,5 +1,5 @@
-// The small university that most scenes start from.
-import calls { Edit, Seen }
+// The people in a scene, what they do, and the small universities that scenes start from.
+import calls { Edit, ExportCall, Seen }
 import server/scenarios { TestClient, wait }
 import ../share/dates { march }
 import ../share/values { Kind }
@@ -12,6 +12,7 @@ import ./pages { PageDetails }
 import ./people { invited }
 import ./rows { TeamKind }
 import ./teams
+import ./university
 import ./versions { NewValue }
 
 // Someone who is signed in, and the team that they're in.
@@ -33,6 +34,10 @@ fn in_team(name: Str, team_id: Str) -> Actor {
   (client, id) = invited(name)
   signed_in("admin").send(Server.teams.add_member(team_id, id))
   Actor { client, id, team_id }
+}
+
+pub fn move_to(zone: Text) -> ExportCall<Text?> {
+  Server.university.set_time_zone(Edit<Text?>.of("UTC", zone))
 }
 
 // ## Facts
@@ -87,6 +92,11 @@ pub fn Actor.hand_over(self, page_id: Str, team_id: Str) {
   @edit_page(page_id, it => PageDetails { ..it, team_id })
 }
 
+pub fn history_of(actor: Actor, page_id: Str) -> List<Text> {
+  found = actor.client.send(Server.appearances.history(page_id))
+  found.confirmations.map(it => "{it.editor} {it.value}")
+}
+
 // ## Sheets
 
 // What a save has to bring back from the preview.
@@ -96,6 +106,18 @@ pub fn Actor.entries(self, text: Str) -> List<Entry> {
 
 pub fn Actor.import_sheet(self, text: Str) -> Outcome {
   @client.send(Server.imports.save(text, @entries(text)))
+}
+
+// ## A university with one page
+
+// Ann's office charges £25, and Ed's page says so.
+pub data OnePage { ann: Actor, ed: Actor, fee: Text, apply: Text }
+
+pub fn one_page() -> OnePage {
+  (ann, ed) = (in_office("ann", "Admissions"), in_department("ed", "Physics"))
+  fee = ann.add_fact("Fee", "£25")
+  apply = ed.add_page_showing("Apply", fee, "£25")
+  OnePage { ann, ed, fee, apply }
 }
 
 // ## A university with some of everything

@@ -1,8 +1,8 @@
 import server/scenarios { TestClient, anonymous, wait }
 import ./account { joined, signed_in }
-import ./campus { audited_campus, busy_campus }
+import ./campus { audited_campus, busy_campus, move_to }
 import ./main { play }
-import ./university { move_to }
+import ./spreadsheet { audited_download, unmarked }
 
 with scenarios
 
@@ -10,22 +10,12 @@ fn rows_for(client: TestClient, only_mine: Bool) -> List<List<Text>> {
   csv.rows(client.send(Server.download.sheet(only_mine)), ',')
 }
 
-// Gives each row without its protecting marks, and with commas between its cells.
-pub fn unmarked(file: Str) -> List<Text> {
-  csv.rows(file, ',').map(row => row.map(it => csv.unescape_formula(it)).join(","))
-}
-
-pub const ticket_rows: List<Text> = [
-  "Address,Title,Team,Office,Fact,Where,Listed as,Confirmed on,In force,Standing,Shows",
-  "https://uni.example/courses,Courses,History,Admissions,Fee,,£20,1 March 2027,£25,Not official,",
-  "https://uni.example/apply,Apply,Physics,Admissions,Fee,In the footer,£25,1 March 2027,£25,Current,",
-]
-
 test "a download has the whole university's pages, or just the editor's" {
   play(() => {
     ed = audited_campus().ed.client
-    expect unmarked(ed.send(Server.download.sheet(false))) == ticket_rows
-    expect unmarked(ed.send(Server.download.sheet(true))) == [ticket_rows[0], ticket_rows[2]]
+    expect unmarked(ed.send(Server.download.sheet(false))) == audited_download
+    expect unmarked(ed.send(Server.download.sheet(true)))
+      == [audited_download[0], audited_download[2]]
     expect ed.send(Server.download.sheet(true)).starts_with("\u{feff}Address,")
   })
 }
@@ -74,7 +64,7 @@ test "a confirmation is dated in the university's zone, even if that was set lat
 test "staff who are in no team get a download, but a visitor or a member in no team doesn't" {
   play(() => {
     _ = audited_campus()
-    expect unmarked(signed_in("admin").send(Server.download.sheet(false))) == ticket_rows
+    expect unmarked(signed_in("admin").send(Server.download.sheet(false))) == audited_download
     expect anonymous().post_call(Server.download.sheet(false)).status() == 401
     expect joined("mal").post_call(Server.download.sheet(false)).status() == 403
   })

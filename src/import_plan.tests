@@ -1,10 +1,10 @@
 import server/scenarios { anonymous }
 import ./account { joined, signed_in }
+import ./audits { faulty_audit, first_audit, unknown_in_force }
 import ./campus { Actor, audited_campus }
 import ./download
 import ./imports { Preview }
 import ./main { play }
-import ./sheet { first_audit }
 import ./teams
 
 with scenarios
@@ -49,16 +49,6 @@ test "a preview has each row's page, team, fact and tidied value, and saves noth
     expect skipped == 1 and ed.client.send(Server.download.sheet(false)) == before
   })
 }
-
-pub const faulty_audit = """
-  Address,Title,Fact,Shows
-  uni.example/costs,Costs,Fee,£25
-  uni.example/courses,,Fee,£25
-  uni.example/apply,,Fees,£25
-  uni.example/apply,,Deadline,03/04/2027
-  uni.example/costs#top,,Fee,£25
-  uni.example/new,,Fee,£25
-  """
 
 test "every row that has a problem comes first, with its reason" {
   play(() => {
@@ -156,9 +146,6 @@ test "ok is the value in force, of any kind, and not the page's or one that's wa
     expect alone(ed, "uni.example/apply,,,Fee,,ok £25") == "Confirmation, ok £25, unofficial"
   })
 }
-
-pub const unknown_in_force =
-  "In force isn't a value that this fact has had. Write out what the page shows, in place of “ok”."
 
 test "ok is the value under In force, which has to be blank or one that has been in force" {
   play(() => {

@@ -1,35 +1,19 @@
-import calls { Edit, Seen }
-import csv
+import calls { Edit }
 import tasks
 import server/scenarios { anonymous, checkpoint, wait }
 import ../share/values
 import ./account { joined, signed_in }
-import ./appearances { history_of }
-import ./campus { Actor, AuditedCampus, audited_campus }
-import ./download { unmarked }
-import ./facts { FactDetails }
-import ./import_plan { faulty_audit }
+import ./appearances
+import ./audits { Meanwhile, after_first_audit, faulty_audit, first_audit, first_audit_with }
+import ./campus { AuditedCampus, audited_campus, history_of }
+import ./download
+import ./mailbox { inbox, inbox_after }
 import ./main { play }
 import ./pages { PageDetails }
-import ./reminders { inbox, inbox_after }
-import ./sheet { first_audit, first_audit_with }
-import ./teams
+import ./spreadsheet { filled_in, register_of }
 import ./todo
 
 with scenarios
-
-// Gives the address, title, team, fact, note, value and standing of each line of a download.
-pub fn register_of(actor: Actor) -> List<Text> {
-  rows = csv.rows(actor.client.send(Server.download.sheet(false)), ',')
-  rows[1..].map(row => [0, 1, 2, 4, 5, 6, 9].map(at => csv.unescape_formula(row[at])).join("|"))
-}
-
-pub const after_first_audit: List<Text> = [
-  "https://uni.example/courses|Courses|History|Fee||£20|Not official",
-  "https://uni.example/apply|Apply|Physics|Fee|In the footer|£25|Current",
-  "https://uni.example/costs|Costs|Physics|Deadline||30 June 2027|Current",
-  "https://uni.example/costs|Costs|Physics|Fee|Top table|£9,250|Not official",
-]
 
 const apply_shows_25 = "Address,Fact,Shows\nuni.example/apply,Fee,£25"
 
@@ -103,16 +87,6 @@ test "nobody can save another editor's preview" {
 
 // ## A download that comes back
 
-// Fills in Shows for the rows whose `column` has this text.
-pub fn filled_in(file: Str, column: Size, text: Str, shows: fn([Text]) -> Text) -> Text {
-  var writer = csv.Writer.for_programs(',')
-  for row in csv.rows(file, ',') {
-    writer.write_row(if row[column] == text { row[..10] + [shows(row)] } else { row })
-  }
-
-  writer.take_text()
-}
-
 test "a download confirms only what's been written under Shows" {
   play(() => {
     AuditedCampus { ed, apply, .. } = audited_campus()
@@ -169,42 +143,6 @@ test "an import answers a value that was taken back, so no second mail is sent" 
     _ = ed.import_sheet(apply_shows_25)
     expect inbox_after(48h, "ed").is_empty()
   })
-}
-
-pub table Meanwhile    | reason: Str {
-  costs_registered     | "Row 2: This page is History's, so only they can say what it shows. Row 3:"
-  apply_handed_over    | "Row 4: This page is History's, so only they can say what it shows."
-  fee_taken_off        | "Row 4 was “Confirmation”, and is now “New on page”."
-  deadline_retired     | "Row 3: Its office has retired that fact."
-  deadline_replaced    | "Row 3 now reaches another fact with that name."
-  apply_replaced       | "Row 4 now reaches another page at that address."
-  all_moved_to_history | "Row 2 now reaches another team, History. Row 3 now"
-}
-
-// Each of these stops `first_audit` from being saved.
-pub fn Meanwhile.happen(self, campus: AuditedCampus) {
-  AuditedCampus { ann, ed, hal, fee, deadline, apply, .. } = campus
-  match self {
-    :costs_registered => _ = hal.add_page("Costs")
-    :apply_handed_over => ed.hand_over(apply, hal.team_id)
-    :fee_taken_off => ed.client.send(Server.appearances.remove(apply, fee, Seen.of(Text("£25"))))
-    :deadline_retired => ann.set_retired(deadline, true)
-    :deadline_replaced => {
-      details = ann.client.send(Server.facts.one(deadline)).details
-      renamed = Edit.of(details, FactDetails { ..details, name: "Old deadline" })
-      _ = ann.client.send(Server.facts.update(deadline, renamed))
-      _ = ann.add_fact("Deadline", "2027-06-30", :date)
-    }
-    :apply_replaced => {
-      ed.edit_page(apply, it => PageDetails { ..it, address: "uni.example/old" })
-      _ = ed.add_page_showing("Apply", fee, "£25")
-    }
-    :all_moved_to_history => {
-      ed.hand_over(apply, hal.team_id)
-      signed_in("admin").send(Server.teams.add_member(hal.team_id, ed.id))
-      signed_in("admin").send(Server.teams.remove_member(ed.team_id, ed.id))
-    }
-  }
 }
 
 test "nothing is saved if a row would be refused, get another label, or reach something else" {

@@ -1,13 +1,13 @@
 import calls { Seen }
 import server/scenarios { Checkpoint, checkpoint, kill, last_as_reply, set_peer, start, wait }
 import ./account { signed_in }
-import ./appearances { OnePage, one_page }
-import ./campus { busy_campus }
+import ./appearances
+import ./campus { OnePage, busy_campus, move_to, one_page }
 import ./main { play }
 import ./people { id_of }
 import ./teams
-import ./university { move_to }
-import ./versions { NewValue, withdraw_latest }
+import ./university
+import ./versions { NewValue }
 import ../share/dates
 
 with scenarios
@@ -18,24 +18,6 @@ fn mails_to(name: Str, since: Checkpoint) -> Int {
 
 fn last_mail_to(name: Str, since: Checkpoint) -> scenarios.Reply {
   last_as_reply(since.outgoing_calls("MAIL {name}@example.com"))
-}
-
-const closing =
-  "\n\nAn office may still correct a value.\nCheck your list, and confirm, at https://app.example"
-
-// Gives each mail's subject, and below that its text, without the closing that they all have.
-pub fn inbox(name: Str, since: Checkpoint) -> List<Text> {
-  since.outgoing_calls("MAIL {name}@example.com").map(mail => {
-    text = mail.body.lines().join("\n")
-    "{mail.header("subject")}\n{text.strip_suffix(closing) else text}"
-  })
-}
-
-// Lets time pass, and gives the mails that someone got meanwhile.
-pub fn inbox_after(time: Duration, name: Str) -> List<Text> {
-  since = checkpoint()
-  wait(time)
-  inbox(name, since)
 }
 
 test "each editor who is affected gets one mail, with their own pages" {
@@ -85,7 +67,7 @@ test "nobody is mailed about a value that was withdrawn at once" {
     wait(1h)
     since = checkpoint()
     ann.enter(fee, "£300", on_march: 2)
-    ann.client.send(withdraw_latest(ann, fee))
+    ann.withdraw(fee, 2)
     wait(2h)
     expect mails_to("ed", since) == 0
   })

@@ -1,15 +1,4 @@
-pub const first_audit = """
-  Address,Title,fact,Shows,Where,Checked by
-  uni.example/costs,Costs,fee,"£9,250",Top table,Sam
-  http://www.uni.example/costs/,,Deadline,2027-06-30,,
-  uni.example/apply,Another title,Fee,£25,,
-  uni.example/visit,Visit,Fee,,,
-  """
-
-// The same cells, with no quotes.
-pub fn first_audit_with(separator: Str, line_ending: Str) -> Text {
-  csv.rows(first_audit, ',').map(row => row.join(separator) + line_ending).join("")
-}
+import ./audits { ditto_audits, first_audit, first_audit_with, pasted }
 
 fn refusal(text: Str) -> Text {
   _ = read(text) catch e { return e.message }
@@ -126,32 +115,9 @@ test "a sheet may have 1,000 rows that aren't skipped, and 2 MB" {
 
 // ## Stray quotes in pasted cells
 
-fn pasted(text: Str) -> Text { text.replace("⇥", "\t") }
-
 fn runs_on_from(line: Int) -> Text {
   "That sheet can't be read. On line {line}, a quote opens that runs into another cell. Remove it, and write out any ditto marks."
 }
-
-pub const ditto_audits: List<Text> = [
-  pasted("""
-    Address⇥Fact⇥Shows⇥Checked by
-    uni.example/apply⇥Fee⇥ok⇥Sam
-    uni.example/visit⇥Fee⇥ok⇥"
-    uni.example/costs⇥Fee⇥£20⇥"
-    """),
-  pasted("""
-    Address⇥Title⇥Fact⇥Shows
-    uni.example/apply⇥Apply⇥Fee⇥ok
-    uni.example/apply⇥"⇥Deadline⇥ok
-    uni.example/costs⇥Costs⇥Fee⇥£20
-    uni.example/costs⇥"⇥Helpline⇥0999
-    """),
-  pasted("""
-    Address⇥Title⇥Team⇥Fact⇥Shows
-    uni.example/apply⇥Apply⇥Physics⇥Fee⇥ok
-    uni.example/apply⇥"⇥"⇥Deadline⇥1 May 2027
-    """),
-]
 
 test "pasted cells are refused if quotes enclose a tab" {
   expect refusal(each(ditto_audits).replace("\n", each("\n", "\r\n", "\r"))) == runs_on_from(3)

@@ -1,9 +1,9 @@
-import calls { ExportCall }
 import test_tabs { css, role }
 import server/scenarios { becomes_true, wait }
 import ../share/dates { march }
 import ./account { signed_in }
-import ./appearances { OnePage, one_page }
+import ./appearances
+import ./campus { OnePage, move_to, one_page }
 import ./main { play }
 import ./overview
 import ./people { invited }
@@ -11,10 +11,6 @@ import ./todo
 import ./versions
 
 with scenarios
-
-pub fn move_to(zone: Text) -> ExportCall<Text?> {
-  Server.university.set_time_zone(Edit<Text?>.of("UTC", zone))
-}
 
 test "the day turns at midnight in the zone that the admin chose" with test_tabs {
   play(() => {

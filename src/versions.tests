@@ -12,7 +12,7 @@ fn phases(actor: Actor, id: Str) -> List<Text> {
   actor.client.send(Server.versions.history(id)).map(it => "{it.dated.value} {it.phase.name}")
 }
 
-pub fn withdraw_latest(actor: Actor, id: Str) -> ExportCall<()> {
+fn withdraw_latest(actor: Actor, id: Str) -> ExportCall<()> {
   Server.versions.withdraw(id, actor.client.send(Server.versions.history(id))[0].id)
 }
 

@@ -1,9 +1,10 @@
 // Confirming what a page shows, from screens that are fresh, old and cut off.
 import test_tabs { css }
 import server/scenarios { becomes_true, wait }
-import ../appearances { OnePage, history_of, one_page }
+import ../appearances
+import ../campus { OnePage, history_of, one_page }
 import ../main { play }
-import ./page_screen { readings }
+import ./screens { readings }
 
 with scenarios, test_tabs
 

@@ -1,8 +1,8 @@
 // One fact's screen, through the page.
 import test_tabs { css }
 import server/scenarios { becomes_true, wait }
-import ../appearances { OnePage, one_page }
-import ../campus { busy_campus, in_office }
+import ../appearances
+import ../campus { OnePage, busy_campus, in_office, one_page }
 import ../main { play }
 
 with scenarios, test_tabs

@@ -1,10 +1,10 @@
 // Rule 11 from an editor's side. He never opens the app, and knows only what his mail says.
 // Whatever the office does, that mustn't lead him to put a value on his page at the wrong time.
 import server/scenarios { wait }
-import ../appearances { OnePage, one_page }
+import ../campus { OnePage, one_page }
+import ../mailbox { inbox_after }
 import ../main { play }
 import ../model { ModelFact, Small, numbers }
-import ../reminders { inbox_after }
 
 with scenarios
 

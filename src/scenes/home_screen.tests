@@ -4,14 +4,14 @@ import test_tabs { css, open_tab }
 import server/scenarios { becomes_true, wait }
 import ../../share/dates { march }
 import ../account { join_by_form, signed_in }
-import ../appearances { OnePage, history_of, one_page }
-import ../campus { busy_campus }
+import ../appearances
+import ../campus { OnePage, busy_campus, history_of, one_page }
 import ../facts { NewFact }
 import ../main { play }
 import ../people { id_of }
 import ../teams
 import ../versions { NewValue }
-import ./page_screen { readings }
+import ./screens { readings }
 
 with scenarios, test_tabs
 

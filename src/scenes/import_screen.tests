@@ -2,30 +2,25 @@
 import test_tabs { BrowserTab, css, role }
 import server/scenarios { becomes_true, wait }
 import ../account { signed_in }
-import ../appearances { history_of }
-import ../campus { Actor, AuditedCampus, audited_campus }
+import ../audits {
+  Meanwhile, after_first_audit, ditto_audits, faulty_audit, first_audit, first_audit_with,
+  unknown_in_force,
+}
+import ../campus { Actor, AuditedCampus, audited_campus, history_of }
 import ../download
-import ../import_plan { faulty_audit, unknown_in_force }
-import ../imports { Meanwhile, after_first_audit, filled_in, register_of }
 import ../main { play }
 import ../overview
-import ../sheet { ditto_audits, first_audit, first_audit_with }
-import ./page_screen { readings }
+import ../spreadsheet { filled_in, register_of }
+import ./screens { cells_field, preview_pasted, readings }
 
 with scenarios, test_tabs
 
-const cells_field = "Cells from your spreadsheet"
 const saved_first_audit = "Saved: 1 page registered, 3 values recorded, 1 to change now."
 
 fn open_import(editor: Actor) -> BrowserTab {
   tab = editor.client.open_tab("/pages")
   tab.click("Import an audit")
   tab
-}
-
-pub fn preview_pasted(tab: BrowserTab, text: Str) {
-  tab.type(cells_field, text)
-  tab.click("Preview")
 }
 
 fn preview_file(tab: BrowserTab, bytes: [u8]) {

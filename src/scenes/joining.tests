@@ -2,11 +2,10 @@
 import tasks
 import server/scenarios { anonymous, checkpoint, set_peer, wait }
 import ../account { mailed_code, signed_in }
-import ../appearances { OnePage, one_page }
-import ../campus { in_department }
+import ../campus { OnePage, in_department, one_page }
+import ../mailbox { inbox, inbox_after }
 import ../main { play }
 import ../people { id_of, invited }
-import ../reminders { inbox, inbox_after }
 import ../reset
 import ../teams
 import ../todo

@@ -6,10 +6,10 @@ import ../account { signed_in }
 import ../appearances
 import ../campus { Actor }
 import ../mail_model { Change, MailModel }
+import ../mailbox { inbox }
 import ../main { play }
 import ../model { fact_numbers, numbers }
 import ../people { invited }
-import ../reminders { inbox }
 import ../teams
 
 with scenarios

@@ -2,11 +2,10 @@
 import test_tabs { css }
 import server/scenarios { anonymous, becomes_true, checkpoint, wait }
 import ../account { mailed_code, signed_in }
-import ../appearances { OnePage, one_page }
-import ../campus { in_department }
+import ../campus { OnePage, in_department, one_page }
+import ../mailbox { inbox_after }
 import ../main { play }
 import ../people { id_of }
-import ../reminders { inbox_after }
 import ../reset
 import ../teams
 

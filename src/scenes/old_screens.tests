@@ -2,8 +2,8 @@
 import calls { Edit, Seen }
 import test_tabs { BrowserTab, css }
 import server/scenarios { wait }
-import ../appearances { OnePage, history_of, one_page }
-import ../campus { Actor }
+import ../appearances
+import ../campus { Actor, OnePage, history_of, one_page }
 import ../facts
 import ../main { play }
 import ../pages { PageDetails }

@@ -1,12 +1,11 @@
 // The facts on one page, through the page.
-import test_tabs { BrowserTab, css, role }
+import test_tabs { css, role }
 import server/scenarios { becomes_true, wait }
 import ../campus { busy_campus }
 import ../main { play }
+import ./screens { readings }
 
 with scenarios, test_tabs
-
-pub fn readings(tab: BrowserTab) -> List<Text> { tab.texts(css(".appearance .shown")) }
 
 test "a page lists what it shows for each fact, beside the official value" {
   play(() => {

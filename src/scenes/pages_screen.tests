@@ -3,8 +3,8 @@ import test_tabs { css }
 import server/scenarios
 import ../account { signed_in }
 import ../campus { audited_campus, busy_campus, in_department }
-import ../download { ticket_rows, unmarked }
 import ../main { play }
+import ../spreadsheet { audited_download, unmarked }
 
 with scenarios, test_tabs
 
@@ -68,7 +68,7 @@ test "the download has the open tab's pages, whatever the search" {
     tab.click("Download CSV")
     expect tab.downloads().map(it => it.name) == ["my-pages.csv", "university-pages.csv"]
     expect tab.downloads().map(it => unmarked(it.text()))
-      == [[ticket_rows[0], ticket_rows[2]], ticket_rows]
+      == [[audited_download[0], audited_download[2]], audited_download]
     expect tab.downloads()[0].body.starts_with("\u{feff}")
   })
 }
@@ -78,6 +78,6 @@ test "an admin who is in no team, and so has no tabs, downloads the whole univer
     _ = audited_campus()
     tab = signed_in("admin").open_tab("/pages")
     tab.click("Download CSV")
-    expect tab.downloads().map(it => unmarked(it.text())) == [ticket_rows]
+    expect tab.downloads().map(it => unmarked(it.text())) == [audited_download]
   })
 }

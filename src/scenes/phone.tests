@@ -2,11 +2,11 @@
 import test_tabs { css }
 import server/scenarios
 import ../account { signed_in }
+import ../audits { faulty_audit }
 import ../campus { busy_campus }
-import ../import_plan { faulty_audit }
 import ../main { play }
 import ../people
-import ./import_screen { preview_pasted }
+import ./screens { preview_pasted }
 
 test "each screen fits a phone" with scenarios, test_tabs {
   set_time_limit(2m)

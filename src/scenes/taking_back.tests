@@ -2,12 +2,12 @@
 import calls { Seen }
 import server/scenarios { becomes_true, checkpoint, kill, set_peer, start, wait }
 import ../account { signed_in }
-import ../appearances { OnePage, one_page }
-import ../campus { in_department }
+import ../appearances
+import ../campus { OnePage, in_department, one_page }
+import ../mailbox { inbox, inbox_after }
 import ../main { play }
 import ../pages
 import ../people
-import ../reminders { inbox, inbox_after }
 
 with scenarios
 
