@@ -40,10 +40,7 @@ test "colleagues who confirm at the same moment are both in the history" {
     OnePage { ed, fee, apply, .. } = one_page()
     editors = [copy ed, ed.colleague("eve")]
     simulate(only: [], () => {
-      _ = tasks.map_index(
-        2,
-        i => editors[i].client.send(Server.appearances.confirm(apply, fee, "£{i}")),
-      )
+      _ = tasks.map_index(2, i => editors[i].confirm(apply, fee, "£{i}"))
       expect (first_on(ed, apply), history_of(ed, apply).join(", ")) is (
         "£0 unofficial",
         "ed £0, eve £1, ed £25",
@@ -87,10 +84,10 @@ test "a fact is listed on a page once, and an old screen can't bring it back" {
     expect ed.client.send(Server.appearances.add(apply, fee, "£20")) fails e
       and e.message == "That fact is already listed on this page."
     ed.client.send(Server.appearances.remove(apply, fee, Seen.of(Text("£25"))))
-    expect ed.client.send(Server.appearances.confirm(apply, fee, "£25")) fails e
+    expect ed.confirm(apply, fee, "£25") fails e
       and e.message == "That fact is no longer listed on this page."
 
-    ann.client.send(Server.facts.set_retired(Seen.of(ann.fact(fee)), true))
+    ann.set_retired(fee, true)
     expect ed.client.send(Server.appearances.add(apply, fee, "£25")) fails e
       and e.message == "Its office has retired that fact."
   })
@@ -99,7 +96,7 @@ test "a fact is listed on a page once, and an old screen can't bring it back" {
 test "a fact isn't taken off a page on which a colleague has just seen another value" {
   play(() => {
     OnePage { ed, fee, apply, .. } = one_page()
-    _ = ed.colleague("eve").client.send(Server.appearances.confirm(apply, fee, "£20"))
+    ed.colleague("eve").confirm(apply, fee, "£20")
     expect ed.client.send(Server.appearances.remove(apply, fee, Seen.of(Text("£25")))) fails e
       and e.code == "changed_elsewhere"
   })

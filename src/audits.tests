@@ -1,5 +1,5 @@
 // The sheets that tests import into `audited_campus`, and what can stop one from being saved.
-import calls { Edit, Seen }
+import calls { Seen }
 import csv
 import ./account { signed_in }
 import ./appearances
@@ -88,9 +88,7 @@ pub fn Meanwhile.happen(self, campus: AuditedCampus) {
     :fee_taken_off => ed.client.send(Server.appearances.remove(apply, fee, Seen.of(Text("£25"))))
     :deadline_retired => ann.set_retired(deadline, true)
     :deadline_replaced => {
-      details = ann.client.send(Server.facts.one(deadline)).details
-      renamed = Edit.of(details, FactDetails { ..details, name: "Old deadline" })
-      _ = ann.client.send(Server.facts.update(deadline, renamed))
+      ann.edit_fact(deadline, it => FactDetails { ..it, name: "Old deadline" })
       _ = ann.add_fact("Deadline", "2027-06-30", :date)
     }
     :apply_replaced => {

@@ -5,9 +5,10 @@ import ../share/dates { march }
 import ../share/values { Kind }
 import ./account { signed_in }
 import ./appearances
-import ./facts { FactSummary, NewFact }
+import ./download
+import ./facts { FactDetails, FactSummary, NewFact }
 import ./import_plan { Entry }
-import ./imports { Outcome }
+import ./imports { Outcome, Preview }
 import ./pages { PageDetails }
 import ./people { invited }
 import ./rows { TeamKind }
@@ -65,6 +66,11 @@ pub fn Actor.set_retired(self, fact_id: Str, is_retired: Bool) {
   @client.send(Server.facts.set_retired(Seen.of(@fact(fact_id)), is_retired))
 }
 
+pub fn Actor.edit_fact(self, fact_id: Str, edited: fn(FactDetails) -> FactDetails) {
+  details = @client.send(Server.facts.one(fact_id)).details
+  _ = @client.send(Server.facts.update(fact_id, Edit.of(details, edited(details))))
+}
+
 // ## Pages
 
 pub fn Actor.add_page(self, title: Str) -> Text {
@@ -99,9 +105,15 @@ pub fn history_of(actor: Actor, page_id: Str) -> List<Text> {
 
 // ## Sheets
 
+pub fn Actor.download(self, only_mine: Bool = true) -> Text {
+  @client.send(Server.download.sheet(only_mine))
+}
+
+pub fn Actor.preview(self, text: Str) -> Preview { @client.send(Server.imports.preview(text)) }
+
 // What a save has to bring back from the preview.
 pub fn Actor.entries(self, text: Str) -> List<Entry> {
-  @client.send(Server.imports.preview(text)).rows.filter_map(it => it.entry())
+  @preview(text).rows.filter_map(it => it.entry())
 }
 
 pub fn Actor.import_sheet(self, text: Str) -> Outcome {

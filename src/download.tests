@@ -1,22 +1,17 @@
-import server/scenarios { TestClient, anonymous, wait }
+import server/scenarios { anonymous, wait }
 import ./account { joined, signed_in }
 import ./campus { audited_campus, busy_campus, move_to }
 import ./main { play }
-import ./spreadsheet { audited_download, unmarked }
+import ./spreadsheet { audited_download, columns_of, unmarked }
 
 with scenarios
 
-fn rows_for(client: TestClient, only_mine: Bool) -> List<List<Text>> {
-  csv.rows(client.send(Server.download.sheet(only_mine)), ',')
-}
-
 test "a download has the whole university's pages, or just the editor's" {
   play(() => {
-    ed = audited_campus().ed.client
-    expect unmarked(ed.send(Server.download.sheet(false))) == audited_download
-    expect unmarked(ed.send(Server.download.sheet(true)))
-      == [audited_download[0], audited_download[2]]
-    expect ed.send(Server.download.sheet(true)).starts_with("\u{feff}Address,")
+    ed = audited_campus().ed
+    expect unmarked(ed.download(only_mine: false)) == audited_download
+    expect unmarked(ed.download()) == [audited_download[0], audited_download[2]]
+    expect ed.download().starts_with("\u{feff}Address,")
   })
 }
 
@@ -24,7 +19,7 @@ test "a download is in order, and leaves out a retired fact but not its page" {
   play(() => {
     campus = busy_campus()
     _ = campus.ed.add_page("bursaries")
-    rows = unmarked(campus.fay.client.send(Server.download.sheet(false)))
+    rows = unmarked(campus.fay.download(only_mine: false))
     expect rows[1..].map(it => Text(it.cut(',').1 else "")) == [
       "Courses,History,Admissions,Deadline,,30 June 2027,1 March 2027,30 June 2027,Current,",
       "Courses,History,Admissions,Fee,,£25,1 March 2027,£30,Out of date,",
@@ -45,7 +40,7 @@ test "no cell is left for a spreadsheet to convert or run" {
     campus = audited_campus()
     campus.ed.client.send(Server.appearances.add(campus.apply, campus.helpline, "0111", "=1+1"))
     for title in ["Visit", "007", "05 May", " @sum"] { _ = campus.ed.add_page(title) }
-    rows = rows_for(campus.ed.client, true)
+    rows = csv.rows(campus.ed.download(), ',')
     expect rows.map(it => it[1]) == ["Title", "'007", "'05 May", "'@sum", "Apply", "Apply", "Visit"]
     expect rows[5][4..] == ["Helpline", "'=1+1", "'0111", "1 March 2027", "'0111", "Current", ""]
     expect rows[6].join(",") == "https://uni.example/visit,Visit,Physics,,,,,,,,"
@@ -54,10 +49,10 @@ test "no cell is left for a spreadsheet to convert or run" {
 
 test "a confirmation is dated in the university's zone, even if that was set later" {
   play(() => {
-    ed = audited_campus().ed.client
+    ed = audited_campus().ed
     wait(72h)
     _ = signed_in("admin").send(move_to("Pacific/Honolulu"))
-    expect rows_for(ed, true)[1][7] == "28 February 2027"
+    expect columns_of(ed.download(), ["Confirmed on"]) == [["28 February 2027"]]
   })
 }
 

@@ -55,9 +55,7 @@ test "an office can't be removed until it has handed its facts over" {
     removal = Server.teams.remove(Seen.of(admin.send(Server.teams.list())[0]))
     expect admin.send(removal) fails e and e.message.contains("Admissions still keeps facts")
 
-    details = ann.client.send(Server.facts.one(fee)).details
-    handover = Edit.of(details, FactDetails { ..details, office_id: fay.team_id })
-    _ = ann.client.send(Server.facts.update(fee, handover))
+    ann.edit_fact(fee, it => FactDetails { ..it, office_id: fay.team_id })
     expect [ann, fay].map(it => it.client.send(Server.facts.one(fee)).may_change) == [false, true]
     admin.send(removal)
   })

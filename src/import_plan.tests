@@ -2,14 +2,11 @@ import server/scenarios { anonymous }
 import ./account { joined, signed_in }
 import ./audits { faulty_audit, first_audit, unknown_in_force }
 import ./campus { Actor, audited_campus }
-import ./download
 import ./imports { Preview }
 import ./main { play }
 import ./teams
 
 with scenarios
-
-fn Actor.preview(self, text: Str) -> Preview { @client.send(Server.imports.preview(text)) }
 
 fn outcome(row: PlannedRow) -> Text {
   match row.verdict {
@@ -30,7 +27,7 @@ fn alone(actor: Actor, row: Str) -> Text {
 test "a preview has each row's page, team, fact and tidied value, and saves nothing" {
   play(() => {
     ed = audited_campus().ed
-    before = ed.client.send(Server.download.sheet(false))
+    before = ed.download(only_mine: false)
     expect outcomes(ed, first_audit) == [
       "2: New page, £9,250, unofficial",
       "3: New on page, 30 June 2027, current",
@@ -46,7 +43,7 @@ test "a preview has each row's page, team, fact and tidied value, and saves noth
         "Costs https://uni.example/costs Physics Deadline 30 June 2027",
         "Apply https://uni.example/apply Physics Fee £25",
       ]
-    expect skipped == 1 and ed.client.send(Server.download.sheet(false)) == before
+    expect skipped == 1 and ed.download(only_mine: false) == before
   })
 }
 

@@ -6,7 +6,6 @@ import ./account { joined, signed_in }
 import ./appearances
 import ./audits { Meanwhile, after_first_audit, faulty_audit, first_audit, first_audit_with }
 import ./campus { AuditedCampus, audited_campus, history_of }
-import ./download
 import ./mailbox { inbox, inbox_after }
 import ./main { play }
 import ./pages { PageDetails }
@@ -90,9 +89,9 @@ test "nobody can save another editor's preview" {
 test "a download confirms only what's been written under Shows" {
   play(() => {
     AuditedCampus { ed, apply, .. } = audited_campus()
-    file = ed.client.send(Server.download.sheet(false))
-    expect ed.client.send(Server.imports.preview(file)) == Preview { rows: [], skipped: 2 }
-    expect ed.import_sheet(filled_in(file, 1, "Apply", _ => "£20")) == outcome(0, 1, 1)
+    file = ed.download(only_mine: false)
+    expect ed.preview(file) == Preview { rows: [], skipped: 2 }
+    expect ed.import_sheet(filled_in(file, "Title", "Apply", :typed("£20"))) == outcome(0, 1, 1)
     expect history_of(ed, apply) == ["ed £20", "ed £25"]
   })
 }
@@ -102,8 +101,9 @@ test "a cell that's copied into Shows loses its mark, and so does its note" {
     AuditedCampus { ed, apply, helpline, .. } = audited_campus()
     ed.client.send(Server.appearances.add(apply, helpline, "0111", "=1+1"))
     _ = ed.add_page("Visit")
-    (before, file) = (register_of(ed), ed.client.send(Server.download.sheet(true)))
-    expect ed.import_sheet(filled_in(file, 4, "Helpline", row => row[6])) == outcome(0, 1, 0)
+    (before, file) = (register_of(ed), ed.download())
+    expect ed.import_sheet(filled_in(file, "Fact", "Helpline", :copied_from("Listed as")))
+      == outcome(0, 1, 0)
     expect history_of(ed, apply) == ["ed 0111", "ed 0111", "ed £25"]
     expect register_of(ed) == before
     expect before[2] == "https://uni.example/apply|Apply|Physics|Helpline|=1+1|0111|Current"
@@ -176,8 +176,8 @@ test "ok confirms today's value, and the page still has to change to the next on
   play(() => {
     AuditedCampus { ann, ed, fee, apply, .. } = audited_campus()
     ann.enter(fee, "£30", on_march: 10)
-    file = ed.client.send(Server.download.sheet(true))
-    expect ed.import_sheet(filled_in(file, 1, "Apply", _ => "ok")) == outcome(0, 1, 0)
+    file = ed.download()
+    expect ed.import_sheet(filled_in(file, "Title", "Apply", :typed("ok"))) == outcome(0, 1, 0)
     expect history_of(ed, apply) == ["ed £25", "ed £25"]
     expect register_of(ed)[1].ends_with("|£25|Current")
     upcoming = ed.client.send(Server.todo.home())?.todo.upcoming else []
@@ -227,10 +227,10 @@ test "ok in an old download is the value that it gave, so the page still has to 
     AuditedCampus { ann, ed, fay, fee, helpline, apply, .. } = audited_campus()
     ed.client.send(Server.appearances.add(apply, helpline, "0999"))
     ann.enter(fee, "£30", on_march: 2)
-    file = ed.client.send(Server.download.sheet(true))
+    file = ed.download()
     fay.enter(helpline, "0222")
     wait(24h)
-    expect ed.import_sheet(filled_in(file, 1, "Apply", _ => "ok")) == outcome(0, 2, 2)
+    expect ed.import_sheet(filled_in(file, "Title", "Apply", :typed("ok"))) == outcome(0, 2, 2)
     expect register_of(ed)[1..] == [
       "https://uni.example/apply|Apply|Physics|Fee|In the footer|£25|Out of date",
       "https://uni.example/apply|Apply|Physics|Helpline||0111|Out of date",

@@ -113,9 +113,7 @@ test "a team can't be removed until it has handed its pages over" {
     removal = Server.teams.remove(Seen.of(admin.send(Server.teams.list())[0]))
     expect admin.send(removal) fails e and e.message.starts_with("History still keeps pages.")
 
-    details = hal.client.send(Server.pages.one(apply)).details
-    handover = Edit.of(details, PageDetails { ..details, team_id: ed.team_id })
-    _ = hal.client.send(Server.pages.update(apply, handover))
+    hal.hand_over(apply, ed.team_id)
     admin.send(removal)
     expect ed.client.send(Server.pages.one(apply)).may_change
   })

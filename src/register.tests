@@ -1,7 +1,6 @@
 // Compares the register with the plain one in model.tests, over random steps by several people.
 // This calls the exports themselves, and runs the rules on each change, but needs no server.
 import calls { Edit, Seen }
-import csv
 import time
 import server/backend { Now, Tx }
 import server/saved_state
@@ -17,6 +16,7 @@ import ./overview
 import ./pages { PageDetails }
 import ./roles { Role }
 import ./rows { Team }
+import ./spreadsheet { columns_of }
 import ./state { State }
 import ./todo { Task }
 import ./versions { NewValue }
@@ -214,8 +214,7 @@ fn check_downloads(real: Real, plain: Model) {
 
 fn Real.downloaded(self, user_id: Str, only_mine: Bool) -> List<Text> {
   file = download.sheet(backend.fake_user(user_id), @db, @now, only_mine)
-  csv.rows(file, ',')[1..]
-    .map(row => [2, 1, 4, 6, 8].map(at => csv.unescape_formula(row[at])).join(","))
+  columns_of(file, ["Team", "Title", "Fact", "Listed as", "In force"]).map(it => it.join(","))
 }
 
 fn Real.whole_history(self, page_id: Str) -> List<Text> {

@@ -1,8 +1,8 @@
 import calls { Seen }
-import server/scenarios { Checkpoint, checkpoint, kill, last_as_reply, set_peer, start, wait }
+import server/scenarios { Checkpoint, checkpoint, kill, set_peer, start, wait }
 import ./account { signed_in }
-import ./appearances
 import ./campus { OnePage, busy_campus, move_to, one_page }
+import ./mailbox { inbox }
 import ./main { play }
 import ./people { id_of }
 import ./teams
@@ -12,20 +12,17 @@ import ../share/dates
 
 with scenarios
 
-fn mails_to(name: Str, since: Checkpoint) -> Int {
-  since.outgoing_calls("MAIL {name}@example.com").size
-}
-
-fn last_mail_to(name: Str, since: Checkpoint) -> scenarios.Reply {
-  last_as_reply(since.outgoing_calls("MAIL {name}@example.com"))
+fn last_mail_to(name: Str, since: Checkpoint) -> Text {
+  inbox(name, since).last() else panic("there's been no mail")
 }
 
 test "each editor who is affected gets one mail, with their own pages" {
   play(() => {
     (_, since) = (busy_campus(), checkpoint())
     wait(3h)
-    expect ["ed", "hal", "ann"].map(name => mails_to(name, since)) == [1, 1, 0]
-    expect last_mail_to("ed", since).body.lines().join("\n") == """
+    expect ["ed", "hal", "ann"].map(name => inbox(name, since).size) == [1, 1, 0]
+    expect last_mail_to("ed", since) == """
+      Pages to change now
       Now, change Fee to £30 on:
       - Apply, which shows £25: https://uni.example/apply
       - Welcome, which shows £35: https://uni.example/welcome
@@ -36,9 +33,6 @@ test "each editor who is affected gets one mail, with their own pages" {
       On 10 March 2027, change Fee to £35 on:
       - Apply, which shows £25: https://uni.example/apply
       - Costs, which shows £30: https://uni.example/costs
-
-      An office may still correct a value.
-      Check your list, and confirm, at https://app.example
       """
   })
 }
@@ -49,27 +43,27 @@ test "a second mail comes when the value starts, even if the server was down the
     since = checkpoint()
     ann.enter(fee, "£30", on_march: 2)
     wait(14h)
-    expect mails_to("ed", since) == 1
+    expect inbox("ed", since).size == 1
     kill()
     wait(3h)
     start([])
     wait(2h)
-    expect mails_to("ed", since) == 2
+    expect inbox("ed", since).size == 2
     wait(24h)
-    expect mails_to("ed", since) == 2
+    expect inbox("ed", since).size == 2
   })
 }
 
 test "nobody is mailed about a value that was withdrawn at once" {
   play(() => {
     OnePage { ann, ed, fee, apply } = one_page()
-    _ = ed.client.send(Server.appearances.confirm(apply, fee, each("£25", "£20")))
+    ed.confirm(apply, fee, each("£25", "£20"))
     wait(1h)
     since = checkpoint()
     ann.enter(fee, "£300", on_march: 2)
     ann.withdraw(fee, 2)
     wait(2h)
-    expect mails_to("ed", since) == 0
+    expect inbox("ed", since).size == 0
   })
 }
 
@@ -80,7 +74,7 @@ test "someone whose account is disabled gets no mail" {
     signed_in("admin").send(Server.people.set_disabled(leaver.id, true))
     ann.enter(fee, "£30")
     wait(2h)
-    expect ["ed", "lee"].map(name => mails_to(name, since)) == [1, 0]
+    expect ["ed", "lee"].map(name => inbox(name, since).size) == [1, 0]
   })
 }
 
@@ -105,10 +99,10 @@ test "the mail goes by the university's date, and has the office's message" {
     new = NewValue { value: "£30", starts: dates.march(2), note: "Say that it's per year." }
     ann.client.send(Server.versions.enter(Seen.of(ann.fact(fee)), new))
     wait(90m)
-    expect last_mail_to("ed", since).header("subject") == "Changes coming to your pages"
+    expect last_mail_to("ed", since).lines()[0] == "Changes coming to your pages"
     expect last_mail_to("ed", since).contains("Admissions says: Say that it's per year.")
     wait(1h)
-    expect last_mail_to("ed", since).header("subject") == "Pages to change now"
+    expect last_mail_to("ed", since).lines()[0] == "Pages to change now"
   })
 }
 
@@ -118,11 +112,11 @@ test "an editor who has caught up by the time that mail is back gets none" {
     set_peer("smtp", :down)
     ann.enter(fee, "£30")
     wait(65m)
-    _ = ed.client.send(Server.appearances.confirm(apply, fee, "£30"))
+    ed.confirm(apply, fee, "£30")
     since = checkpoint()
     set_peer("smtp", :ok)
     wait(2h)
-    expect mails_to("ed", since) == 0
+    expect inbox("ed", since).size == 0
   })
 }
 
@@ -140,7 +134,7 @@ test "after mail has been down, an editor gets the latest list once, and a leave
     since = checkpoint()
     set_peer("smtp", :ok)
     wait(2h)
-    expect ["ed", "lee"].map(name => mails_to(name, since)) == [1, 0]
+    expect ["ed", "lee"].map(name => inbox(name, since).size) == [1, 0]
     expect last_mail_to("ed", since).contains("Now, change Fee to £35 on:")
   })
 }
@@ -154,12 +148,12 @@ test "a restart just before the hour doesn't bring two mails within minutes" {
     wait(110m)
     start([])  // It's 10:50, and the round at 10:00 was missed.
     wait(5m)
-    expect mails_to("ed", since) == 1
+    expect inbox("ed", since).size == 1
     ann.enter(fee, "£35")
     wait(50m)
-    expect mails_to("ed", since) == 1
+    expect inbox("ed", since).size == 1
     wait(1h)
-    expect mails_to("ed", since) == 2
+    expect inbox("ed", since).size == 2
     expect last_mail_to("ed", since).contains("Now, change Fee to £35 on:")
   })
 }
@@ -174,7 +168,7 @@ test "a mail that was held up until just before the hour isn't followed by anoth
     since = checkpoint()
     set_peer("smtp", :ok)
     wait(30m)
-    expect mails_to("ed", since) <= 1
+    expect inbox("ed", since).size <= 1
     wait(1h)
     expect last_mail_to("ed", since).contains("Now, change Fee to £35 on:")
   })
@@ -221,7 +215,7 @@ test "a mail still arrives after the relay has been down for days" {
     since = checkpoint()
     set_peer("smtp", :ok)
     wait(2h)
-    expect mails_to("ed", since) == 1
+    expect inbox("ed", since).size == 1
   })
 }
 
@@ -236,6 +230,6 @@ test "an editor who has to wait their hour doesn't hold up another's mail" {
     (_, since) = (["eve", "lee", "max"].map(name => ed.colleague(name)), checkpoint())
     ann.enter(fee, "£35")
     wait(5m)
-    expect ["ed", "eve", "lee", "max"].map(name => mails_to(name, since)) == [0, 1, 1, 1]
+    expect ["ed", "eve", "lee", "max"].map(name => inbox(name, since).size) == [0, 1, 1, 1]
   })
 }

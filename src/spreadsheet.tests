@@ -1,7 +1,6 @@
 // Reading a download, and filling one in.
 import csv
 import ./campus { Actor }
-import ./download
 
 // Gives each row without its protecting marks, and with commas between its cells.
 pub fn unmarked(file: Str) -> List<Text> {
@@ -15,17 +14,39 @@ pub const audited_download: List<Text> = [
   "https://uni.example/apply,Apply,Physics,Admissions,Fee,In the footer,£25,1 March 2027,£25,Current,",
 ]
 
-// Gives the address, title, team, fact, note, value and standing of each line of a download.
-pub fn register_of(actor: Actor) -> List<Text> {
-  rows = csv.rows(actor.client.send(Server.download.sheet(false)), ',')
-  rows[1..].map(row => [0, 1, 2, 4, 5, 6, 9].map(at => csv.unescape_formula(row[at])).join("|"))
+fn position_of(heading: Str, header: [Text]) -> Size {
+  header.find(heading) else panic("a download has no such column")
 }
 
-// Fills in Shows for the rows whose `column` has this text.
-pub fn filled_in(file: Str, column: Size, text: Str, shows: fn([Text]) -> Text) -> Text {
-  var writer = csv.Writer.for_programs(',')
-  for row in csv.rows(file, ',') {
-    writer.write_row(if row[column] == text { row[..10] + [shows(row)] } else { row })
+// Gives the cells under these headings, for each row below them, without their protecting marks.
+pub fn columns_of(file: Str, headings: [Str]) -> List<List<Text>> {
+  rows = csv.rows(file, ',')
+  positions = headings.map(it => position_of(it, rows[0]))
+  rows[1..].map(row => positions.map(at => Text(csv.unescape_formula(row[at]))))
+}
+
+// Gives a line for each fact on each of the university's pages.
+pub fn register_of(actor: Actor) -> List<Text> {
+  headings: [Str] = ["Address", "Title", "Team", "Fact", "Where", "Listed as", "Standing"]
+  columns_of(actor.download(only_mine: false), headings).map(it => it.join("|"))
+}
+
+// What an auditor puts under Shows. A cell that's copied keeps its protecting mark.
+pub type Filling = typed(Text) | copied_from(heading: Text)
+
+// Fills in Shows for the rows that have this text under `heading`.
+pub fn filled_in(file: Str, heading: Str, text: Str, filling: Filling) -> Text {
+  var rows = csv.rows(file, ','), writer = csv.Writer.for_programs(',')
+  header = copy rows[0]
+  for edit row in rows {
+    if row[position_of(heading, header)] == text {
+      row[position_of("Shows", header)] = match filling {
+        :typed(shows) => shows
+        :copied_from(source) => row[position_of(source, header)]
+      }
+    }
+
+    writer.write_row(row)
   }
 
   writer.take_text()

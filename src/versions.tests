@@ -53,9 +53,9 @@ test "a retired fact takes no values until it's brought back" {
   play(() => {
     ann = in_office("ann", "Admissions")
     fee = ann.add_fact("Fee", "£25")
-    ann.client.send(Server.facts.set_retired(Seen.of(ann.fact(fee)), true))
+    ann.set_retired(fee, true)
     expect ann.enter(fee, "£30") fails e and e.message.starts_with("This fact is retired.")
-    ann.client.send(Server.facts.set_retired(Seen.of(ann.fact(fee)), false))
+    ann.set_retired(fee, false)
     ann.enter(fee, "£30")
     expect phases(ann, fee) == ["£30 in_force", "£25 replaced"]
   })

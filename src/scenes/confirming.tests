@@ -104,9 +104,7 @@ test "an editor reports a typo, says where it is, and takes the fact off the pag
 test "a long history is shown ten at a time" {
   play(() => {
     OnePage { ed, fee, apply, .. } = one_page()
-    for n in 1..=10 {
-      _ = ed.client.send(Server.appearances.confirm(apply, fee, "£{n}"))
-    }
+    for n in 1..=10 { ed.confirm(apply, fee, "£{n}") }
 
     tab = ed.client.open_tab("/pages/{apply}")
     expect tab.texts(css(".history b")).join(" ") == "£10 £9 £8 £7 £6 £5 £4 £3 £2 £1"

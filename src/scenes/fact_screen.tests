@@ -36,7 +36,7 @@ test "the screen follows editors' confirmations, and the date" {
     campus = busy_campus()
     wait(8 * 24h + 14h + 59m)  // It's now a minute before £35 starts.
     tab = campus.ann.client.open_tab("/facts/{campus.fee}")
-    _ = campus.ed.client.send(Server.appearances.confirm(campus.apply, campus.fee, "£30"))
+    campus.ed.confirm(campus.apply, campus.fee, "£30")
     expect becomes_true(5s, () => tab.is_visible("2 of 5"))
 
     wait(2m)

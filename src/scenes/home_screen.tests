@@ -189,7 +189,7 @@ test "a page that a colleague has brought up to date leaves the list, whatever i
     ann.enter(fee, "£300")
     tab = ed.client.open_tab("/")
     ann.enter(fee, "£30")
-    _ = ed.colleague("eve").client.send(Server.appearances.confirm(apply, fee, "£30"))
+    ed.colleague("eve").confirm(apply, fee, "£30")
     expect becomes_true(5s, () => tab.is_visible("There's nothing to change today."))
   })
 }

@@ -7,7 +7,6 @@ import ../audits {
   unknown_in_force,
 }
 import ../campus { Actor, AuditedCampus, audited_campus, history_of }
-import ../download
 import ../main { play }
 import ../overview
 import ../spreadsheet { filled_in, register_of }
@@ -258,7 +257,10 @@ test "an editor writes ok in their download, and their page leaves their list" {
     tab.click("Download CSV")
     tab.click("Import an audit")
     expect tab.screen().contains("just write ok under Shows")
-    preview_file(tab, filled_in(tab.downloads()[0].body.utf8_lossy(), 1, "Courses", _ => "ok"))
+    preview_file(
+      tab,
+      filled_in(tab.downloads()[0].body.utf8_lossy(), "Title", "Courses", :typed("ok")),
+    )
     expect tab.texts(css("tbody tr")) == [
       "2 Courses uni.example/courses History Fee Admissions £25 Current The sheet said “ok” Confirmation",
     ]
@@ -305,7 +307,7 @@ test "ok is previewed as its value with a note, and only the value is saved" {
       "https://uni.example/costs|Costs|Physics|Fee||£20|Not official",
       "https://uni.example/costs|Costs|Physics|Helpline||0111|Current",
     ]
-    expect not ed.client.send(Server.download.sheet(true)).lower_ascii().contains("ok")
+    expect not ed.download().lower_ascii().contains("ok")
   })
 }
 

@@ -3,7 +3,7 @@ import tasks
 import server/scenarios { anonymous, checkpoint, set_peer, wait }
 import ../account { mailed_code, signed_in }
 import ../campus { OnePage, in_department, one_page }
-import ../mailbox { inbox, inbox_after }
+import ../mailbox { asked_for, inbox, inbox_after }
 import ../main { play }
 import ../people { id_of, invited }
 import ../reset
@@ -18,14 +18,6 @@ const change_apply = """
   - Apply, which shows £25: https://uni.example/apply
   """
 
-// Ed has been mailed to change Apply from £25 to £30.
-fn asked_for_30() -> OnePage {
-  campus = one_page()
-  campus.ann.enter(campus.fee, "£30")
-  expect inbox_after(2h, "ed") == [change_apply]
-  campus
-}
-
 // Lets two hours pass, and gives who was mailed about Apply, once for each mail.
 fn mailed_next() -> List<Text> {
   since = checkpoint()
@@ -38,7 +30,7 @@ fn mailed_next() -> List<Text> {
 
 test "joining a team, bringing a fact back and handing over each mail those who gain the page" {
   play(() => {
-    (hal, OnePage { ann, ed, fee, apply }) = (in_department("hal", "History"), asked_for_30())
+    (hal, OnePage { ann, ed, fee, apply }) = (in_department("hal", "History"), asked_for("£30"))
     _ = ed.colleague("lee")
     expect mailed_next() == ["lee"]
     ann.set_retired(fee, true)
@@ -78,7 +70,7 @@ test "accepting an invitation counts as joining the team" {
 
 test "being enabled again counts as joining the team" {
   play(() => {
-    (OnePage { ed, .. }, admin) = (asked_for_30(), signed_in("admin"))
+    (OnePage { ed, .. }, admin) = (asked_for("£30"), signed_in("admin"))
     admin.send(Server.people.set_disabled(ed.id, true))
     expect mailed_next().is_empty()
     admin.send(Server.people.set_disabled(ed.id, false))
@@ -104,7 +96,7 @@ test "a page that's only coming up is mailed too" {
 
 test "nobody is mailed about a page that they already had" {
   play(() => {
-    (hal, OnePage { ann, ed, fee, apply }) = (in_department("hal", "History"), asked_for_30())
+    (hal, OnePage { ann, ed, fee, apply }) = (in_department("hal", "History"), asked_for("£30"))
     admin = signed_in("admin")
     admin.send(Server.teams.add_member(ed.team_id, ed.id))
     admin.send(Server.people.set_disabled(ed.id, false))
@@ -120,7 +112,7 @@ test "nobody is mailed about a page that they already had" {
 
 test "resetting a forgotten password isn't accepting an invitation" {
   play(() => {
-    (_, since) = (asked_for_30(), checkpoint())
+    (_, since) = (asked_for("£30"), checkpoint())
     anonymous().send(Server.reset.send_link("ed@example.com"))
     anonymous().send(Server.reset.set_password(mailed_code("ed", since), "another-password"))
     expect mailed_next().is_empty()
@@ -129,7 +121,7 @@ test "resetting a forgotten password isn't accepting an invitation" {
 
 test "a page that has left the list by the time that mail is back causes none" {
   play(() => {
-    (hal, OnePage { ed, fee, apply, .. }) = (in_department("hal", "History"), asked_for_30())
+    (hal, OnePage { ed, fee, apply, .. }) = (in_department("hal", "History"), asked_for("£30"))
     _ = hal.add_page_showing("Courses", fee, "£20")
     set_peer("smtp", :down)
     ed.hand_over(apply, hal.team_id)
@@ -143,7 +135,7 @@ test "a page that has left the list by the time that mail is back causes none" {
 
 test "someone who joins as a page is handed over gets one mail, whichever comes first" {
   play(() => {
-    (hal, OnePage { ed, apply, .. }) = (in_department("hal", "History"), asked_for_30())
+    (hal, OnePage { ed, apply, .. }) = (in_department("hal", "History"), asked_for("£30"))
     (admin, (_, lee_id)) = (signed_in("admin"), invited("lee"))
     simulate(only: [], () => {
       _ = tasks.map_index(2, i => {

@@ -1,12 +1,10 @@
 // Rule 3, for a screen that's left open while other people do anything to the fact or the page.
-import calls { Edit, Seen }
-import test_tabs { BrowserTab, css }
+import calls { Seen }
+import test_tabs { css }
 import server/scenarios { wait }
 import ../appearances
-import ../campus { Actor, OnePage, history_of, one_page }
-import ../facts
+import ../campus { OnePage, one_page }
 import ../main { play }
-import ../pages { PageDetails }
 
 with scenarios, test_tabs
 
@@ -35,9 +33,9 @@ fn OnePage.make(self, change: Change) {
     :enter(price) => if @ann.fact(@fee).in_force.value != price.text {
       @ann.enter(@fee, price.text)
     }
-    :confirm(price) => _ = @ed.client.send(Server.appearances.confirm(@apply, @fee, price.text))
+    :confirm(price) => @ed.confirm(@apply, @fee, price.text)
     :retire_for_a_while => for is_retired in [true, false] {
-      @ann.client.send(Server.facts.set_retired(Seen.of(@ann.fact(@fee)), is_retired))
+      @ann.set_retired(@fee, is_retired)
       wait(a_while)
     }
     :unlist_for_a_while => {
@@ -47,19 +45,13 @@ fn OnePage.make(self, change: Change) {
       @ed.client.send(Server.appearances.add(@apply, @fee, shown))
     }
     :hand_over_for_a_while => {
-      hand_over(@apply, @ed, @ann)
+      @ed.hand_over(@apply, @ann.team_id)
       wait(a_while)
-      hand_over(@apply, @ann, @ed)
+      @ann.hand_over(@apply, @ed.team_id)
     }
   }
 
   wait(a_while)
-}
-
-fn hand_over(page_id: Str, giver: Actor, taker: Actor) {
-  details = giver.client.send(Server.pages.one(page_id)).details
-  change = Edit.of(details, PageDetails { ..details, team_id: taker.team_id })
-  _ = giver.client.send(Server.pages.update(page_id, change))
 }
 
 const confirm_button = ".controls > button:not(.icon)"

@@ -4,7 +4,7 @@ import server/scenarios { becomes_true, checkpoint, kill, set_peer, start, wait 
 import ../account { signed_in }
 import ../appearances
 import ../campus { OnePage, in_department, one_page }
-import ../mailbox { inbox, inbox_after }
+import ../mailbox { asked_for, inbox, inbox_after }
 import ../main { play }
 import ../pages
 import ../people
@@ -17,17 +17,9 @@ const check_apply = """
   - Apply: https://uni.example/apply
   """
 
-// Ed has been mailed to change Apply from £25 to £300.
-fn asked_for_300(on_march: Int = 10) -> OnePage {
-  campus = one_page()
-  campus.ann.enter(campus.fee, "£300", on_march: on_march)
-  expect inbox_after(2h, "ed").size == 1
-  campus
-}
-
 test "an editor is told once that a value is withdrawn, and the page stays current" {
   play(() => {
-    OnePage { ann, ed, fee, apply } = asked_for_300()
+    OnePage { ann, ed, fee, apply } = asked_for("£300", on_march: 10)
     ann.withdraw(fee, 10)
     expect inbox_after(2h, "ed") == [check_apply]
     expect inbox_after(48h, "ed").is_empty()
@@ -37,7 +29,7 @@ test "an editor is told once that a value is withdrawn, and the page stays curre
 
 test "an editor is told when the office goes back to what the page is listed with" {
   play(() => {
-    OnePage { ann, fee, .. } = asked_for_300(on_march: 1)
+    OnePage { ann, fee, .. } = asked_for("£300")
     ann.enter(fee, "£25")
     expect inbox_after(2h, "ed") == [check_apply]
   })
@@ -45,7 +37,7 @@ test "an editor is told when the office goes back to what the page is listed wit
 
 test "a value that's replaced by a third isn't taken back" {
   play(() => {
-    OnePage { ann, fee, .. } = asked_for_300(on_march: 1)
+    OnePage { ann, fee, .. } = asked_for("£300")
     ann.enter(fee, "£30")
     expect inbox_after(2h, "ed") == [
       """
@@ -59,7 +51,7 @@ test "a value that's replaced by a third isn't taken back" {
 
 test "an editor who has already changed the page is told, and then gets their list" {
   play(() => {
-    OnePage { ann, ed, fee, apply } = asked_for_300()
+    OnePage { ann, ed, fee, apply } = asked_for("£300", on_march: 10)
     ed.confirm(apply, fee, "£300")
     wait(2h)
     ann.withdraw(fee, 10)
@@ -78,7 +70,7 @@ test "an editor who has already changed the page is told, and then gets their li
 
 test "nobody is told about a page that's been confirmed since" {
   play(() => {
-    OnePage { ann, ed, fee, apply } = asked_for_300()
+    OnePage { ann, ed, fee, apply } = asked_for("£300", on_march: 10)
     ann.withdraw(fee, 10)
     ed.confirm(apply, fee, each("£25", "£300", "£20"))
     expect inbox_after(48h, "ed").is_empty()
@@ -87,7 +79,8 @@ test "nobody is told about a page that's been confirmed since" {
 
 test "after an outage and a restart, it's the page's present editors who are told" {
   play(() => {
-    (hal, OnePage { ann, ed, fee, apply }) = (in_department("hal", "History"), asked_for_300())
+    (hal, OnePage { ann, ed, fee, apply }) =
+      (in_department("hal", "History"), asked_for("£300", on_march: 10))
     since = checkpoint()
     set_peer("smtp", :down)
     wait(2h)
@@ -140,7 +133,7 @@ test "each fact and value has its paragraph, ahead of what's coming up" {
 
 test "a page that became current while the server was down counts, even if it no longer is" {
   play(() => {
-    OnePage { ann, fee, .. } = asked_for_300(on_march: 1)
+    OnePage { ann, fee, .. } = asked_for("£300")
     ann.enter(fee, "£25", on_march: 2)
     ann.enter(fee, "£30", on_march: 3)
     kill()
@@ -164,7 +157,7 @@ test "a page that became current while the server was down counts, even if it no
 test "a confirmation before the taking back doesn't count as one since" {
   play(() => {
     on_march = each(1, 10)
-    OnePage { ann, ed, fee, apply } = asked_for_300(on_march: on_march)
+    OnePage { ann, ed, fee, apply } = asked_for("£300", on_march: on_march)
     ed.confirm(apply, fee, "£25")
     if on_march == 1 { ann.enter(fee, "£25") } else { ann.withdraw(fee, 10) }
     expect inbox_after(48h, "ed") == [check_apply]
@@ -173,7 +166,7 @@ test "a confirmation before the taking back doesn't count as one since" {
 
 test "an editor who keeps a day ahead isn't told that last year's value was taken back" {
   play(() => {
-    OnePage { ann, ed, fee, apply } = asked_for_300(on_march: 2)
+    OnePage { ann, ed, fee, apply } = asked_for("£300", on_march: 2)
     ed.confirm(apply, fee, "£300")
     wait(24h)
     ann.enter(fee, "£310", on_march: 3)
@@ -200,7 +193,7 @@ test "a value isn't taken back from someone whom the mail never reached" {
 
 test "a mail that's left with no news isn't sent, though the editor still has a list" {
   play(() => {
-    OnePage { ann, ed, fee, apply } = asked_for_300()
+    OnePage { ann, ed, fee, apply } = asked_for("£300", on_march: 10)
     _ = ed.add_page_showing("Costs", fee, "£20")
     set_peer("smtp", :down)
     ann.withdraw(fee, 10)
@@ -222,7 +215,7 @@ test "a mail that's left with no news isn't sent, though the editor still has a 
 
 test "what was taken back from a retired fact is told once it's brought back" {
   play(() => {
-    OnePage { ann, fee, .. } = asked_for_300()
+    OnePage { ann, fee, .. } = asked_for("£300", on_march: 10)
     ann.set_retired(fee, true)
     ann.withdraw(fee, 10)
     expect inbox_after(2h, "ed").is_empty()
@@ -253,7 +246,7 @@ fn OnePage.move_300(self, from: Int, to: Int) {
 test "an editor is told when a value that was brought forward goes back to its later day" {
   set_time_limit(2m)
   play(() => {
-    OnePage { ann, ed, fee, apply } = asked_for_300(on_march: 20)
+    OnePage { ann, ed, fee, apply } = asked_for("£300", on_march: 20)
     ann.enter(fee, "£300", on_march: 5)
     expect inbox_after(2h, "ed") == ["Changes coming to your pages\n{change_on(5)}"]
     ann.withdraw(fee, 5)
@@ -265,7 +258,7 @@ test "an editor is told when a value that was brought forward goes back to its l
 
 test "an editor is told to undo a value that was started too soon" {
   play(() => {
-    OnePage { ann, fee, .. } = asked_for_300(on_march: 1)
+    OnePage { ann, fee, .. } = asked_for("£300")
     ann.enter(fee, "£25")
     ann.enter(fee, "£300", on_march: 20)
     expect inbox_after(48h, "ed") == [put_off_to_20th()]
@@ -275,7 +268,7 @@ test "an editor is told to undo a value that was started too soon" {
 test "each editor is told once that a value is put off, even after an outage" {
   is_relay_down = each(false, true)
   play(() => {
-    campus = asked_for_300()
+    campus = asked_for("£300", on_march: 10)
     (_, since) = (campus.ed.colleague("lee"), checkpoint())
     if is_relay_down { set_peer("smtp", :down) }
     campus.move_300(10, 20)
@@ -289,14 +282,14 @@ test "each editor is told once that a value is put off, even after an outage" {
 test "a value that's entered again for the same day or an earlier one isn't taken back" {
   day = each(10, 8)
   play(() => {
-    asked_for_300().move_300(10, day)
+    asked_for("£300", on_march: 10).move_300(10, day)
     expect inbox_after(48h, "ed") == ["Changes coming to your pages\n{change_on(day)}"]
   })
 }
 
 test "once an editor has been told the later day, that's the one to keep to" {
   play(() => {
-    campus = asked_for_300()
+    campus = asked_for("£300", on_march: 10)
     campus.move_300(10, 20)
     wait(2h)
     campus.move_300(20, 15)
@@ -324,7 +317,7 @@ test "the later day is given, and kept to, though another value comes first" {
 test "a page that's confirmed after a value is put off is left out, until that's withdrawn too" {
   is_withdrawn = each(false, true)
   play(() => {
-    campus = asked_for_300()
+    campus = asked_for("£300", on_march: 10)
     campus.move_300(10, 20)
     campus.ed.confirm(campus.apply, campus.fee, "£25")
     if is_withdrawn { campus.ann.withdraw(campus.fee, 20) }
@@ -335,7 +328,7 @@ test "a page that's confirmed after a value is put off is left out, until that's
 
 test "a value that started on its day isn't put off because it's to come round again" {
   play(() => {
-    OnePage { ann, ed, fee, apply } = asked_for_300(on_march: 2)
+    OnePage { ann, ed, fee, apply } = asked_for("£300", on_march: 2)
     ann.enter(fee, "£35", on_march: 3)
     ann.enter(fee, "£300", on_march: 20)
     wait(24h)
@@ -348,7 +341,7 @@ test "a value that started on its day isn't put off because it's to come round a
 
 test "each present editor is told once, and someone who joins afterwards isn't" {
   play(() => {
-    OnePage { ann, ed, fee, .. } = asked_for_300()
+    OnePage { ann, ed, fee, .. } = asked_for("£300", on_march: 10)
     ann.withdraw(fee, 10)
     _ = ed.colleague("lee")
     since = checkpoint()
@@ -362,7 +355,7 @@ test "each present editor is told once, and someone who joins afterwards isn't" 
 
 test "an editor who was disabled at the time is told once they're enabled" {
   play(() => {
-    (OnePage { ann, ed, fee, .. }, admin) = (asked_for_300(), signed_in("admin"))
+    (OnePage { ann, ed, fee, .. }, admin) = (asked_for("£300", on_march: 10), signed_in("admin"))
     if each(false, true) { _ = ed.colleague("lee") }
     admin.send(Server.people.set_disabled(ed.id, true))
     ann.withdraw(fee, 10)
@@ -395,7 +388,7 @@ test "an editor is told though the server never learned that its first mail had 
 
 test "a mail that the relay refuses for good isn't tried again" {
   play(() => {
-    OnePage { ann, fee, .. } = asked_for_300()
+    OnePage { ann, fee, .. } = asked_for("£300", on_march: 10)
     set_peer("smtp", :status(550))
     ann.withdraw(fee, 10)
     wait(2h)
