@@ -4,12 +4,14 @@ import server/scenarios { anonymous, checkpoint, wait }
 import ../share/values
 import ./account { joined, signed_in }
 import ./appearances
-import ./audits { Meanwhile, after_first_audit, faulty_audit, first_audit, first_audit_with }
-import ./campus { AuditedCampus, audited_campus, history_of }
+import ./audits {
+  Meanwhile, after_first_audit, faulty_audit, first_audit, first_audit_with, unknown_in_force,
+}
+import ./campus { Actor, AuditedCampus, audited_campus, history_of, move_to }
 import ./mailbox { inbox, inbox_after }
 import ./main { play }
 import ./pages { PageDetails }
-import ./spreadsheet { filled_in, register_of }
+import ./spreadsheet { columns_of, filled_in, register_of }
 import ./todo
 
 with scenarios
@@ -172,6 +174,14 @@ test "a long list of changes is cut short" {
 
 const apply_is_ok = "Address,Fact,Shows\nuni.example/apply,Fee,ok"
 
+// Gives the value and the standing of each row that's ready.
+fn previewed(actor: Actor, text: Str) -> List<Text> {
+  actor.preview(text).rows.filter_map(row => {
+    :accepted(entry, standing) = row.verdict else return none
+    "{entry.number}: {entry.value} {standing.name}"
+  })
+}
+
 test "ok confirms today's value, and the page still has to change to the next one" {
   play(() => {
     AuditedCampus { ann, ed, fee, apply, .. } = audited_campus()
@@ -235,6 +245,41 @@ test "ok in an old download is the value that it gave, so the page still has to 
       "https://uni.example/apply|Apply|Physics|Fee|In the footer|£25|Out of date",
       "https://uni.example/apply|Apply|Physics|Helpline||0111|Out of date",
     ]
+  })
+}
+
+test "a download, a preview and a save all go by the university's date" {
+  play(() => {
+    AuditedCampus { ann, ed, fee, .. } = audited_campus()
+    ann.enter(fee, "£30", on_march: 2)
+    ok_beside_30 = "Address,Fact,Shows,In force\nuni.example/apply,Fee,ok,£30"
+    expect ed.preview(ok_beside_30).rows.map(it => it.verdict) == [:refused(unknown_in_force)]
+
+    _ = signed_in("admin").send(move_to("Pacific/Auckland"))  // It's already 2 March there.
+    expect columns_of(ed.download(), ["In force", "Standing"]) == [["£30", "Out of date"]]
+    expect previewed(ed, ok_beside_30) == ["2: £30 current"]
+    expect previewed(ed, apply_is_ok) == ["2: £30 current"]
+    expect ed.import_sheet(apply_is_ok) == outcome(0, 1, 0)
+    expect columns_of(ed.download(), ["Confirmed on"]) == [["2 March 2027"]]
+  })
+}
+
+test "each ok keeps its previewed value when the office goes back, and is counted as it then stands" {
+  audit = """
+    Address,Title,Fact,In force,Shows
+    uni.example/apply,,Fee,,ok
+    uni.example/costs,Costs,Fee,£25,ok
+    """
+
+  play(() => {
+    AuditedCampus { ann, ed, fee, .. } = audited_campus()
+    ann.enter(fee, "£30")
+    expect previewed(ed, audit) == ["2: £30 current", "3: £25 outdated"]
+    entries = ed.entries(audit)
+    ann.enter(fee, "£25")
+    expect ed.client.send(Server.imports.save(audit, entries)) == outcome(1, 2, 1)
+    expect columns_of(ed.download(), ["Title", "Listed as", "Standing"])
+      == [["Apply", "£30", "Out of date"], ["Costs", "£25", "Current"]]
   })
 }
 

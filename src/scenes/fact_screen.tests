@@ -2,7 +2,9 @@
 import test_tabs { css }
 import server/scenarios { becomes_true, wait }
 import ../appearances
-import ../campus { OnePage, busy_campus, in_office, one_page }
+import ../campus {
+  AuditedCampus, OnePage, audited_campus, busy_campus, in_department, in_office, one_page,
+}
 import ../main { play }
 
 with scenarios, test_tabs
@@ -28,6 +30,23 @@ test "an office sees each value on display, who shows it and on which pages" {
       == ["£25 Out of date", "£52 Not official", "£25 Out of date", "£35 Too early", "£30 Current"]
     expect tab.texts(css("tbody td:nth-child(4) small"))
       == ["by hal", "by hal", "by ed", "by ed", "by ed"]
+  })
+}
+
+test "up to five teams are named under a value, and any more are counted" {
+  play(() => {
+    AuditedCampus { ann, fee, .. } = audited_campus()
+    for team in ["Art", "Law", "Maths", "Music"] {
+      _ = in_department(team.lower_ascii(), team).add_page_showing(team, fee, "£25")
+    }
+
+    tab = ann.client.open_tab("/facts/{fee}")
+    expect tab.texts(css(".on-display li"))
+      == ["£25 Art, Law, Maths, Music, Physics Current 5 pages", "£20 History Not official 1 page"]
+    _ = in_department("zoe", "Zoology").add_page_showing("Zoology", fee, "£25")
+    wait(5s)
+    expect tab.texts(css(".on-display li"))
+      == ["£25 6 teams Current 6 pages", "£20 History Not official 1 page"]
   })
 }
 

@@ -1,7 +1,7 @@
 // The facts on one page, through the page.
 import test_tabs { css, role }
 import server/scenarios { becomes_true, wait }
-import ../campus { busy_campus }
+import ../campus { AuditedCampus, audited_campus, busy_campus }
 import ../main { play }
 import ./screens { readings }
 
@@ -48,6 +48,27 @@ test "an editor adds facts to a page, and has to say what it shows for each" {
     tab.type("The value on the page", "2027-06-30")
     tab.click("Add")
     expect readings(tab) == ["Shows 30 June 2027 Current", "Shows £25 Out of date"]
+  })
+}
+
+test "the values to choose from have today's first, and one that's withdrawn last" {
+  play(() => {
+    AuditedCampus { ann, ed, fee, apply, .. } = audited_campus()
+    for (value, day) in [("£30", 1), ("£35", 10), ("£40", 11)] {
+      ann.enter(fee, value, on_march: day)
+    }
+
+    ann.withdraw(fee, 11)
+    tab = ed.client.open_tab("/pages/{apply}")
+    tab.click("More for Fee on Apply")
+    tab.click("It shows another value")
+    expect tab.texts(css(".choices label")) == [
+      "£30 in force today",
+      "£35 starts on 10 March 2027",
+      "£25 an earlier value",
+      "£40 withdrawn",
+      "Something else",
+    ]
   })
 }
 

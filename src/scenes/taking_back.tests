@@ -3,7 +3,8 @@ import calls { Seen }
 import server/scenarios { becomes_true, checkpoint, kill, set_peer, start, wait }
 import ../account { signed_in }
 import ../appearances
-import ../campus { OnePage, in_department, one_page }
+import ../campus { AuditedCampus, OnePage, audited_campus, in_department, one_page }
+import ../facts { FactDetails }
 import ../mailbox { asked_for, inbox, inbox_after }
 import ../main { play }
 import ../pages
@@ -124,6 +125,49 @@ test "each fact and value has its paragraph, ahead of what's coming up" {
 
         On 20 March 2027, change Deposit to £55 on:
         - Apply, which shows £50: https://uni.example/apply
+        """,
+    ]
+  })
+}
+
+test "the mail has the fact's present name and office, though those changes cause none" {
+  play(() => {
+    AuditedCampus { ann, fay, ed, deadline, apply, .. } = audited_campus()
+    ed.client.send(Server.appearances.add(apply, deadline, "2027-06-30"))
+    ann.enter(deadline, "2027-07-31", on_march: 10)
+    expect inbox_after(2h, "ed").size == 1
+    ann.edit_fact(deadline, it => FactDetails {
+      ..it,
+      name: "Closing date",
+      office_id: fay.team_id,
+    })
+
+    expect inbox_after(2h, "ed").is_empty()
+    fay.withdraw(deadline, 10)
+    expect inbox_after(48h, "ed") == [
+      """
+        Pages to check
+        Finance no longer wants 31 July 2027 for Closing date. Check that these pages show 30 June 2027:
+        - Apply: https://uni.example/apply
+        """,
+    ]
+  })
+}
+
+test "a page is named once, though it was given two days for the value" {
+  play(() => {
+    AuditedCampus { ann, fee, .. } = audited_campus()
+    for day in [20, 5] {
+      ann.enter(fee, "£30", on_march: day)
+      expect inbox_after(2h, "ed").size == 1
+    }
+
+    for day in [20, 5] { ann.withdraw(fee, day) }
+    expect inbox_after(48h, "ed") == [
+      """
+        Pages to check
+        Admissions no longer wants £30 for Fee. Check that these pages show £25:
+        - Apply: https://uni.example/apply
         """,
     ]
   })
@@ -296,6 +340,28 @@ test "once an editor has been told the later day, that's the one to keep to" {
     expect inbox_after(2h, "ed") == ["Changes coming to your pages\n{change_on(15)}"]
     campus.ann.withdraw(campus.fee, 15)
     expect inbox_after(48h, "ed") == [check_apply]
+  })
+}
+
+test "an editor is told each time that a value is put off" {
+  play(() => {
+    AuditedCampus { ann, fee, .. } = audited_campus()
+    ann.enter(fee, "£30", on_march: 10)
+    wait(2h)
+    for (from, to) in [(10, 20), (20, 25)] {
+      ann.withdraw(fee, from)
+      ann.enter(fee, "£30", on_march: to)
+      expect inbox_after(2h, "ed") == [
+        """
+          Pages to check
+          Admissions doesn't want £30 for Fee until {to} March 2027. Check that these pages show £25:
+          - Apply: https://uni.example/apply
+
+          On {to} March 2027, change Fee to £30 on:
+          - Apply, which shows £25: https://uni.example/apply
+          """,
+      ]
+    }
   })
 }
 
