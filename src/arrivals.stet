@@ -25,25 +25,27 @@ pub fn State.note_handed_over(edit self, page_id: Str, old_team_id: Str, today: 
 
 pub fn State.note_brought_back(edit self, fact_id: Str, today: Date) {
   for (page_id, _) in @appearances.all_with_key(it => it.fact, fact_id).keys() {
-    for editor_id in @editor_ids(page_id) { @note_arrival((page_id, fact_id, editor_id), today) }
+    for editor_id in @editor_ids(page_id) {
+      @note_arrival(ArrivalKey { page_id, fact_id, editor_id }, today)
+    }
   }
 }
 
 fn State.note_page(edit self, editor_id: Str, page_id: Str, today: Date) {
   for (_, fact_id) in @appearances.all().under(page_id).keys() {
-    @note_arrival((page_id, fact_id, editor_id), today)
+    @note_arrival(ArrivalKey { page_id, fact_id, editor_id }, today)
   }
 }
 
 fn State.note_arrival(edit self, key: ArrivalKey, today: Date) {
-  if @is_on_list(key, today) { @arrivals.put(key, ()) }
+  if @is_on_list(key, today) { @arrivals.put(key.saved(), ()) }
 }
 
 // ## While it's there
 
 // The page has to change now, or is coming up.
 fn State.is_on_list(self, key: ArrivalKey, today: Date) -> Bool {
-  (page_id, fact_id, editor_id) = key
+  ArrivalKey { page_id, fact_id, editor_id } = key
   shown = @appearances.get((page_id, fact_id))?.latest.value else return false
   schedule = @schedule_of(fact_id, today)
   @is_editor(editor_id, page_id)
@@ -52,8 +54,16 @@ fn State.is_on_list(self, key: ArrivalKey, today: Date) -> Bool {
 }
 
 // Forgets those that have left the list, so that they aren't news if a confirmation puts them back.
-pub fn State.forget_departed(edit self, range: store.Range<ArrivalKey>, today: Date) {
-  for key in @arrivals.keys_in(range) {
-    if not @is_on_list(key, today) { @arrivals.remove(key) }
+pub fn State.forget_departed(edit self, range: store.Range<SavedArrivalKey>, today: Date) {
+  for saved in @arrivals.keys_in(range) {
+    if not @is_on_list(ArrivalKey(saved), today) { @arrivals.remove(saved) }
   }
+}
+
+// ## Mailing them
+
+pub fn State.has_arrival(self, key: ArrivalKey) -> Bool { @arrivals.has(key.saved()) }
+
+pub fn State.note_arrivals_mailed(edit self, keys: [ArrivalKey]) {
+  for key in keys { @arrivals.remove(key.saved()) }
 }

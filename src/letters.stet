@@ -47,8 +47,9 @@ pub fn to_editor(db: State, editor_id: Str, now: Moment) -> Letter {
   editor = db.mail_recipient(editor_id) else return Letter {}
   today = db.calendar.today(now)
   list = todo.for_editor(db, editor, today)
-  entries = asks_in(list).map(key => (key.0, key.1, Text(editor_id)))
-  arrivals = entries.filter(key => db.arrivals.has(key))
+  arrivals = asks_in(list)
+    .map(it => ArrivalKey { page_id: it.page_id, fact_id: it.fact_id, editor_id })
+    .filter(it => db.has_arrival(it))
   Letter { recalls: recalls_for(db, editor, today), list, arrivals }
 }
 
@@ -61,7 +62,7 @@ fn recalls_for(db: State, editor: Viewer, today: Date) -> List<Recall> {
   for key in db.taken_back(editor, today) {
     invariant every _, it in recalls { it.is_for(db, editor.id) }
 
-    (page_id, fact_id, value, _) = key
+    AskKey { page_id, fact_id, value, .. } = key
     schedule = db.schedule(editor, fact_id, today)
     (fact, until) = (facts.summary(db, fact_id, schedule), schedule.next_start(value))
     edit recall = recalls.get_or_insert((fact_id, value), Recall { fact, value, until })
@@ -80,7 +81,12 @@ pub fn Letter.has_news(self, has_new_value: Bool) -> Bool {
 
 fn asks_in(list: Todo) -> List<AskKey> {
   (list.due + list.upcoming).flat_map(task => {
-    task.appearances.map(it => (it.page.id, task.fact.id, task.target.value, task.target.starts))
+    task.appearances.map(it => AskKey {
+      page_id: it.page.id,
+      fact_id: task.fact.id,
+      value: task.target.value,
+      day: task.target.starts,
+    })
   })
 }
 
@@ -89,7 +95,12 @@ pub fn Letter.asks(self) -> List<AskKey> {
   var keys = asks_in(@list)
   for recall in @recalls {
     day = recall.until else continue
-    keys.append(recall.pages.map(it => (it.id, recall.fact.id, recall.value, day)))
+    keys.append(recall.pages.map(it => AskKey {
+      page_id: it.id,
+      fact_id: recall.fact.id,
+      value: recall.value,
+      day,
+    }))
   }
 
   keys

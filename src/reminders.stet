@@ -140,6 +140,6 @@ fn finish(edit db: State, tx: Tx, attempt: Attempt, verdict: Verdict<Text>) {
   // Otherwise each round would queue a mail that's been refused for good.
   if verdict is :done(_) | :give_up(_, _) {
     db.note_told(editor_id, letter.taken_back(), tx.members, db.calendar.today(tx.now))
-    for key in letter.arrivals { db.arrivals.remove(key) }
+    db.note_arrivals_mailed(letter.arrivals)
   }
 }

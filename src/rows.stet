@@ -93,24 +93,47 @@ pub AppearanceIndexes is store.Indexes<(Text, Text), Appearance> {
 // When the server last looked for news to send to editors, and what day it was then.
 pub data MailRound { at: Moment = Moment.epoch(), day: Date = time.date(Moment.epoch()) }
 
-// The ids of a page and a fact, a value that a mail asked for there, and the day that it was to
-// start. Each day has its own row, since one mail can take back a day and ask for another.
-pub type AskKey = (Text, Text, Text, Date)
+// A value that a mail asked for on a page, and the day that it was to start. Each day has its own
+// row, since one mail can take back a day and ask for another.
+pub data AskKey { page_id: Text, fact_id: Text, value: Text, day: Date }
+
+// A table can only be searched by the first parts of its key if that's a tuple.
+pub type SavedAskKey = (Text, Text, Text, Date)
+
+pub fn AskKey.new(take saved: SavedAskKey) -> AskKey {
+  (page_id, fact_id, value, day) = take saved
+  AskKey { page_id, fact_id, value, day }
+}
+
+pub fn AskKey.saved(self) -> SavedAskKey { (@page_id, @fact_id, @value, @day) }
 
 // An earlier release didn't save the day, so no start is too late for what it asked.
-pub fn with_last_day(key: (Text, Text, Text)) -> AskKey? {
+pub fn with_last_day(key: (Text, Text, Text)) -> SavedAskKey? {
   (key.0, key.1, key.2, try Date.of(9999, 12, 31))
 }
 
-// `was_upcoming` and `in_force` say how the fact stood when the value was last asked for, or the
-// page was last confirmed. The first means that the value was to start by the key's day, and the
-// second is a position in the fact's schedule.
+// The first two say how the fact stood when the value was last asked for, or the page was last
+// confirmed.
 pub data Ask {
-  was_upcoming: Bool = false,
-  in_force: Size = 0,
-  editor_ids: List<Text>,      // Those who have yet to be told, if it's taken back.
-  is_announced: Bool = false,  // Until it is, whoever edits the page has to be told too.
+  was_on_time: Bool = false,    // The value was upcoming, and was to start by the key's day.
+  position_in_force: Size = 0,  // In the fact's schedule.
+  editor_ids: List<Text>,       // Those who have yet to be told, if it's taken back.
+  is_announced: Bool = false,   // Until it is, whoever edits the page has to be told too.
 }
 
-// The ids of a page and a fact, and of an editor whose list they've joined.
-pub type ArrivalKey = (Text, Text, Text)
+pub Ask is store.Row {
+  was_on_time as "was_upcoming"
+  position_in_force as "in_force"
+}
+
+// A fact on a page, and an editor whose list it has joined.
+pub data ArrivalKey { page_id: Text, fact_id: Text, editor_id: Text }
+
+pub type SavedArrivalKey = (Text, Text, Text)
+
+pub fn ArrivalKey.new(take saved: SavedArrivalKey) -> ArrivalKey {
+  (page_id, fact_id, editor_id) = take saved
+  ArrivalKey { page_id, fact_id, editor_id }
+}
+
+pub fn ArrivalKey.saved(self) -> SavedArrivalKey { (@page_id, @fact_id, @editor_id) }

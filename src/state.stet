@@ -20,7 +20,8 @@ import ./calendar { Calendar }
 import ./roles { Role }
 import ./rows {
   Appearance, AppearanceIndexes, ArrivalKey, Ask, AskKey, Confirmation, Fact, FactIndexes,
-  MailRound, Note, Page, PageIndexes, Team, TeamIndexes, UserName, Version,
+  MailRound, Note, Page, PageIndexes, SavedArrivalKey, SavedAskKey, Team, TeamIndexes, UserName,
+  Version,
 }
 import ./schedule { Schedule }
 
@@ -31,7 +32,7 @@ pub type State {
   // By user id. When a mail of their list was last tried, whether or not it got through.
   pub last_mailed: store.Table<Text, Moment> = store.Table(),
 
-  pub arrivals: store.Table<ArrivalKey, ()> = store.Table(),
+  arrivals: store.Table<SavedArrivalKey, ()> = store.Table(),
 
   // By user id. Show these to others, and not email addresses.
   pub names: store.Table<Text, UserName> = store.Table(),
@@ -43,7 +44,7 @@ pub type State {
   // reading it takes a Viewer.
   versions: store.Table<(Text, Text), Version> = store.Table(),  // by fact, and then as entered
   confirmations: store.Table<(Text, Text), Confirmation> = store.Table(),  // by page, likewise
-  asks: store.Table<AskKey, Ask> = store.Table(),
+  asks: store.Table<SavedAskKey, Ask> = store.Table(),
 
   // By page, and then by fact.
   appearances: store.Table<(Text, Text), Appearance, store.InMemory, AppearanceIndexes> =

@@ -223,8 +223,8 @@ test "only a real fact appears on a page, and a page takes its rows with it" {
 }
 
 test "what an earlier release mailed is taken back if it's withdrawn, but not if it's put off" {
-  key = rows.with_last_day(("apply", "fee", "£30")) else panic("every old key is kept")
-  (ask, is_withdrawn) = (Ask { was_upcoming: true, editor_ids: ["ed"] }, each(false, true))
+  key = AskKey(rows.with_last_day(("apply", "fee", "£30")) else panic("every old key is kept"))
+  (ask, is_withdrawn) = (Ask { was_on_time: true, editor_ids: ["ed"] }, each(false, true))
   today = time.date(Clock.now())
   first = Version { value: "£25", starts: today, entered_by: "ann", entered_at: Clock.now() }
   next = Version { ..first, value: "£30", starts: time.date(Clock.now() + 240h), is_withdrawn }
