@@ -10,7 +10,7 @@ import ./todo { Task, Todo }
 
 // The pages on which a mail asked for `value`, which its office has since taken back. If it's only
 // put off, `until` is the day on which it now first starts.
-pub data Recall {
+pub data TakenBack {
   fact: FactSummary,
   value: Text,
   until: Date?,
@@ -20,18 +20,18 @@ pub data Recall {
 
 // `arrivals` are the parts of the list that have joined it with no new value.
 pub data Letter {
-  recalls: List<Recall> = [],
+  taken_back: List<TakenBack> = [],
   list: Todo = Todo {},
   arrivals: List<ArrivalKey> = [],
 }
 
 spec fn Letter.is_only_about_pages_of(self, db: State, editor_id: Text) -> Bool {
-  (every it in @recalls { it.is_for(db, editor_id) })
+  (every it in @taken_back { it.is_for(db, editor_id) })
     and (every it in @list.due { it.is_for(db, editor_id) })
     and (every it in @list.upcoming { it.is_for(db, editor_id) })
 }
 
-spec fn Recall.is_for(self, db: State, editor_id: Text) -> Bool {
+spec fn TakenBack.is_for(self, db: State, editor_id: Text) -> Bool {
   every page in @pages { db.edits(editor_id, page.id) }
 }
 
@@ -47,96 +47,97 @@ pub fn to_editor(db: State, editor_id: Str, now: Moment) -> Letter {
   editor = db.mail_recipient(editor_id) else return Letter {}
   today = db.calendar.today(now)
   list = todo.for_editor(db, editor, today)
-  arrivals = asks_in(list)
-    .map(it => ArrivalKey { page_id: it.page_id, fact_id: it.fact_id, editor_id })
-    .filter(it => db.has_arrival(it))
-  Letter { recalls: recalls_for(db, editor, today), list, arrivals }
+  Letter {
+    taken_back: taken_back_for(db, editor, today),
+    arrivals: arrivals_in(db, list, editor_id),
+    list,
+  }
 }
 
-fn recalls_for(db: State, editor: Viewer, today: Date) -> List<Recall> {
+fn taken_back_for(db: State, editor: Viewer, today: Date) -> List<TakenBack> {
   claim if succeeds {
     every it in result { it.is_for(db, editor.id) }
   }
 
-  var recalls = Map<(Text, Text), Recall>()
-  for key in db.taken_back(editor, today) {
-    invariant every _, it in recalls { it.is_for(db, editor.id) }
+  var by_value = Map<(Text, Text), TakenBack>()
+  for key in db.asks_taken_back(editor, today) {
+    invariant every _, it in by_value { it.is_for(db, editor.id) }
 
     AskKey { page_id, fact_id, value, .. } = key
     schedule = db.schedule(editor, fact_id, today)
     (fact, until) = (facts.summary(db, fact_id, schedule), schedule.next_start(value))
-    edit recall = recalls.get_or_insert((fact_id, value), Recall { fact, value, until })
-    recall.asks.push(key)
+    edit found = by_value.get_or_insert((fact_id, value), TakenBack { fact, value, until })
+    found.asks.push(key)
 
     // A page's asks come together, and it may have been given several days.
-    if recall.pages.last()?.id != page_id { recall.pages.push(pages.summary(db, page_id)) }
+    if found.pages.last()?.id != page_id { found.pages.push(pages.summary(db, page_id)) }
   }
 
-  recalls.values().sorted_by(it => (it.fact.name[..], it.value[..]))
+  by_value.values().sorted_by(it => (it.fact.name[..], it.value[..]))
+}
+
+fn arrivals_in(db: State, list: Todo, editor_id: Str) -> List<ArrivalKey> {
+  (list.due + list.upcoming).flat_map(task => {
+    task.appearances
+      .map(it => ArrivalKey { page_id: it.page.id, fact_id: task.fact.id, editor_id })
+      .filter(key => db.has_arrival(key))
+  })
 }
 
 pub fn Letter.has_news(self, has_new_value: Bool) -> Bool {
-  not @recalls.is_empty() or not @arrivals.is_empty() or (has_new_value and not @list.is_empty())
-}
-
-fn asks_in(list: Todo) -> List<AskKey> {
-  (list.due + list.upcoming).flat_map(task => {
-    task.appearances.map(it => AskKey {
-      page_id: it.page.id,
-      fact_id: task.fact.id,
-      value: task.target.value,
-      day: task.target.starts,
-    })
-  })
+  not @taken_back.is_empty() or not @arrivals.is_empty() or (has_new_value and not @list.is_empty())
 }
 
 // The day to which a value is put off counts too, even if the list has another value first.
 pub fn Letter.asks(self) -> List<AskKey> {
-  var keys = asks_in(@list)
-  for recall in @recalls {
-    day = recall.until else continue
-    keys.append(recall.pages.map(it => AskKey {
-      page_id: it.id,
-      fact_id: recall.fact.id,
-      value: recall.value,
-      day,
-    }))
+  var keys = List<AskKey>()
+  for task in @list.due + @list.upcoming {
+    (fact_id, value, day) = (task.fact.id, task.target.value, task.target.starts)
+    for it in task.appearances {
+      keys.push(AskKey { page_id: it.page.id, fact_id, value, day })
+    }
+  }
+
+  for it in @taken_back {
+    day = it.until else continue
+    (fact_id, value) = (it.fact.id, it.value)
+    for page in it.pages { keys.push(AskKey { page_id: page.id, fact_id, value, day }) }
   }
 
   keys
 }
 
-pub fn Letter.taken_back(self) -> List<AskKey> { @recalls.flat_map(it => it.asks) }
+pub fn Letter.asks_taken_back(self) -> List<AskKey> { @taken_back.flat_map(it => it.asks) }
 
 pub fn Letter.subject(self) -> Text {
   if not @list.due.is_empty() { return "Pages to change now" }
-  if @recalls.is_empty() { "Changes coming to your pages" } else { "Pages to check" }
+  if @taken_back.is_empty() { "Changes coming to your pages" } else { "Pages to check" }
 }
 
 pub fn Letter.text(self, site_url: Href) -> Text {
   var text = ""
-  for recall in @recalls { text += recall_paragraph(recall) }
-  for task in @list.due { text += paragraph("Now", task) }
+  for it in @taken_back { text += taken_back_paragraph(it) }
+  for task in @list.due { text += task_paragraph("Now", task) }
   for task in @list.upcoming {
-    text += paragraph("On {dates.written(task.target.starts)}", task)
+    text += task_paragraph("On {dates.written(task.target.starts)}", task)
   }
 
   "{text}An office may still correct a value.\nCheck your list, and confirm, at {site_url}\n"
 }
 
-fn recall_paragraph(recall: Recall) -> Text {
-  Recall { fact, value, .. } = recall
-  var text = match recall.until {
+fn taken_back_paragraph(taken_back: TakenBack) -> Text {
+  TakenBack { fact, value, until, .. } = taken_back
+  var text = match until {
     some(day) => "{fact.office} doesn't want {value} for {fact.name} until {dates.written(day)}. "
     none => "{fact.office} no longer wants {value} for {fact.name}. "
   }
 
   text += "Check that these pages show {fact.in_force.value}:\n"
-  for page in recall.pages { text += "- {page.title}: {page.address}\n" }
+  for page in taken_back.pages { text += "- {page.title}: {page.address}\n" }
   "{text}\n"
 }
 
-fn paragraph(when: Str, task: Task) -> Text {
+fn task_paragraph(when: Str, task: Task) -> Text {
   var text = "{when}, change {task.fact.name} to {task.target.value} on:\n"
   for it in task.appearances {
     text += "- {it.page.title}, which shows {it.shown}: {it.page.address}\n"

@@ -64,11 +64,12 @@ fn letter_to(db: State, tx: Tx, editor_id: Str) -> Letter? {
 fn has_new_value_for(db: State, editor_id: Str, list: Todo, today: Date) -> Bool {
   editor = db.mail_recipient(editor_id) else return false
   (list.due + list.upcoming).any(
-    it => has_news(db.schedule(editor, it.fact.id, today), db.last_mail_round)
+    it => has_new_value_since(db.schedule(editor, it.fact.id, today), db.last_mail_round)
   )
 }
 
-fn has_news(schedule: Schedule, last: MailRound) -> Bool {
+// A value has been entered or has started since that round.
+fn has_new_value_since(schedule: Schedule, last: MailRound) -> Bool {
   schedule.in_force().starts > last.day
     or schedule.versions.any(it => it.entered_at >= last.at and not it.is_withdrawn)
 }
@@ -139,7 +140,7 @@ fn finish(edit db: State, tx: Tx, attempt: Attempt, verdict: Verdict<Text>) {
 
   // Otherwise each round would queue a mail that's been refused for good.
   if verdict is :done(_) | :give_up(_, _) {
-    db.note_told(editor_id, letter.taken_back(), tx.members, db.calendar.today(tx.now))
+    db.note_told(editor_id, letter.asks_taken_back(), tx.members, db.calendar.today(tx.now))
     db.note_arrivals_mailed(letter.arrivals)
   }
 }
