@@ -1,9 +1,10 @@
 // Reads an audit from pasted cells or a CSV file. This knows nothing of the register.
 import calls
-import csv { Reader, Separator }
+import csv { Separator }
 import unicode
 import ../share/sheet_size
 import ../share/values
+import ./grid { Grid }
 
 const most_rows = 1_000
 
@@ -41,29 +42,26 @@ pub data Sheet { rows: List<Row>, skipped: Int }
 pub fn read(text: Str) -> Sheet {
   sheet_size.check(text.size)
   separator = separator_of(text)
-  (strict, is_pasted) = (repaired(text, separator), separator == '\t')
-  if is_pasted { check_no_quoted_tab(strict) }
-  var reader = csv.reader(strict, separator)
-  if not advance(edit reader) { fail calls.invalid("That sheet is empty.") }
-  (header, header_number) = (read_header(reader.row), Int(reader.row_number))
+  strict = repaired(text, separator)
+  var grid = Grid(strict, separator)
+  (header, header_number) = (read_header(grid.cells()), grid.row_number())
 
   var rows = List<Row>(), last_number = header_number
-  while advance(edit reader) {
-    last_number = reader.row_number
-    if is_pasted and header.joins_rows(reader.row) { fail stray_quote(reader.line) }
-    visible = values.tidy(header.cell(reader.row, :shows))
+  while grid.next() {
+    last_number = grid.row_number()
+    visible = values.tidy(header.cell(grid.cells(), :shows))
     if visible.is_empty() { continue }
     if rows.size == most_rows {
       fail calls.invalid("That sheet has over 1,000 rows with something under Shows. Split it.")
     }
 
-    rows.push(header.read_row(last_number, reader.row, visible.equals_no_case_ascii("ok")))
+    rows.push(header.read_row(grid, visible.equals_no_case_ascii("ok")))
   }
 
   Sheet { skipped: last_number - header_number - rows.size, rows }
 }
 
-// ## Cells
+// ## Separators
 
 // Pasted cells have tabs between them.
 const separators: List<Separator> = [',', ';', '\t']
@@ -87,49 +85,10 @@ fn repaired(text: Str, separator: Separator) -> Text {
   csv.repair(text, separator, csv.Leniency { quotes: :allow_stray })
 }
 
-fn advance(edit reader: Reader) -> Bool {
-  reader.next() catch e {
-    fail calls.invalid("That sheet can't be read. On line {e.line}, {e.kind.message()}.")
-  }
-}
-
-// ## Stray quotes in pasted cells
-
-// Two of them, such as ditto marks, would make one cell of all that's between them.
-fn check_no_quoted_tab(strict: Str) {
-  var line = 1, opened_on = 1, is_quoted = false, has_tab = false
-  for at, byte in strict.bytes {
-    match byte {
-      '\n' => line += 1
-      '\t' if is_quoted => has_tab = true
-      '"' => {
-        if has_tab { fail stray_quote(opened_on) }
-        is_doubled = at > 0 and strict[at - 1] == '"'
-        if not is_quoted and not is_doubled { opened_on = line }
-        is_quoted = not is_quoted
-      }
-      else => {}
-    }
-  }
-}
-
-// A quote that ends one row and another that begins the next enclose no tab, but leave too many
-// cells for a note of several lines.
-fn Header.joins_rows(self, cells: [Text]) -> Bool {
-  @overflows(cells) and cells.any(it => it.has('\n') or it.has('\r'))
-}
-
-fn stray_quote(line: Int) -> calls.CallError {
-  advice = "Remove it, and write out any ditto marks."
-  calls.invalid(
-    "That sheet can't be read. On line {line}, a quote opens that runs into another cell. {advice}"
-  )
-}
-
 // ## Columns
 
 // A download's In force isn't a Column, since it only matters beside "ok", and may be repeated.
-data Header { positions: Map<Column, Size>, in_force_at: Size?, width: Size }
+data Header { positions: Map<Column, Size>, in_force_at: Size? }
 
 fn column_named(name: Str) -> Column? {
   key = unicode.name_key(name)
@@ -153,7 +112,7 @@ fn read_header(names: [Text]) -> Header {
   }
 
   in_force_at = names.find_where(it => unicode.name_key(it) == "in force")
-  Header { positions, in_force_at, width: names.size }
+  Header { positions, in_force_at }
 }
 
 fn Header.cell(self, cells: [Text], column: Column) -> Text {
@@ -165,13 +124,10 @@ fn cell_at(cells: [Text], position: Size?) -> Text {
   unicode.trim(csv.unescape_formula(cells.get(at) else ""))
 }
 
-fn Header.overflows(self, cells: [Text]) -> Bool {
-  cells.size > @width and cells[@width..].any(it => not it.is_blank())
-}
-
-fn Header.read_row(self, number: Int, cells: [Text], says_ok: Bool) -> Row {
+fn Header.read_row(self, grid: Grid, says_ok: Bool) -> Row {
+  cells = grid.cells()
   Row {
-    number,
+    number: grid.row_number(),
     address: @cell(cells, :address),
     fact: @cell(cells, :fact),
     shows: @cell(cells, :shows),
@@ -179,7 +135,7 @@ fn Header.read_row(self, number: Int, cells: [Text], says_ok: Bool) -> Row {
     team: @cell(cells, :team),
     office: @cell(cells, :office),
     spot: @cell(cells, :spot),
-    overflows: @overflows(cells),
+    overflows: grid.overflows(),
     says_ok,
     in_force: if says_ok { values.tidy(cell_at(cells, @in_force_at)) } else { "" },
   }
