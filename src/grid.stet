@@ -43,7 +43,8 @@ fn unreadable(line: Int, reason: Str) -> calls.CallError {
 // ## Stray quotes in pasted cells
 
 // Two of them, such as ditto marks, would make one cell of all that's between them.
-const stray_quote = "a quote opens that runs into another cell. Remove it, and write out any ditto marks"
+const stray_quote =
+  "a quote opens that runs into another cell. Remove it, and write out any ditto marks"
 
 // This looks at the text, since the cells no longer say on which line a quote opened.
 fn check_no_quoted_tab(strict: Str) {

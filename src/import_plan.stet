@@ -28,22 +28,45 @@ pub data Entry { number: Int, label: Label, place: Place, fact_id: Text, value: 
 
 pub type Verdict = accepted(entry: Entry, standing: Standing) | refused(reason: Text)
 
-// `cells` has the register's own words in place of the sheet's, as far as those could be found.
-pub data PlannedRow { cells: Row, verdict: Verdict }
+// What the preview shows of a row. It has the register's own words in place of the sheet's, as far
+// as the row could be followed.
+pub data Cells {
+  number: Int,
+  address: Text,
+  fact: Text,
+  shows: Text,
+  title: Text = "",
+  team: Text = "",
+  office: Text = "",
+  spot: Text = "",
+  says_ok: Bool = false,
+}
+
+fn Cells.new(row: Row) -> Cells {
+  Row { number, address, fact, shows, title, team, office, spot, .. } = row
+  says_ok = row.meaning is not :as_written
+  Cells { number, address, fact, shows, title, team, office, spot, says_ok }
+}
+
+pub data PlannedRow { cells: Cells, verdict: Verdict }
 
 pub fn PlannedRow.entry(self) -> Entry? {
   if @verdict is :accepted(entry, _) { entry } else { none }
 }
 
+// ## What a plan has to come to
+
 // It has the row's own Shows and Where, for a fact that isn't retired, on a page of the editor's.
 // "ok" never puts a value on display that's only waiting, was withdrawn or wasn't the office's,
 // and never vouches for another than the one under its In force.
 pub spec fn Entry.is_allowed(self, db: State, editor_id: Text, today: Date, row: Row) -> Bool {
-  has_value = if row.says_ok {
+  kind = db.facts.row(@fact_id)?.kind
+  has_been_in_force =
     db.saved_schedule(@fact_id, today)?.true_standing(@value) is some(:current | :outdated)
-      and (row.in_force.is_empty() or db.facts.row(@fact_id)?.kind.parse(row.in_force) == @value)
-  } else {
-    db.facts.row(@fact_id)?.kind.parse(row.shows) == @value
+  has_value = match row.meaning {
+    :as_written => kind?.parse(row.shows) == @value
+    :ok_beside(in_force) => has_been_in_force and kind?.parse(in_force) == @value
+    :bare_ok => has_been_in_force
   }
 
   (@number, @spot) == (row.number, row.spot)
@@ -56,9 +79,10 @@ pub spec fn Entry.is_allowed(self, db: State, editor_id: Text, today: Date, row:
 }
 
 // With no In force, "ok" is today's value, or the previewed one if that's since been replaced.
-spec fn Entry.is_meant_by_bare_ok(self, db: State, today: Date, previewed: Text) -> Bool {
+spec fn Entry.is_meant_by_bare_ok(self, db: State, today: Date, previewed: Text?) -> Bool {
   schedule = db.saved_schedule(@fact_id, today) else return false
-  match db.facts.row(@fact_id)?.kind.parse(previewed) {
+  seen = previewed else return schedule.has_in_force(@value)
+  match db.facts.row(@fact_id)?.kind.parse(seen) {
     some(value) if schedule.true_standing(value) is :outdated => @value == value
     else => schedule.has_in_force(@value)
   }
@@ -66,22 +90,38 @@ spec fn Entry.is_meant_by_bare_ok(self, db: State, today: Date, previewed: Text)
 
 // If it's accepted, it's shown with the value and the note that it would save, and today's
 // standing.
-spec fn PlannedRow.is_true_to(self, db: State, editor_id: Text, today: Date, row: Row) -> Bool {
+spec fn PlannedRow.is_true_to(
+  self,
+  db: State,
+  editor_id: Text,
+  today: Date,
+  row: Row,
+  previewed: Text?,
+) -> Bool {
   :accepted(entry, standing) = @verdict else return true
   is_listed = entry.place is :registered(id, _) and db.appearance(id, entry.fact_id) is not none
-  is_bare_ok = row.says_ok and row.in_force.is_empty()
   entry.is_allowed(db, editor_id, today, row)
-    and (not is_bare_ok or entry.is_meant_by_bare_ok(db, today, row.previewed_as))
-    and @cells.says_ok == row.says_ok
+    and (row.meaning is not :bare_ok or entry.is_meant_by_bare_ok(db, today, previewed))
+    and @cells.says_ok == (row.meaning is not :as_written)
     and (@cells.number, @cells.shows, @cells.spot) == (entry.number, entry.value, entry.spot)
     and db.saved_schedule(entry.fact_id, today)?.true_standing(entry.value) == standing
     and (entry.label is :confirmation) == is_listed
 }
 
-pub fn plan(db: State, editor: Viewer, today: Date, rows: [Row]) -> List<PlannedRow> {
+// ## Planning
+
+// When a sheet is being saved, `previewed` has the value that each row was shown with, by number.
+pub fn plan(
+  db: State,
+  editor: Viewer,
+  today: Date,
+  rows: [Row],
+  previewed: Map<Int, Text> = Map(),
+) -> List<PlannedRow> {
   claim if succeeds {
-    result.size == rows.size
-      and every at, it in result { it.is_true_to(db, editor.id, today, rows[at]) }
+    result.size == rows.size and every at, it in result {
+      it.is_true_to(db, editor.id, today, rows[at], previewed.get(rows[at].number))
+    }
   }
 
   var planner = Planner(db, editor, today)
@@ -89,9 +129,7 @@ pub fn plan(db: State, editor: Viewer, today: Date, rows: [Row]) -> List<Planned
   for row in rows {
     invariant db.are_tracked(planner.schedules, today) and planner.has_own_teams(db, editor.id)
 
-    var cells = copy row
-    verdict = planner.accept(db, editor, row, edit cells) catch e { Verdict.refused(e.message) }
-    planned.push(PlannedRow { cells, verdict })
+    planned.push(planner.plan_row(db, editor, row, previewed.get(row.number)))
   }
 
   planned
@@ -122,84 +160,103 @@ fn Planner.new(db: State, editor: Viewer, today: Date) -> Planner {
   Planner { schedules: db.tracked_schedules(editor, today), fact_ids }
 }
 
-// Fails with the row's problem, if it has one.
-fn Planner.accept(edit self, db: State, editor: Viewer, row: Row, edit cells: Row) -> Verdict {
+// The first step that fails gives the row its problem, and the cells stay as they were by then.
+fn Planner.plan_row(
+  edit self,
+  db: State,
+  editor: Viewer,
+  row: Row,
+  previewed: Text?,
+) -> PlannedRow {
   claim @schedules == old @schedules
   claim if (old self).has_own_teams(db, editor.id) { @has_own_teams(db, editor.id) }
   claim every today: Date {
-    if succeeds
-        and db.are_tracked(old @schedules, today)
-        and (old self).has_own_teams(db, editor.id)
-        and old cells == row {
-      PlannedRow { cells, verdict: result }.is_true_to(db, editor.id, today, row)
+    if db.are_tracked(old @schedules, today) and (old self).has_own_teams(db, editor.id) {
+      result.is_true_to(db, editor.id, today, row, previewed)
     }
   }
 
+  var cells = Cells(row)
+  verdict = {
+    check_no_overflow(row)
+    page = @find_page(db, editor, row)
+    (cells.title, cells.address, cells.team) = (page.title, page.address, page.team)
+    check_is_own(db, editor, page)
+
+    fact_id = @find_fact(db, row)
+    fact = db.fact(fact_id)
+    (cells.fact, cells.office) = (fact.name, db.team(fact.office_id).name)
+    @reserve(page.place, fact_id, row.number)
+
+    schedule = @schedules[fact_id]
+    value = value_of(row, fact.kind, schedule, previewed)
+    cells.shows = value
+
+    spot = Note.of(row.spot) else fail calls.invalid("Keep Where to 500 characters.")
+    label = label_for(db, editor, page, fact_id)
+    entry = Entry { number: row.number, label, place: page.place, fact_id, value, spot }
+    Verdict.accepted(entry, schedule.standing(value))
+  } catch e {
+    Verdict.refused(e.message)
+  }
+
+  PlannedRow { cells, verdict }
+}
+
+fn check_no_overflow(row: Row) {
   if row.overflows {
     fail calls.invalid(
       "This has more cells than there are columns. Put quotes around a cell that has a comma or a semicolon."
     )
   }
+}
 
-  (place, is_new_page) = @find_place(db, editor, row, edit cells)
-  fact_id = @find_fact(db, row)
-  fact = db.fact(fact_id)
-  (cells.fact, cells.office) = (fact.name, db.team(fact.office_id).name)
+// Only the first row for a page and a fact may have them.
+fn Planner.reserve(edit self, place: Place, fact_id: Text, number: Int) {
   if @row_numbers.get((place, fact_id)) is some(earlier) {
     fail calls.invalid("Row {earlier} already has this page and fact.")
   }
 
-  @row_numbers[(place, fact_id)] = row.number
-  schedule = @schedules[fact_id]
-  value = if row.says_ok {
-    meant_by_ok(fact.kind, schedule, row)
-  } else {
-    read_value(fact.kind, row.shows)
-  }
+  @row_numbers[(place, fact_id)] = number
+}
 
-  cells.shows = value
-  spot = Note.of(row.spot) else fail calls.invalid("Keep Where to 500 characters.")
-  label: Label = match place {
+fn label_for(db: State, editor: Viewer, page: FoundPage, fact_id: Str) -> Label {
+  match page.place {
     :registered(id, _) if db.facts_on(editor, id).has(fact_id) => :confirmation
-    :unregistered(_) if is_new_page => :new_page
+    :unregistered(_) if page.is_new => :new_page
     else => :new_on_page
   }
-
-  entry = Entry { number: row.number, label, place, fact_id, value, spot }
-  :accepted(entry, schedule.standing(value))
 }
 
 // ## The page
 
-// Also says whether this is the row that registers it.
-fn Planner.find_place(
-  edit self,
-  db: State,
-  editor: Viewer,
-  row: Row,
-  edit cells: Row,
-) -> (Place, Bool) {
+// `is_new` is only true for the row that registers it.
+data FoundPage { place: Place, title: Text, address: Text, team: Text, is_new: Bool = false }
+
+fn Planner.find_page(edit self, db: State, editor: Viewer, row: Row) -> FoundPage {
   address = pages.read_address(row.address)
   if registered_id(db, address) is some(id) {
     page = pages.summary(db, id)
-    (cells.title, cells.address, cells.team) = (page.title, page.address, page.team)
-    if not db.is_in_team(editor.id, page.team_id) {
-      fail calls.invalid("This page is {page.team}'s, so only they can say what it shows.")
-    }
-
-    return (:registered(id, page.team_id), false)
+    place = Place.registered(id, page.team_id)
+    return FoundPage { place, title: page.title, address: page.address, team: page.team }
   }
 
   key = addresses.key(address)
-  is_first = not @first_rows.has(key)
+  is_new = not @first_rows.has(key)
   edit first = @first_rows.get_or_insert(key, FirstRow { number: row.number })
-  if is_first { first.details = new_page(db, editor, row, address) }
-  details = first.details
+  if is_new { first.details = new_page(db, editor, row, address) }
+  page = first.details
     else fail calls.invalid("This page can't be registered until row {first.number} is corrected.")
 
-  (cells.title, cells.address) = (details.title, details.address)
-  cells.team = db.team(details.team_id).name
-  (:unregistered(details), is_first)
+  team = db.team(page.team_id).name
+  FoundPage { place: :unregistered(page), title: page.title, address: page.address, team, is_new }
+}
+
+// A new page can only be given one of the editor's teams.
+fn check_is_own(db: State, editor: Viewer, page: FoundPage) {
+  if page.place is :registered(_, team_id) and not db.is_in_team(editor.id, team_id) {
+    fail calls.invalid("This page is {page.team}'s, so only they can say what it shows.")
+  }
 }
 
 // An earlier release may have let one page in twice, and then only its spelling tells them apart.
@@ -253,19 +310,22 @@ fn Planner.find_fact(self, db: State, row: Row) -> Text {
 fn office_of(db: State, fact_id: Str) -> Text { db.team(db.fact(fact_id).office_id).name }
 
 // If the office has replaced the value that the editor saw, "ok" doesn't vouch for the new one.
-fn meant_by_ok(kind: Kind, schedule: Schedule, row: Row) -> Value {
-  seen = if row.in_force.is_empty() { row.previewed_as } else { row.in_force }
-  if kind.parse(seen) is some(value) and schedule.standing(value) is :current | :outdated {
-    return value
-  }
-
-  if not row.in_force.is_empty() {
-    fail calls.invalid(
+fn value_of(row: Row, kind: Kind, schedule: Schedule, previewed: Text?) -> Value {
+  match row.meaning {
+    :as_written => read_value(kind, row.shows)
+    :ok_beside(in_force) => official_value(kind, schedule, in_force) else fail calls.invalid(
       "In force isn't a value that this fact has had. Write out what the page shows, in place of “ok”."
     )
+    :bare_ok if previewed is some(seen) and official_value(kind, schedule, seen) is some(value) =>
+      value
+    :bare_ok => schedule.in_force().value
   }
+}
 
-  schedule.in_force().value
+// This is none unless it's in force, or once was.
+fn official_value(kind: Kind, schedule: Schedule, text: Str) -> Value? {
+  value = try kind.parse(text)
+  if schedule.standing(value) is :current | :outdated { value } else { none }
 }
 
 fn read_value(kind: Kind, shows: Str) -> Value {

@@ -130,6 +130,26 @@ test "a row is refused for whatever the forms would refuse, or for a cell too ma
   })
 }
 
+test "a row with a problem has the register's words as far as it could be followed" {
+  audit = """
+    Address,Title,Fact,Shows,Where
+    www.uni.example/apply,Mine,fee,OK,,a cell too many
+    www.uni.example/courses,Mine,fee,OK,
+    www.uni.example/apply,Mine,fees,OK,
+    www.uni.example/apply,Mine,fee,OK,{"x".repeat(501)}
+    www.uni.example/apply,Mine,fee,OK,
+    """
+
+  play(() => {
+    rows = audited_campus().ed.preview(audit).rows
+    expect rows.all(it => it.verdict is :refused(_))
+    expect rows.map(it => "{it.cells.title}|{it.cells.team}|{it.cells.fact}|{it.cells.shows}") == [
+      "Mine||fee|OK", "Courses|History|fee|OK", "Apply|Physics|fees|OK", "Apply|Physics|Fee|£25",
+      "Apply|Physics|Fee|OK",
+    ]
+  })
+}
+
 test "ok is the value in force, of any kind, and not the page's or one that's waiting" {
   play(() => {
     campus.AuditedCampus { ann, ed, fee, .. } = audited_campus()

@@ -36,8 +36,11 @@ export mutation save(edit db: State, edit tx: Tx, text: Text, previewed: List<En
 
   editor = db.author(tx)
   db.check_in_any_team(editor)
-  rows = as_previewed(sheet.read(text).rows, previewed)
-  planned = import_plan.plan(db, editor, db.calendar.today(tx.now), rows)
+  rows = sheet.read(text).rows
+
+  // An "ok" keeps the value that it was previewed with, even if another has started since.
+  seen = Map.of(previewed, it => (it.number, Text(it.value)))
+  planned = import_plan.plan(db, editor, db.calendar.today(tx.now), rows, previewed: seen)
   check_unchanged(planned, previewed)
   import_save.carry_out(edit db, edit tx, previewed)
   Outcome {
@@ -59,12 +62,6 @@ spec fn are_allowed(
 }
 
 // ## Comparing with the preview
-
-// An "ok" keeps the value that it was previewed with, even if another has started since.
-fn as_previewed(rows: [Row], previewed: [Entry]) -> List<Row> {
-  seen = Map.of(previewed, it => (it.number, Text(it.value)))
-  rows.map(row => Row { ..row, previewed_as: seen.get(row.number) else "" })
-}
 
 const most_reasons = 5
 

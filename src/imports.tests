@@ -162,7 +162,7 @@ test "nothing is saved if a row would be refused, get another label, or reach so
 
 test "a long list of changes is cut short" {
   rows = [2, 3, 4, 5, 6, 7, 8].map(number => PlannedRow {
-    cells: sheet.Row { number, address: "", fact: "", shows: "" },
+    cells: import_plan.Cells { number, address: "", fact: "", shows: "" },
     verdict: :refused("No."),
   })
 

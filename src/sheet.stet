@@ -30,11 +30,14 @@ pub data Row {
   office: Text = "",
   spot: Text = "",
   overflows: Bool = false,  // It has text beyond the last column.
-  says_ok: Bool = false,    // Shows is "ok", which stands for the official value.
-  // Beside "ok", the official value that the editor had before them, if the sheet says.
-  in_force: Text = "",
-  previewed_as: Text = "",  // When the row is being saved, the value that its preview showed.
+  meaning: Meaning = :as_written,
 }
+
+// What a row's Shows means. "ok" stands for the official value that the editor had before them.
+pub type Meaning =
+  | as_written
+  | ok_beside(in_force: Text)  // The row says which that was.
+  | bare_ok                    // Its In force is missing, or has nothing visible.
 
 // `rows` has only those with something under Shows.
 pub data Sheet { rows: List<Row>, skipped: Int }
@@ -55,7 +58,7 @@ pub fn read(text: Str) -> Sheet {
       fail calls.invalid("That sheet has over 1,000 rows with something under Shows. Split it.")
     }
 
-    rows.push(header.read_row(grid, visible.equals_no_case_ascii("ok")))
+    rows.push(header.read_row(grid, header.meaning(grid.cells(), visible)))
   }
 
   Sheet { skipped: last_number - header_number - rows.size, rows }
@@ -124,7 +127,13 @@ fn cell_at(cells: [Text], position: Size?) -> Text {
   unicode.trim(csv.unescape_formula(cells.get(at) else ""))
 }
 
-fn Header.read_row(self, grid: Grid, says_ok: Bool) -> Row {
+fn Header.meaning(self, cells: [Text], visible_shows: Str) -> Meaning {
+  if not visible_shows.equals_no_case_ascii("ok") { return :as_written }
+  in_force = values.tidy(cell_at(cells, @in_force_at))
+  if in_force.is_empty() { :bare_ok } else { :ok_beside(in_force) }
+}
+
+fn Header.read_row(self, grid: Grid, meaning: Meaning) -> Row {
   cells = grid.cells()
   Row {
     number: grid.row_number(),
@@ -136,7 +145,6 @@ fn Header.read_row(self, grid: Grid, says_ok: Bool) -> Row {
     office: @cell(cells, :office),
     spot: @cell(cells, :spot),
     overflows: grid.overflows(),
-    says_ok,
-    in_force: if says_ok { values.tidy(cell_at(cells, @in_force_at)) } else { "" },
+    meaning,
   }
 }

@@ -47,7 +47,9 @@ test "a row has the number that a spreadsheet gives it, and each that's passed o
   expect sheet.rows.map(it => it.number) == [2, 7] and sheet.skipped == 4
 }
 
-fn says_ok(shows: Str) -> Bool { read("Address,Fact,Shows\na,b,{shows}").rows[0].says_ok }
+fn says_ok(shows: Str) -> Bool {
+  read("Address,Fact,Shows\na,b,{shows}").rows[0].meaning is :bare_ok
+}
 
 test "ok is the whole cell, whatever its case, outer spaces and invisible characters" {
   expect says_ok(each("ok", "OK", "oK", `" Ok "`, "\u{a0}ok\t", "\u{200b} o\u{ad}k \u{feff}"))
@@ -56,12 +58,12 @@ test "ok is the whole cell, whatever its case, outer spaces and invisible charac
 
 test "ok in another column doesn't stand for anything" {
   sheet = read("Address,Fact,Shows,Where\nok,ok,£25,ok\nok,ok,,ok")
-  expect sheet.rows.map(it => it.says_ok) == [false] and sheet.skipped == 1
+  expect sheet.rows.map(it => it.meaning) == [:as_written] and sheet.skipped == 1
 }
 
 test "In force is only read beside ok, and only the first such column" {
   rows = read("Address,Fact, IN FORCE ,Shows,In force\na,b,'0111,ok,0222\na,b,'0111,0333,0222").rows
-  expect rows.map(it => it.in_force) == ["0111", ""]
+  expect rows.map(it => it.meaning) == [:ok_beside("0111"), :as_written]
 }
 
 test "a comma that wasn't quoted is noticed" {
