@@ -29,35 +29,63 @@ fn without_second_fragment(text: Str) -> Text {
   if fragments is some(all) { "{before}#{all.cut('#').0}" } else { text }
 }
 
-// Two addresses with the same key are taken for one page.
+// ## Which addresses are one page
+
+// Two addresses with the same key are taken for one page. NOTES.md lists what it disregards.
 pub fn key(address: Str) -> Text {
   parts = url.parse(address) else return address
-  host = parts.normalized_host() else ""
-  var found = Text(host.strip_prefix("www.") else host)
-  if parts.port is some(port) and port is not 80 | 443 { found += ":{port}" }
 
-  route = route_in(with_usual_escapes(parts.fragment else ""))
-  var path = with_usual_escapes(parts.path), query = with_usual_escapes(parts.query else "")
-  if route.is_empty() { query = without_invisible_end(query) }
-  if route.is_empty() and query.is_empty() { path = without_invisible_end(path) }
-  found += without_last_slash(url.remove_dot_segments(path))
-  if not query.is_empty() { found += "?{query}" }
-  if not route.is_empty() { found += "#{route}" }
-  without_invisible_end(found)  // One may have come before a last slash.
+  // 1. Write each escape one way, so that the other steps find a "." or a ":~:" that was escaped.
+  path = with_usual_escapes(parts.path)
+  query = with_usual_escapes(parts.query else "")
+  fragment = with_usual_escapes(parts.fragment else "")
+
+  // 2. Drop a highlight, which only marks some of the page's text.
+  unhighlighted = fragment.cut_text(":~:").0
+
+  // 3. Keep what counts of each part, from the last to the first. If nothing after a part counts,
+  // it ends the address, and invisible characters mustn't hide its last slash, "?" or "..".
+  texts: [(Part, Str)] = [(:path, path), (:query, query), (:fragment, unhighlighted)]
+  var rest = ""
+  for (part, text) in reverse texts {
+    rest = part.what_counts(if rest.is_empty() { without_invisible_end(text) } else { text }) + rest
+  }
+
+  // 4. Dropping those may have left other invisible characters at the end.
+  without_invisible_end(site_of(parts) + rest)
 }
 
-// Some sites put the path of a page after "#/" or "#!". Any other fragment is a place within it,
-// and so is a highlight, which follows ":~:".
-fn route_in(fragment: Str) -> Text {
-  whole = without_invisible_end(fragment.cut_text(":~:").0)
-  (path, query) = whole.cut('?')
-  route = without_last_slash(if query == "" { path } else { whole })
-  if route.starts_with("/") or (route.starts_with("!") and route != "!") { route } else { "" }
+// A site is the same by http or https, with or without "www.", and on either usual port.
+fn site_of(parts: url.Parts) -> Text {
+  host = parts.normalized_host() else ""
+  name = host.strip_prefix("www.") else host
+  if parts.port is some(port) and port is not 80 | 443 { "{name}:{port}" } else { name }
+}
+
+type Part = path | query | fragment
+
+// This is empty if the part makes no difference to which page is meant.
+fn Part.what_counts(self, text: Str) -> Text {
+  match self {
+    :path => without_last_slash(url.remove_dot_segments(text))
+    :query if not text.is_empty() => "?{text}"
+    :fragment if route_in(text) is some(route) => "#{route}"
+    :query | :fragment => ""
+  }
+}
+
+// Some sites put the path of a page after "#/" or "#!". Any other fragment is a place within it.
+fn route_in(fragment: Str) -> Str? {
+  (path, query) = fragment.cut('?')
+  route = without_last_slash(if query == "" { path } else { fragment })
+  if route.starts_with("/") or (route.starts_with("!") and route != "!") { route } else { none }
 }
 
 fn without_last_slash(path: Str) -> Str { path.strip_suffix("/") else path }
 
-// These are escaped by now, and a character takes up to four escapes.
+// Spaces and invisible characters come with an address that's copied. `parse` trims them, but not
+// from before a last slash or a "#", and earlier releases didn't trim them all. Any that are left
+// were escaped before the address was saved, and one character takes up to four escapes.
 fn without_invisible_end(text: Str) -> Text {
   var end = text.size
   while [3, 6, 9, 12].first_where(n => n <= end and is_escaped_invisible(text.bytes[end - n..end]))
