@@ -3,11 +3,12 @@ import calls { Edit, Seen }
 import time { Date }
 import unicode
 import server/backend { Now, Tx, User }
+import ../share/standing { Standing }
 import ./account
 import ./facts { FactSummary }
 import ./pages { PageSummary }
 import ./rows { Appearance, Confirmation, Note }
-import ./schedule { Schedule, Standing }
+import ./schedule { Schedule }
 import ./state { State }
 
 pub data ListedAppearance {

@@ -9,7 +9,7 @@ import ./calendar { Calendar }
 import ./facts
 import ./pages { PageSummary }
 import ./rows { Appearance }
-import ./schedule { Schedule, Standing }
+import ./schedule { Schedule }
 import ./state { State, Viewer }
 
 // :codes stops a spreadsheet from rewriting a cell that has a digit, as it would "0111" or
@@ -168,13 +168,6 @@ fn Line.cell(self, column: Column, calendar: Calendar) -> Text {
     (:listed_as, some(it)) => it.appearance.shown
     (:confirmed_on, some(it)) => dates.written(calendar.day_of(it.appearance.confirmed_at))
     (:in_force, some(it)) => it.fact.in_force.value
-    (:standing, some(it)) => standing_label(it.appearance.standing)
+    (:standing, some(it)) => it.appearance.standing.label
   }
-}
-
-table standing_label(standing: Standing) -> Str {
-  :current    => "Current"
-  :outdated   => "Out of date"
-  :early      => "Too early"
-  :unofficial => "Not official"
 }

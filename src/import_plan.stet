@@ -3,11 +3,12 @@ import calls
 import time { Date }
 import unicode
 import ../share/import_labels { Label }
+import ../share/standing { Standing }
 import ../share/values { Kind, Value }
 import ./addresses
 import ./pages
 import ./rows { Address, Name, Note }
-import ./schedule { Schedule, Standing }
+import ./schedule { Schedule }
 import ./sheet { Row }
 import ./state { State, Viewer }
 

@@ -2,11 +2,12 @@
 import time { Date }
 import unicode
 import server/backend { Now, User }
+import ../share/standing { Standing }
 import ./appearances { ListedAppearance }
 import ./facts { FactSummary }
 import ./pages { PageSummary }
 import ./rows { Appearance, Page }
-import ./schedule { Schedule, Standing }
+import ./schedule { Schedule }
 import ./state { State, Viewer }
 
 // ## One fact

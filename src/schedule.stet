@@ -1,17 +1,12 @@
 // Which of a fact's values is in force, and how a value that a page shows compares with that.
 import time { Date }
+import ../share/standing { Standing }
 import ./rows { Version }
 
 // A fact's values in the order that they were entered, as they stand on one day.
 pub data Schedule { versions: List<Version>, today: Date } where not versions.is_empty()
 
 pub type Phase = upcoming | in_force | replaced | withdrawn
-
-pub type Standing =
-  | current
-  | outdated    // It was in force once.
-  | early       // It hasn't started yet.
-  | unofficial  // The office never entered it, or withdrew it.
 
 fn Schedule.has_started(self, version: Version) -> Bool {
   not version.is_withdrawn and version.starts <= @today

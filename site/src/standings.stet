@@ -1,14 +1,16 @@
 // How the screens show whether a value is current.
+import ../../share/standing { Standing }
 import ../../src/overview { ShownValue }
-import ../../src/schedule { Standing }
 
 pub view StandingBadge(standing: Standing) {
-  match standing {
-    :current => <span class="badge success">"Current"</span>
-    :outdated => <span class="badge danger">"Out of date"</span>
-    :early => <span class="badge primary">"Too early"</span>
-    :unofficial => <span class="badge warning">"Not official"</span>
-  }
+  <span class="badge {color_of(standing)}">{standing.label}</span>
+}
+
+table color_of(standing: Standing) -> Literal {
+  :current    => "success"
+  :outdated   => "danger"
+  :early      => "primary"
+  :unofficial => "warning"
 }
 
 pub fn current_count(shown: [ShownValue]) -> Int {
