@@ -144,6 +144,10 @@ pub fn State.page(self, id: Str) -> Page {
   @pages.get(id) else fail calls.not_found("That page isn't in the register.")
 }
 
+fn State.is_editor(self, user_id: Str, page_id: Str) -> Bool {
+  @pages.get(page_id) is some(page) and @is_in_team(user_id, page.team_id)
+}
+
 fn State.editor_ids(self, page_id: Str) -> List<Text> {
   page = @pages.get(page_id) else return []
   @teams.get(page.team_id)?.member_ids else []

@@ -4,10 +4,8 @@ import server/backend { Password, Session, User }
 import ../share/joining { anyone_may_join }
 import ./account_mail
 import ./roles { Role }
-import ./rows
+import ./rows { UserName }
 import ./state { database, State }
-
-pub type UserName = rows.UserName
 
 pub fn name_of(db: State, user_id: Str) -> Text { db.names.get(user_id) else "" }
 
@@ -18,9 +16,7 @@ export query is_staff(user: User) -> Bool { user.role >= Role.staff.rank() }
 export query is_admin(user: User) -> Bool { user.role >= Role.admin.rank() }
 
 // The page calls this twice: the first call mails a code, and the second brings it. Without that, a
-// stranger could take someone's address, and be given their records by staff who go by it. The
-// function that's passed last runs in the transaction that adds the user. It can refuse them or
-// save rows.
+// stranger could take someone's address, and be put in their team by staff who go by it.
 export mutation join(
   edit session: Session,
   name: UserName,

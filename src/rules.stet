@@ -144,10 +144,6 @@ fn may_speak_for(before: State, after: State, user_id: Str, page_id: Str) -> Boo
     and before.is_in_team(user_id, page.team_id)
 }
 
-fn State.is_editor(self, user_id: Str, page_id: Str) -> Bool {
-  @pages.get(page_id) is some(page) and @is_in_team(user_id, page.team_id)
-}
-
 fn history_rules(before: State, after: State, edit tx: Tx) {
   State { pages, appearances, confirmations, .. } = after
 

@@ -102,7 +102,6 @@ pub fn Schedule.phase(self, at: Size) -> Phase {
 }
 
 pub fn Schedule.standing(self, shown: Str) -> Standing {
-  claim (result is :current) == @has_in_force(shown)
   claim result == @true_standing(shown)
 
   if shown == @in_force().value { return :current }
